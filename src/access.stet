@@ -1,0 +1,43 @@
+// Who is calling, and which rows they may reach. A statement can only get a table from one of these
+// functions, so a handler can't forget the rule.
+
+import json { Json }
+import keys
+import sql { Row }
+import server/auth
+import server/http { Staff }
+import server/tables
+
+// ## Callers
+
+// The library knows a role by its position, and takes the last one for staff.
+pub type Role = vendor | couple | planner
+pub Role is Json
+pub Role is Row
+
+pub type Planner = Staff<Text>
+
+// The first migration adds this account.
+const first_planner_id: Str = "1"
+
+// The first planner's token is a setting.
+pub fn sign_in(request: http.SignInRequest, planner_token: keys.Key) -> auth.SignIn<Text> {
+  proof = auth.verify_key("PLANNER_TOKEN", request.bearer(), planner_token) catch e {
+    return auth.key_unavailable(e)
+  }
+
+  auth.by_proof_lookup(proof, _ => :found(copy first_planner_id, Int(Role.planner)))
+}
+
+// ## Accounts
+
+pub type Accounts {}
+
+Accounts is tables.OfMember {
+  name = "account"
+  member_column = "id"
+}
+
+pub fn all_accounts(planner: Planner) -> sql.Writable<Accounts, sql.Everyone> {
+  Accounts.whole().for_staff(planner)
+}
