@@ -11,6 +11,9 @@ pub type Need = Text
   where 1 <= it.size <= 40 and it.bytes.all(letter => need_letters.has(letter)),
     "must be 1 to 40 lower-case letters, digits and hyphens"
 
+// The one need with a rule of its own: a wedding is held in one place.
+pub const venue: Need = "venue"
+
 pub type Needs = List<Need> where it.size <= 100, "may have at most 100 needs"
 
 pub type Guests = Int where 1 <= it <= 10_000

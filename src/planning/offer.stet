@@ -1,0 +1,63 @@
+// What a vendor offers: a package, with its inclusions, its price and its conditions.
+import json { Json }
+import ./availability { Availability }
+import ./wedding { Guests, Need, Needs }
+
+pub type Name = Text
+  where not it.is_blank() and it.char_count() <= 200, "must be 1 to 200 characters"
+
+pub type Cents = Int where 0 <= it <= 1_000_000_000
+
+pub data Price { flat_cents: Cents = 0, per_guest_cents: Cents = 0 }
+
+pub fn Price.cents_for(self, guests: Guests) -> Int { @flat_cents + @per_guest_cents * guests }
+
+pub type VendorIds = List<Int> where it.size <= 100, "may have at most 100 vendors"
+
+// The vendors that a package approves of for one need. Its own vendor needn't be listed.
+pub data Suppliers { need: Need, vendor_ids: VendorIds = [] }
+
+// What a package charges for each vendor who supplies the need, and isn't approved of.
+pub data OutsideFee { need: Need, vendor_ids: VendorIds = [], fee: Price }
+
+pub type SupplierRules = List<Suppliers> where it.size <= 20, "may have at most 20 rules"
+pub type OutsideFees = List<OutsideFee> where it.size <= 20, "may have at most 20 fees"
+
+pub data Terms {
+  name: Name,
+  includes: Needs,
+  price: Price,
+  availability: Availability = Availability {},
+  // The least that the vendor has to be paid, for all of its packages in a combination together.
+  minimum_spend_cents: Cents = 0,
+  // What the wedding also needs if it has this package, from any vendor.
+  extra_needs: Needs = [],
+  // The same, but from an approved vendor.
+  required_suppliers: SupplierRules = [],
+  // Nobody else may supply these needs, though the wedding may do without them.
+  exclusive_suppliers: SupplierRules = [],
+  outside_fees: OutsideFees = [],
+} where not includes.is_empty(), "must include at least one need"
+
+pub Terms is Json { is_saved = true }
+
+pub data Package { id: Int, vendor_id: Int, vendor_name: Text, terms: Terms }
+
+pub fn Package.includes(self, need: Need) -> Bool { @terms.includes.has(need) }
+
+// Whether a rule of this package that lists `vendor_ids` approves of the vendor.
+pub fn Package.approves(self, vendor_ids: [Int], vendor_id: Int) -> Bool {
+  vendor_id == @vendor_id or vendor_ids.has(vendor_id)
+}
+
+// Whether `supplier` satisfies `rule`, which is one of this package's required suppliers.
+pub fn Package.accepts(self, rule: Suppliers, supplier: Package) -> Bool {
+  supplier.includes(rule.need) and @approves(rule.vendor_ids, supplier.vendor_id)
+}
+
+// Whether `supplier` would break one of this package's exclusive supplier rules.
+pub fn Package.bars(self, supplier: Package) -> Bool {
+  @terms.exclusive_suppliers.any(rule => {
+    supplier.includes(rule.need) and not @approves(rule.vendor_ids, supplier.vendor_id)
+  })
+}
