@@ -61,3 +61,8 @@ pub fn Package.bars(self, supplier: Package) -> Bool {
     supplier.includes(rule.need) and not @approves(rule.vendor_ids, supplier.vendor_id)
   })
 }
+
+// Whether `supplier` brings on `rule`, which is one of this package's outside fees.
+pub fn Package.charges_for(self, rule: OutsideFee, supplier: Package) -> Bool {
+  supplier.includes(rule.need) and not @approves(rule.vendor_ids, supplier.vendor_id)
+}

@@ -1,0 +1,192 @@
+// What a set of packages really costs, item by item.
+import json { Json }
+import ./offer { OutsideFee, Package }
+import ./wedding { Guests, Need }
+
+pub type ChargeKind = flat_price | per_guest_price | minimum_spend_top_up | outside_fee
+
+// An amount that's paid to `vendor_id`, under the terms of `package_id`.
+pub data Charge {
+  kind: ChargeKind,
+  vendor_id: Int,
+  package_id: Int,
+  cents: Int,
+  // An outside fee also says who it's charged for, and what they supply.
+  outside_vendor_id: Int? = none,
+  need: Need? = none,
+}
+
+pub Charge is Json
+
+pub type Bill { pub readonly total_cents: Int, pub readonly charges: List<Charge> }
+  claim @total_cents == @charges.sum(charge => charge.cents)
+
+pub fn Bill.of(packages: [Package], guests: Guests) -> Bill {
+  claim priced(result.charges) == packages.sum(package => list_price(package, guests))
+  claim every package in packages {
+    spent_with(result.charges, package.vendor_id) >= package.terms.minimum_spend_cents
+  }
+
+  claim has_every_fee(result.charges, packages, guests)
+  claim every charge in result.charges { charge.cents >= 0 }
+
+  var charges = packages.flat_map(package => prices(package, guests))
+  prove priced(charges) == packages.sum(package => list_price(package, guests))
+  add_top_ups(edit charges, packages)
+  charges += outside_fees(packages, guests)
+  Bill { total_cents: charges.sum(charge => charge.cents), charges }
+}
+
+// ## The rules
+
+spec fn list_price(package: Package, guests: Int) -> Int {
+  package.terms.price.flat_cents + package.terms.price.per_guest_cents * guests
+}
+
+spec fn priced(charges: [Charge]) -> Int {
+  charges.sum(charge => if charge.kind is :flat_price | :per_guest_price {
+    charge.cents
+  } else {
+    0
+  })
+}
+
+spec fn spent_with(charges: [Charge], vendor_id: Int) -> Int {
+  charges.sum(charge => if charge.vendor_id == vendor_id and charge.kind != :outside_fee {
+    charge.cents
+  } else {
+    0
+  })
+}
+
+spec fn has_every_fee(charges: [Charge], packages: [Package], guests: Int) -> Bool {
+  every host in packages {
+    every rule in host.terms.outside_fees {
+      every supplier in packages {
+        if is_outsider(host, rule, supplier) {
+          any charge in charges { pays_fee(charge, host, rule, supplier, guests) }
+        }
+      }
+    }
+  }
+}
+
+spec fn is_outsider(host: Package, rule: OutsideFee, supplier: Package) -> Bool {
+  supplier.terms.includes.has(rule.need)
+    and supplier.vendor_id != host.vendor_id
+    and not rule.vendor_ids.has(supplier.vendor_id)
+}
+
+spec fn pays_fee(
+  charge: Charge,
+  host: Package,
+  rule: OutsideFee,
+  supplier: Package,
+  guests: Int,
+) -> Bool {
+  charge.kind == :outside_fee
+    and charge.vendor_id == host.vendor_id
+    and charge.need == rule.need
+    and charge.outside_vendor_id == supplier.vendor_id
+    and charge.cents >= rule.fee.flat_cents + rule.fee.per_guest_cents * guests
+}
+
+// ## The charges
+
+fn Charge.under(package: Package, kind: ChargeKind, cents: Int) -> Charge {
+  Charge { kind, vendor_id: package.vendor_id, package_id: package.id, cents }
+}
+
+fn prices(package: Package, guests: Guests) -> List<Charge> {
+  claim priced(result) == list_price(package, guests)
+
+  price = package.terms.price
+  flat = Charge.under(package, :flat_price, price.flat_cents)
+  per_guest = Charge.under(package, :per_guest_price, price.per_guest_cents * guests)
+  [flat, per_guest].filter(charge => charge.cents > 0)
+}
+
+// The highest minimums go first, so that each vendor has one top-up at most.
+fn add_top_ups(edit charges: List<Charge>, packages: [Package]) {
+  claim every package in packages {
+    spent_with(charges, package.vendor_id) >= package.terms.minimum_spend_cents
+  }
+
+  claim priced(charges) == priced(old charges)
+  claim every charge in charges { charge.cents > 0 or (old charges).has(charge) }
+
+  highest_first = packages.sorted_by(package => -package.terms.minimum_spend_cents)
+  for at, package in highest_first {
+    invariant every done in highest_first[..at] {
+      spent_with(charges, done.vendor_id) >= done.terms.minimum_spend_cents
+    }
+
+    spent =
+      charges.sum(charge => if charge.counts_toward_minimum_of(package) { charge.cents } else { 0 })
+    shortfall = package.terms.minimum_spend_cents - spent
+    if shortfall > 0 {
+      charges.push(Charge.under(package, :minimum_spend_top_up, shortfall))
+    }
+  }
+}
+
+fn Charge.counts_toward_minimum_of(self, package: Package) -> Bool {
+  @vendor_id == package.vendor_id and @kind != :outside_fee
+}
+
+// A vendor may put the same fee on several of its packages, and an outsider may supply the need in
+// several of theirs. It's still charged once, at the highest of its rates.
+fn without_repeats(fees: [Charge]) -> List<Charge> {
+  claim every fee in result { fees.has(fee) }
+  claim every fee in fees {
+    any kept in result { kept.reason() == fee.reason() and kept.cents >= fee.cents }
+  }
+
+  var highest = Map<FeeReason, Charge>()
+  for at, fee in fees {
+    invariant every reason, kept in highest { kept.reason() == reason and fees.has(kept) }
+    invariant every done in fees[..at] {
+      highest.get(done.reason()) is some(kept) and kept.cents >= done.cents
+    }
+
+    if highest.get(fee.reason()) is some(kept) and kept.cents >= fee.cents { continue }
+    highest[fee.reason()] = fee
+  }
+
+  highest.values()
+}
+
+data FeeReason { vendor_id: Int, outside_vendor_id: Int?, need: Need? }
+
+fn Charge.reason(self) -> FeeReason {
+  FeeReason { vendor_id: @vendor_id, outside_vendor_id: @outside_vendor_id, need: @need }
+}
+
+fn outside_fees(packages: [Package], guests: Guests) -> List<Charge> {
+  claim every fee in result { fee.kind == :outside_fee and fee.cents >= 0 }
+  claim has_every_fee(result, packages, guests)
+
+  without_repeats(packages.flat_map(host => fees_of(host, packages, guests)))
+}
+
+fn fees_of(host: Package, packages: [Package], guests: Guests) -> List<Charge> {
+  claim every fee in result { fee.kind == :outside_fee and fee.cents >= 0 }
+  claim every rule in host.terms.outside_fees {
+    every supplier in packages {
+      if is_outsider(host, rule, supplier) {
+        any charge in result { pays_fee(charge, host, rule, supplier, guests) }
+      }
+    }
+  }
+
+  var fees = List<Charge>()
+  for rule in host.terms.outside_fees {
+    for supplier in packages {
+      if not host.charges_for(rule, supplier) { continue }
+      fee = Charge.under(host, :outside_fee, rule.fee.cents_for(guests))
+      fees.push(Charge { ..fee, outside_vendor_id: supplier.vendor_id, need: rule.need })
+    }
+  }
+
+  fees
+}
