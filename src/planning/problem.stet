@@ -1,0 +1,92 @@
+// A wedding and its shortlist, in the form that the search reads. It's a covering problem: packages
+// and demands are known by their positions, and each rule has become a list of those.
+import ./offer { Package }
+import ./wedding { Need, Wedding, venue }
+
+// Something that has to be supplied by at least one of some packages.
+pub data Demand { suppliers: List<Size>, is_met_by: List<Bool> }
+
+pub data Problem {
+  // The shortlist's packages that take the wedding's date and guests.
+  packages: List<Package>,
+  demands: List<Demand>,
+  // The demands that the couple makes, and those that each package makes.
+  wanted: List<Size>,
+  created_by: List<List<Size>>,
+  // For each package, those that it can't be combined with.
+  clashes: List<List<Size>>,
+}
+
+pub fn Problem.of(wedding: Wedding, shortlist: [Package]) -> Problem {
+  packages = shortlist.filter(package => package.terms.availability.misfit(wedding) is none)
+
+  var suppliers_of = Map<Need, List<Size>>()
+  for at, package in packages {
+    for need in package.terms.includes { suppliers_of.get_or_insert(need, []).push_unique(at) }
+  }
+
+  var demands = DemandNumbers {}, created_by = List<List<Size>>()
+  wanted = wedding.needs.map(need => demands.number(suppliers_of.get(need) else []))
+  for package in packages {
+    extra = package.terms.extra_needs.map(need => demands.number(suppliers_of.get(need) else []))
+    required = package.terms.required_suppliers.map(rule => {
+      demands.number(positions(packages, supplier => package.accepts(rule, supplier)))
+    })
+
+    created_by.push(extra + required)
+  }
+
+  clashes = packages.map(package => positions(packages, other => clash(package, other)))
+  Problem { demands: demands.list(packages.size), packages, wanted, created_by, clashes }
+}
+
+fn clash(one: Package, other: Package) -> Bool {
+  one.bars(other) or other.bars(one) or (one.includes(venue) and other.includes(venue))
+}
+
+fn positions(packages: [Package], test: fn(Package) -> Bool) -> List<Size> {
+  var found = List<Size>()
+  for at, package in packages {
+    if test(package) { found.push(at) }
+  }
+
+  found
+}
+
+// Needs that have the same suppliers are one demand.
+type DemandNumbers { by_suppliers: Map<List<Size>, Size> = Map() }
+
+fn DemandNumbers.number(edit self, suppliers: [Size]) -> Size {
+  next = @by_suppliers.size
+  @by_suppliers.get_or_insert(copy suppliers, next)
+}
+
+fn DemandNumbers.list(self, package_count: Size) -> List<Demand> {
+  @by_suppliers.keys().map(suppliers => {
+    var is_met_by = List.filled(package_count, false)
+    for supplier in suppliers { is_met_by[supplier] = true }
+    Demand { suppliers, is_met_by }
+  })
+}
+
+pub fn Problem.is_met(self, demand: Size, chosen: [Size]) -> Bool {
+  chosen.any(package => @demands[demand].is_met_by[package])
+}
+
+// Whether some of these packages would be complete without the rest. Leaving out one at a time
+// wouldn't tell, since two spare packages may each need the other.
+pub fn Problem.is_padded(self, chosen: [Size]) -> Bool {
+  chosen.any(left_out => {
+    rest = @without_unsupplied(chosen.filter(package => package != left_out))
+    @wanted.all(demand => @is_met(demand, rest))
+  })
+}
+
+// Drops the packages whose own demands aren't met, until all that remain have what they need.
+fn Problem.without_unsupplied(self, take chosen: List<Size>) -> List<Size> {
+  loop {
+    rest = chosen.filter(package => @created_by[package].all(demand => @is_met(demand, chosen)))
+    if rest.size == chosen.size { return rest }
+    chosen = rest
+  }
+}

@@ -1,0 +1,125 @@
+import random { Rng }
+import ./availability { Availability }
+import ./model { Answer }
+import ./offer { OutsideFee, Price, Suppliers, Terms }
+import ./samples { sample, wedding_for }
+import ./wedding { Need, Needs }
+
+fn answers(wedding: Wedding, shortlist: [Package], count: Count) -> List<Answer> {
+  cheapest(wedding, shortlist, count).map(found => Answer {
+    package_ids: found.packages.map(package => package.id),
+    total_cents: Bill.of(found.packages, wedding.guests).total_cents,
+  })
+}
+
+fn ids(take needs: Needs, shortlist: [Package]) -> List<List<Int>> {
+  answers(wedding_for(needs), shortlist, 50).map(answer => answer.package_ids)
+}
+
+test "a venue that looks cheaper loses to one that includes more" {
+  shortlist = [
+    sample(
+      10,
+      "venue tables",
+      5000,
+      `"exclusive_suppliers":[{"need":"catering","vendor_ids":[3]}]`,
+    ),
+    sample(20, "venue", 3000, `"extra_needs":["generator"]`),
+    sample(30, "catering", 6000),
+    sample(40, "catering", 5500),
+    sample(50, "tables", 1800),
+    sample(60, "generator", 900),
+  ]
+  expect answers(wedding_for(["venue", "tables", "catering"]), shortlist, 5) == [
+    Answer { package_ids: [10, 30], total_cents: 11_000 },
+    Answer { package_ids: [20, 40, 50, 60], total_cents: 11_200 },
+    Answer { package_ids: [20, 30, 50, 60], total_cents: 11_700 },
+  ]
+}
+
+test "there's no combination if a need has no supplier" {
+  expect ids(["music"], []).is_empty()
+  expect ids(["music"], [sample(10, "music", 1, `"extra_needs":["generator"]`)]).is_empty()
+}
+
+test "two packages may meet each other's needs, but aren't added to a complete combination" {
+  band = sample(10, "music", 1, `"extra_needs":["stage"]`)
+  stage = sample(20, "stage", 1, `"extra_needs":["sound"]`)
+  sound = sample(30, "sound", 1, `"extra_needs":["stage"]`)
+  expect ids(["music"], [band, stage, sound]) == [[10, 20, 30]]
+
+  pair = [
+    sample(10, "music amp", 0, `"extra_needs":["stage"]`),
+    sample(20, "stage", 0, `"extra_needs":["amp"]`),
+  ]
+  rest = [sample(30, "music cake", 5), sample(40, "cake", 7), sample(50, "cake", 8)]
+  expect ids(["music", "cake"], pair[..] + rest) == [[30], [10, 20, 40], [10, 20, 50]]
+}
+
+// ## Against the model
+// With few needs, vendors and prices, packages often overlap, clash and tie.
+
+const few_needs: List<Need> = ["venue", "tables", "catering", "bar", "music", "generator"]
+
+fn up_to<T>(edit rng: Rng, most: Int, make: fn(edit Rng) -> T) -> List<T> {
+  List.filled_by(rng.below(most + 1), _ => make(edit rng))
+}
+
+fn any_need(edit rng: Rng) -> Need { few_needs[rng.below(few_needs.size)] }
+
+fn any_vendor(edit rng: Rng) -> Int { rng.below(5) }
+
+fn any_price(edit rng: Rng) -> Price {
+  Price { flat_cents: rng.below(8), per_guest_cents: rng.below(2) }
+}
+
+fn any_suppliers(edit rng: Rng) -> Suppliers {
+  Suppliers { need: any_need(edit rng), vendor_ids: up_to(edit rng, 3, any_vendor) }
+}
+
+fn any_fee(edit rng: Rng) -> OutsideFee {
+  OutsideFee {
+    need: any_need(edit rng),
+    vendor_ids: up_to(edit rng, 1, any_vendor),
+    fee: any_price(edit rng),
+  }
+}
+
+fn any_package(edit rng: Rng, id: Int) -> Package {
+  terms = Terms {
+    name: "Package",
+    includes: up_to(edit rng, 2, any_need) + [any_need(edit rng)],
+    price: any_price(edit rng),
+    availability: Availability { max_guests: 2 + rng.below(12) },
+    minimum_spend_cents: rng.below(2) * rng.below(25),
+    extra_needs: up_to(edit rng, rng.below(3), any_need),
+    required_suppliers: up_to(edit rng, rng.below(2), any_suppliers),
+    exclusive_suppliers: up_to(edit rng, rng.below(2), any_suppliers),
+    outside_fees: up_to(edit rng, 3, any_fee),
+  }
+
+  Package { id, vendor_id: any_vendor(edit rng), vendor_name: "Vendor", terms }
+}
+
+test "the search finds what trying every subset finds" {
+  set_time_limit(120s)
+  var with_a_choice = 0
+  for seed in 0..3000 {
+    var rng = random.new(u64(seed))
+    wedding = wedding_for(up_to(edit rng, 5, any_need) + [any_need(edit rng)], guests: 3)
+    shortlist = List.filled_by(6 + rng.below(5), id => any_package(edit rng, id))
+    every_answer = model.every_answer(wedding, shortlist)
+    if every_answer.size > 1 { with_a_choice += 1 }
+
+    for count in [1, 3, 50] {
+      found = answers(wedding, shortlist, count)
+      expect found.map(answer => answer.total_cents)
+        == every_answer.first_items(count).map(answer => answer.total_cents)
+      expect found.all(
+        answer => every_answer.has(answer) and found.count(other => other == answer) == 1
+      )
+    }
+  }
+
+  expect with_a_choice > 1000
+}
