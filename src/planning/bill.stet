@@ -162,7 +162,7 @@ fn Charge.reason(self) -> FeeReason {
   FeeReason { vendor_id: @vendor_id, outside_vendor_id: @outside_vendor_id, need: @need }
 }
 
-fn outside_fees(packages: [Package], guests: Guests) -> List<Charge> {
+pub fn outside_fees(packages: [Package], guests: Guests) -> List<Charge> {
   claim every fee in result { fee.kind == :outside_fee and fee.cents >= 0 }
   claim has_every_fee(result, packages, guests)
 

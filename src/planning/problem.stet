@@ -3,8 +3,14 @@
 import ./offer { Package }
 import ./wedding { Need, Wedding, venue }
 
-// Something that has to be supplied by at least one of some packages.
-pub data Demand { suppliers: List<Size>, is_met_by: List<Bool> }
+// Something that has to come from one of `suppliers`, if the couple wants it or one of `creators`
+// is chosen.
+pub data Demand {
+  suppliers: List<Size>,
+  is_met_by: List<Bool>,
+  is_wanted: Bool = false,
+  creators: List<Size> = [],
+}
 
 pub data Problem {
   // The shortlist's packages that take the wedding's date and guests.
@@ -13,6 +19,8 @@ pub data Problem {
   // The demands that the couple makes, and those that each package makes.
   wanted: List<Size>,
   created_by: List<List<Size>>,
+  // For each package, the demands that it meets.
+  met_by: List<List<Size>>,
   // For each package, those that it can't be combined with.
   clashes: List<List<Size>>,
 }
@@ -25,19 +33,29 @@ pub fn Problem.of(wedding: Wedding, shortlist: [Package]) -> Problem {
     for need in package.terms.includes { suppliers_of.get_or_insert(need, []).push_unique(at) }
   }
 
-  var demands = DemandNumbers {}, created_by = List<List<Size>>()
-  wanted = wedding.needs.map(need => demands.number(suppliers_of.get(need) else []))
+  var numbers = DemandNumbers {}, created_by = List<List<Size>>()
+  wanted = wedding.needs.map(need => numbers.of(suppliers_of.get(need) else []))
   for package in packages {
-    extra = package.terms.extra_needs.map(need => demands.number(suppliers_of.get(need) else []))
+    extra = package.terms.extra_needs.map(need => numbers.of(suppliers_of.get(need) else []))
     required = package.terms.required_suppliers.map(rule => {
-      demands.number(positions(packages, supplier => package.accepts(rule, supplier)))
+      numbers.of(positions(packages, supplier => package.accepts(rule, supplier)))
     })
 
     created_by.push(extra + required)
   }
 
+  var demands = numbers.demands(packages.size), met_by = List.filled(packages.size, List<Size>())
+  for demand in wanted { demands[demand].is_wanted = true }
+  for package, created in created_by {
+    for demand in created { demands[demand].creators.push(package) }
+  }
+
+  for at, demand in demands {
+    for supplier in demand.suppliers { met_by[supplier].push(at) }
+  }
+
   clashes = packages.map(package => positions(packages, other => clash(package, other)))
-  Problem { demands: demands.list(packages.size), packages, wanted, created_by, clashes }
+  Problem { packages, demands, wanted, created_by, met_by, clashes }
 }
 
 fn clash(one: Package, other: Package) -> Bool {
@@ -56,12 +74,12 @@ fn positions(packages: [Package], test: fn(Package) -> Bool) -> List<Size> {
 // Needs that have the same suppliers are one demand.
 type DemandNumbers { by_suppliers: Map<List<Size>, Size> = Map() }
 
-fn DemandNumbers.number(edit self, suppliers: [Size]) -> Size {
+fn DemandNumbers.of(edit self, suppliers: [Size]) -> Size {
   next = @by_suppliers.size
   @by_suppliers.get_or_insert(copy suppliers, next)
 }
 
-fn DemandNumbers.list(self, package_count: Size) -> List<Demand> {
+fn DemandNumbers.demands(self, package_count: Size) -> List<Demand> {
   @by_suppliers.keys().map(suppliers => {
     var is_met_by = List.filled(package_count, false)
     for supplier in suppliers { is_met_by[supplier] = true }

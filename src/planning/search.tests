@@ -123,3 +123,38 @@ test "the search finds what trying every subset finds" {
 
   expect with_a_choice > 1000
 }
+
+// ## At full size
+// Neither of these would finish if the search tried every combination.
+
+fn trade(number: Int) -> Need {
+  if number == 0 { "venue" } else { Need("trade-{number}") }
+}
+
+test "ten equal choices for each of twenty needs are searched at once" {
+  shortlist = List.filled_by(200, at => sample(at * 10, trade(at % 20), 1000))
+  found = answers(wedding_for(List.filled_by(20, trade)), shortlist, 50)
+  expect found.size == 50 and found.all(answer => answer.total_cents == 20_000)
+}
+
+// Each trade is worth 1000. Every package costs more than its trades are worth, except for five
+// bundles that share the twenty trades between them.
+test "the one cheapest combination is found among 200 overlapping packages" {
+  set_time_limit(120s)
+  var rng = random.new(u64(each(0..5)))
+  var shortlist = List.filled_by(195, at => {
+    trades = Set.of(up_to(edit rng, 2, same => same.below(20)) + [at % 20]).keys()
+    cents = trades.size * 1000 + 1 + rng.below(400)
+    var package = sample(at * 10, trades.map(trade).join(" "), cents)
+    package.terms.minimum_spend_cents = rng.below(2) * (cents + rng.below(300))
+    package
+  })
+
+  bundles = List.filled_by(5, at => {
+    sample(2000 + at * 10, List.filled_by(4, step => trade(at + step * 5)).join(" "), 4000)
+  })
+
+  found = answers(wedding_for(List.filled_by(20, trade)), shortlist + bundles, 5)
+  expect found[0] == Answer { package_ids: [2000, 2010, 2020, 2030, 2040], total_cents: 20_000 }
+  expect found.size == 5 and found[1].total_cents > 20_000
+}

@@ -1,0 +1,152 @@
+// The least that it could cost to complete a branch, and which suppliers to try next.
+//
+// Each unmet demand is given a share of the cost, as large as it can be while no choice of packages
+// costs less than the shares of the demands that it meets. Whatever completes the branch then costs
+// at least the sum of the shares. This is known as dual ascent.
+//
+// An estimate that's too low only slows the search. One that's too high hides cheap combinations.
+import ./bill
+import ./branch { Branch }
+import ./offer { Package }
+import ./problem { Problem }
+import ./wedding { Guests }
+
+// What the packages cost. Vendors are numbered from 0, as packages are.
+pub type Rates { rates: List<Rate>, packages_by_vendor: List<List<Size>> }
+
+data Rate {
+  vendor: Size,
+  price: Int,
+  minimum: Int,
+  // The packages that this one has outside fees with, whichever of the two charges them.
+  fees_with: List<(Size, Int)> = [],
+}
+
+pub fn Rates.of(packages: [Package], guests: Guests) -> Rates {
+  var vendors = Map<Int, Size>(), rates = List<Rate>(), packages_by_vendor = List<List<Size>>()
+  for at, package in packages {
+    vendor = vendors.get_or_insert(package.vendor_id, packages_by_vendor.size)
+    packages_by_vendor.grow_to(vendors.size, [])
+    packages_by_vendor[vendor].push(at)
+
+    price = package.terms.price.cents_for(guests)
+    rates.push(Rate { vendor, price, minimum: package.terms.minimum_spend_cents })
+    for earlier in 0..at {
+      cents = bill.outside_fees([packages[earlier], package], guests).sum(fee => fee.cents)
+      if cents == 0 { continue }
+      rates[at].fees_with.push((earlier, cents))
+      rates[earlier].fees_with.push((at, cents))
+    }
+  }
+
+  Rates { rates, packages_by_vendor }
+}
+
+// ## What a package would add
+
+// Adding some of a vendor's packages costs at least the sum of their `own` amounts. It also costs
+// at least any one of their `pooled` amounts, which count the minimum spend and the fees that they
+// may have in common. A share comes out of the `own` of the packages that meet its demand, and out
+// of the `pooled` of all of that vendor's packages. One of the two has to stay at 0 or more.
+data Room { own: Int, pooled: Int }
+
+fn Room.cents(self) -> Int { max(@own, @pooled) }
+
+data Booking { spent: Int = 0, minimum: Int = 0, is_booked: Bool = false }
+
+fn Rates.rooms(self, chosen: [Size]) -> List<Room> {
+  var bookings = List.filled(@packages_by_vendor.size, Booking {})
+  var fees = List.filled(@rates.size, 0)
+  for package in chosen {
+    rate = @rates[package]
+    edit booking = bookings[rate.vendor]
+
+    // A fee that two of a vendor's packages have is charged once, so only the first one's count.
+    if not booking.is_booked {
+      for (other, cents) in rate.fees_with { fees[other] += cents }
+    }
+
+    booking.spent += rate.price
+    booking.minimum = max(booking.minimum, rate.minimum)
+    booking.is_booked = true
+  }
+
+  List.filled_by(@rates.size, package => {
+    rate = @rates[package]
+    booking = bookings[rate.vendor]
+    paid = max(booking.spent, booking.minimum)
+    own = max(booking.spent + rate.price - paid, 0)
+
+    // The fees for a vendor who's already booked may be on the bill by now.
+    new_fees = if booking.is_booked { 0 } else { fees[package] }
+    Room { own, pooled: max(own, rate.minimum - paid) + new_fees }
+  })
+}
+
+// ## Shares
+
+// `siblings` are the other open packages of the suppliers' vendors.
+data Share { suppliers: List<Size>, siblings: List<Size>, cents: Int = 0 }
+
+fn Share.of(problem: Problem, rates: Rates, branch: Branch, demand: Size) -> Share {
+  suppliers = branch.open_suppliers(problem, demand)
+  var siblings = List<Size>(), is_seen = List.filled(rates.packages_by_vendor.size, false)
+  for supplier in suppliers {
+    vendor = rates.rates[supplier].vendor
+    if replace(edit is_seen[vendor], true) { continue }
+    for package in rates.packages_by_vendor[vendor] {
+      if branch.is_open[package] and not problem.demands[demand].is_met_by[package] {
+        siblings.push(package)
+      }
+    }
+  }
+
+  Share { suppliers, siblings }
+}
+
+// Takes one part in `parts` of the room that's left.
+fn Share.grow(edit self, edit rooms: [Room], parts: Int) {
+  require parts >= 1
+
+  var room = Int.max_value()
+  for package in @suppliers { room = min(room, rooms[package].cents()) }
+  for package in @siblings {
+    if rooms[package].own < 0 { room = min(room, rooms[package].pooled) }
+  }
+
+  cents = room / parts
+  @cents += cents
+  for package in @siblings { rooms[package].pooled -= cents }
+  for package in @suppliers {
+    rooms[package].own -= cents
+    rooms[package].pooled -= cents
+  }
+}
+
+// If the first demands took all that they could, bundles would have no room left for the rest. In
+// several rounds the sum comes out higher, and a large search is tens of times quicker.
+const rounds = 10
+
+pub data Estimate { least_cents: Int, suppliers_to_try: List<Size> }
+
+// Returns none if the branch can't be completed, because a demand has no open supplier.
+pub fn Estimate.of(problem: Problem, rates: Rates, branch: Branch) -> Estimate? {
+  require not branch.unmet.is_empty()
+
+  var shares = branch.unmet.map(demand => Share.of(problem, rates, branch, demand))
+  shares.sort_by(share => share.suppliers.size)
+  if shares[0].suppliers.is_empty() { return none }
+
+  var rooms = rates.rooms(branch.chosen)
+  for parts in reverse 1..=rounds {
+    for edit share in shares { share.grow(edit rooms, parts) }
+  }
+
+  // Forced choices go first, and then the dearest.
+  next = shares.max_by(share => (share.suppliers.size == 1, share.cents))
+    else panic("there's an unmet demand")
+  Estimate {
+    least_cents: shares.sum(share => share.cents),
+    suppliers_to_try: next.suppliers.sorted_by(package => rooms[package].cents()),
+  }
+}
