@@ -20,13 +20,22 @@ pub type Planner = Staff<Text>
 // The first migration adds this account.
 const first_planner_id: Str = "1"
 
-// The first planner's token is a setting.
+data TokenOwner is Row { id: Int, role: Role }
+
+// The first planner's token is a setting. Every other is stored, as its hash.
 pub fn sign_in(request: http.SignInRequest, planner_token: keys.Key) -> auth.SignIn<Text> {
   proof = auth.verify_key("PLANNER_TOKEN", request.bearer(), planner_token) catch e {
     return auth.key_unavailable(e)
   }
 
-  auth.by_proof_lookup(proof, _ => :found(copy first_planner_id, Int(Role.planner)))
+  if proof is not none {
+    return auth.by_proof_lookup(proof, _ => :found(copy first_planner_id, Int(Role.planner)))
+  }
+
+  auth.by_hash(request.bearer(), hash => {
+    owner = Accounts.whole().find_by_token<TokenOwner>("token_hash", hash) else return :unknown
+    :found("{owner.id}", Int(owner.role))
+  })
 }
 
 // ## Accounts
@@ -40,4 +49,11 @@ Accounts is tables.OfMember {
 
 pub fn all_accounts(planner: Planner) -> sql.Writable<Accounts, sql.Everyone> {
   Accounts.whole().for_staff(planner)
+}
+
+pub data ListedVendor is Json, Row { id: Int, name: Text }
+
+// Vendors' names aren't secret, and a venue needs their ids for its rules.
+pub fn vendors() -> sql.Rows<ListedVendor> {
+  Accounts.whole().any_owner_read<ListedVendor>("role = 'vendor'")
 }

@@ -1,4 +1,5 @@
 // These tests run the real server beside an empty database, on a simulated network and clock.
+import json
 import keys { FakeKeys }
 import server/db { Schema }
 import server/scenarios { TestClient, anonymous, as_user }
@@ -20,6 +21,17 @@ fn with_token(name: Str, token: Str) -> TestClient {
 
 fn planner() -> TestClient { with_token("planner", planner_token) }
 
+data Account { id: Int, client: TestClient }
+
+fn add_account(name: Str, role: Str) -> Account {
+  body = json.object().put("name", name).put("role", role).finish()
+  id = planner().post("/accounts", body).int_at("id")
+  Account {
+    id,
+    client: with_token(name, planner().post("/accounts/{id}/token", "").text_at("token")),
+  }
+}
+
 // ## Accounts
 
 test "a planner adds an account, which needs a name and a role" {
@@ -30,5 +42,26 @@ test "a planner adds an account, which needs a name and a role" {
     expect planner().post("/accounts", barn).int_at("id") == 2
     expect planner().post("/accounts", `{"name":" ","role":"vendor"}`).status() == 400
     expect planner().post("/accounts", `{"name":"Ann","role":"guest"}`).status() == 400
+  })
+}
+
+test "only a planner hands out tokens, and a new token ends the last one" {
+  with_server(() => {
+    ann = add_account("Ann", each("couple", "vendor"))
+    expect ann.client.get("/vendors").status() == 200
+    expect ann.client.post("/accounts", `{"name":"Me","role":"planner"}`).status() == 403
+    expect ann.client.post("/accounts/{ann.id}/token", "").status() == 403
+    expect planner().post("/accounts/99/token", "").status() == 404
+    expect add_account("Pat", "planner").client.post("/accounts/{ann.id}/token", "").status() == 201
+    expect ann.client.get("/vendors").status() == 401
+  })
+}
+
+test "every account may list the vendors, and only a planner the rest" {
+  with_server(() => {
+    (barn, _) = (add_account("The Barn", "vendor"), add_account("Ann", "couple"))
+    expect barn.client.get("/vendors").json_at("items") == `[{"id":2,"name":"The Barn"}]`
+    expect barn.client.get("/accounts").status() == 403
+    expect planner().get("/accounts").json_at("items.2") == `{"id":3,"name":"Ann","role":"couple"}`
   })
 }
