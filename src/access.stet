@@ -57,3 +57,19 @@ pub data ListedVendor is Json, Row { id: Int, name: Text }
 pub fn vendors() -> sql.Rows<ListedVendor> {
   Accounts.whole().any_owner_read<ListedVendor>("role = 'vendor'")
 }
+
+// ## Needs
+
+pub type NeedNames {}
+pub data KnownNeed is Json, Row { name: Text }
+
+NeedNames is tables.Unowned {
+  name = "need"
+  Public = KnownNeed
+}
+
+pub fn known_needs() -> sql.Rows<KnownNeed> { NeedNames.readable() }
+
+pub fn all_needs(planner: Planner) -> sql.Writable<NeedNames, sql.Everyone> {
+  NeedNames.whole().for_staff(planner)
+}

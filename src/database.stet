@@ -21,5 +21,15 @@ pub Migrations is db.Schema {
         insert into account (name, role) values ('Planner', 'planner')
         """,
     ),
+    db.step(
+      "create_need",
+      """
+        create table need (name text primary key);
+        insert into need (name) values
+          ('bar'), ('cake'), ('catering'), ('ceremony-site'), ('chairs'), ('flowers'),
+          ('generator'), ('lighting'), ('linens'), ('music'), ('officiant'), ('photography'),
+          ('restrooms'), ('security'), ('tables'), ('tent'), ('transport'), ('venue')
+        """,
+    ),
   ]
 }

@@ -11,9 +11,11 @@ import server/http
 import ./access { Role }
 import ./accounts
 import ./database
+import ./needs
 
 fn add_routes(edit router: http.Router<Text>) {
   accounts.add_routes(edit router)
+  needs.add_routes(edit router)
   router.health("/healthz", () => true)
 }
 

@@ -65,3 +65,18 @@ test "every account may list the vendors, and only a planner the rest" {
     expect planner().get("/accounts").json_at("items.2") == `{"id":3,"name":"Ann","role":"couple"}`
   })
 }
+
+// ## Needs
+
+test "a planner adds to the list of needs, which everyone may read" {
+  with_server(() => {
+    barn = add_account("The Barn", "vendor").client
+    expect barn.post("/needs", `{"name":"arch"}`).status() == 403
+    expect planner().post("/needs", `{"name":"Arch"}`).status() == 400
+    for _ in 0..2 {
+      expect planner().post("/needs", `{"name":"arch"}`).status() == 204
+    }
+
+    expect barn.get("/needs?limit=2").json_at("items") == `[{"name":"arch"},{"name":"bar"}]`
+  })
+}

@@ -1,0 +1,26 @@
+// The planner's list of needs. Packages and weddings may only name these, so that "caterer" can't
+// slip past a rule about "catering".
+import json { Json }
+import server/db { Page, Tx }
+import server/http { SignedIn }
+import server/verbs { Verbs }
+import ./access { KnownNeed, Planner }
+import ./planning/wedding { Need }
+import ./wire { Paging }
+
+pub fn add_routes(edit router: http.Router<Text>) {
+  router.read("GET /needs", list_needs)
+  router.change("POST /needs", add_need)
+}
+
+fn list_needs(_: SignedIn<Text>, paging: Paging) -> Page<KnownNeed> {
+  db.page<KnownNeed>(access.known_needs(), "name", paging.page())
+}
+
+data NewNeed is Json { name: Need }
+
+fn add_need(planner: Planner, edit tx: Tx, new: NewNeed) {
+  tx.execute("""
+    insert into {access.all_needs(planner)} (name) values ({new.name}) on conflict (name) do nothing
+    """)
+}
