@@ -1,12 +1,14 @@
 // Who is calling, and which rows they may reach. A statement can only get a table from one of these
 // functions, so a handler can't forget the rule.
 
+import error
 import json { Json }
 import keys
 import sql { Row }
 import server/auth
-import server/http { Staff }
+import server/http { MaybeStaff, SignedIn, Staff }
 import server/tables
+import server/verbs
 
 // ## Callers
 
@@ -16,6 +18,16 @@ pub Role is Json
 pub Role is Row
 
 pub type Planner = Staff<Text>
+
+pub check Vendor { account: auth.Owner }
+
+pub Vendor is verbs.Caller<Text> {
+  checks = ["vendor"]
+  fn admit(take by: SignedIn<Text>, _given: (), edit _tx: verbs.NoDatabase) -> Vendor {
+    if by.role != Int(Role.vendor) { fail error.forbidden("Only a vendor may do this.") }
+    Vendor { account: by.owner() }
+  }
+}
 
 // The first migration adds this account.
 const first_planner_id: Str = "1"
@@ -72,4 +84,21 @@ pub fn known_needs() -> sql.Rows<KnownNeed> { NeedNames.readable() }
 
 pub fn all_needs(planner: Planner) -> sql.Writable<NeedNames, sql.Everyone> {
   NeedNames.whole().for_staff(planner)
+}
+
+// ## Packages
+
+pub type Packages {}
+
+Packages is tables.OfMember {
+  name = "package"
+  member_column = "vendor_id"
+}
+
+pub fn own_packages(vendor: Vendor) -> sql.Writable<Packages> { Packages.writable(vendor.account) }
+
+// Planners see every package, and a vendor only its own.
+pub fn visible_packages(user: MaybeStaff<Text>) -> sql.Rows<Packages> {
+  if user.staff is some(planner) { return Packages.whole().for_staff(planner).read_only() }
+  Packages.readable(user.caller.owner())
 }

@@ -31,5 +31,15 @@ pub Migrations is db.Schema {
           ('restrooms'), ('security'), ('tables'), ('tent'), ('transport'), ('venue')
         """,
     ),
+    db.step(
+      "create_package",
+      """
+        create table package (
+          id bigserial primary key,
+          vendor_id bigint not null references account,
+          terms jsonb not null);
+        create index package_by_vendor on package (vendor_id, id)
+        """,
+    ),
   ]
 }

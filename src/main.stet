@@ -12,10 +12,12 @@ import ./access { Role }
 import ./accounts
 import ./database
 import ./needs
+import ./packages
 
 fn add_routes(edit router: http.Router<Text>) {
   accounts.add_routes(edit router)
   needs.add_routes(edit router)
+  packages.add_routes(edit router)
   router.health("/healthz", () => true)
 }
 

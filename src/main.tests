@@ -4,6 +4,7 @@ import keys { FakeKeys }
 import server/db { Schema }
 import server/scenarios { TestClient, anonymous, as_user }
 import server/test_db
+import ./planning/samples
 
 with scenarios
 
@@ -30,6 +31,15 @@ fn add_account(name: Str, role: Str) -> Account {
     id,
     client: with_token(name, planner().post("/accounts/{id}/token", "").text_at("token")),
   }
+}
+
+// `conditions` has any other members of the terms, as JSON.
+fn terms(includes: Str, flat_cents: Int, conditions: Str = "") -> Text {
+  json.encode(samples.sample(0, includes, flat_cents, conditions).terms)
+}
+
+fn Account.offer(self, includes: Str, flat_cents: Int, conditions: Str = "") -> Int {
+  @client.post("/packages", terms(includes, flat_cents, conditions)).int_at("id")
 }
 
 // ## Accounts
@@ -78,5 +88,104 @@ test "a planner adds to the list of needs, which everyone may read" {
     }
 
     expect barn.get("/needs?limit=2").json_at("items") == `[{"name":"arch"},{"name":"bar"}]`
+  })
+}
+
+// ## Packages
+
+fn ids_at(client: TestClient, path: Str) -> List<Int> {
+  reply = client.get(path)
+  List.filled_by(Size(reply.int_at("items.size")), at => reply.int_at("items.{at}.id"))
+}
+
+test "a vendor enters a package, changes it and withdraws it" {
+  with_server(() => {
+    barn = add_account("The Barn", "vendor")
+    id = barn.offer("venue tables", 5000, `"availability":{"closed_on":["2027-06-12"]}`)
+    shown = barn.client.get("/packages/{id}")
+    expect shown.text_at("vendor_name") == "The Barn"
+    expect shown.text_at("terms.availability.closed_on.0") == "2027-06-12"
+
+    expect barn.client.put("/packages/{id}", terms("venue", 4000)).status() == 204
+    expect barn.client.get("/packages/{id}").json_at("terms") == terms("venue", 4000)
+
+    expect barn.client.delete("/packages/{id}").status() == 204
+    expect barn.client.get("/packages/{id}").status() == 404
+  })
+}
+
+test "a vendor reaches only its own packages, and a planner reads them all" {
+  with_server(() => {
+    (barn, loft) = (add_account("The Barn", "vendor"), add_account("The Loft", "vendor"))
+    (barn_hire, loft_hire) = (barn.offer("venue tables", 5000), loft.offer("venue", 3000))
+    expect ids_at(loft.client, "/packages") == [loft_hire]
+    expect ids_at(loft.client, "/packages?vendor_id={barn.id}").is_empty()
+    expect loft.client.get("/packages/{barn_hire}").status() == 404
+    expect loft.client.put("/packages/{barn_hire}", terms("venue", 1)).status() == 404
+    expect loft.client.delete("/packages/{barn_hire}").status() == 404
+
+    expect ids_at(planner(), "/packages") == [barn_hire, loft_hire]
+    expect ids_at(planner(), "/packages?includes=tables") == [barn_hire]
+    expect ids_at(planner(), "/packages?vendor_id={loft.id}") == [loft_hire]
+    for other in [planner(), add_account("Ann", "couple").client] {
+      expect other.post("/packages", terms("venue", 1)).status() == 403
+    }
+  })
+}
+
+test "terms may only name needs and vendors that exist" {
+  with_server(() => {
+    (barn, ann) = (add_account("The Barn", "vendor"), add_account("Ann", "couple"))
+    id = barn.offer("venue", 1)
+    expect ann.id == 3
+    for (bad, code) in [
+      (terms("caterer", 1), "unknown_need"),
+      (terms("venue", 1, `"extra_needs":["power"]`), "unknown_need"),
+      (terms("venue", 1, `"required_suppliers":[{"need":"guards"}]`), "unknown_need"),
+      (terms("venue", 1, `"exclusive_suppliers":[{"need":"caterer"}]`), "unknown_need"),
+      (terms("venue", 1, `"outside_fees":[{"need":"dj","fee":{}}]`), "unknown_need"),
+      (
+        terms("venue", 1, `"required_suppliers":[{"need":"bar","vendor_ids":[3]}]`),
+        "unknown_vendor",
+      ),
+      (
+        terms("venue", 1, `"exclusive_suppliers":[{"need":"bar","vendor_ids":[9]}]`),
+        "unknown_vendor",
+      ),
+      (
+        terms("venue", 1, `"outside_fees":[{"need":"bar","vendor_ids":[9],"fee":{}}]`),
+        "unknown_vendor",
+      ),
+    ] {
+      expect barn.client.post("/packages", bad).text_at("code") == code
+      expect barn.client.put("/packages/{id}", bad).text_at("code") == code
+    }
+  })
+}
+
+test "a price has to be whole cents in range, and a misspelled condition is refused" {
+  with_server(() => {
+    barn = add_account("The Barn", "vendor").client
+    for bad in [
+      `{"name":"Hire","includes":["venue"],"price":{"flat_cents":-1}}`,
+      `{"name":"Hire","includes":["venue"],"price":{"flat_cents":10.5}}`,
+      `{"name":"Hire","includes":["venue"],"price":{"flat_cents":1000000001}}`,
+      `{"name":"Hire","includes":["venue"]}`,
+      `{"name":"Hire","includes":[],"price":{}}`,
+      `{"name":"Hire\u0000","includes":["venue"],"price":{}}`,
+      `{"name":"Hire","includes":["venue"],"price":{},"exclusive_supplier":[{"need":"bar"}]}`,
+    ] {
+      expect barn.post("/packages", bad).status() == 400
+    }
+  })
+}
+
+// This runs many times, and loses a different reply from the database each time.
+test "a retry doesn't enter a package twice, even if a reply is lost" {
+  with_server(() => {
+    barn = add_account("The Barn", "vendor").client.with_header("idempotency-key", "k")
+    _ = simulate(only: [:lost_reply], () => barn.post("/packages", terms("venue", 1)))
+    expect barn.post("/packages", terms("venue", 1)).status() == 201
+    expect ids_at(barn, "/packages").size == 1
   })
 }

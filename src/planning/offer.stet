@@ -41,6 +41,16 @@ pub data Terms {
 
 pub Terms is Json { is_saved = true }
 
+pub fn Terms.named_needs(self) -> List<Need> {
+  rules = @required_suppliers + @exclusive_suppliers
+  @includes + @extra_needs + rules.map(rule => rule.need) + @outside_fees.map(rule => rule.need)
+}
+
+pub fn Terms.named_vendors(self) -> List<Int> {
+  rules = @required_suppliers + @exclusive_suppliers
+  rules.flat_map(rule => rule.vendor_ids) + @outside_fees.flat_map(rule => rule.vendor_ids)
+}
+
 pub data Package { id: Int, vendor_id: Int, vendor_name: Text, terms: Terms }
 
 pub fn Package.includes(self, need: Need) -> Bool { @terms.includes.has(need) }

@@ -1,0 +1,90 @@
+// Vendors enter their packages, and keep them up to date.
+import error
+import json { Json }
+import sql { Row }
+import server/db { Page, Tx }
+import server/http { Created, MaybeStaff }
+import server/row
+import server/verbs { Verbs }
+import ./access { Vendor }
+import ./needs
+import ./planning/offer { Terms }
+import ./planning/wedding { Need }
+import ./wire { Added, Paging }
+
+const max_per_vendor = 1000
+
+pub fn add_routes(edit router: http.Router<Text>) {
+  router.change("POST /packages", add_package)
+  router.read("GET /packages", list_packages)
+  router.read("GET /packages/:id", show_package)
+  router.change("PUT /packages/:id", replace_terms)
+  router.change("DELETE /packages/:id", withdraw)
+}
+
+pub data StoredPackage is Json, Row {
+  id: Int,
+  vendor_id: Int,
+  vendor_name: Text,
+  terms: json.AsText<Terms>,
+}
+
+pub fn visible_to(user: MaybeStaff<Text>) -> sql.Rows<StoredPackage> {
+  """
+    select package.id, package.vendor_id, vendor.name as vendor_name, package.terms
+    from {access.visible_packages(user)} join {access.vendors()} vendor on vendor.id = package.vendor_id
+    """
+}
+
+data Filter is http.Query { vendor_id: Int? = none, includes: Need? = none }
+
+fn list_packages(user: MaybeStaff<Text>, filter: Filter, paging: Paging) -> Page<StoredPackage> {
+  var rows = visible_to(user)
+  if filter.vendor_id is some(vendor_id) { rows = rows.where("vendor_id = {vendor_id}") }
+  if filter.includes is some(need) {
+    rows = rows.where("terms -> 'includes' @> to_jsonb({need}::text)")
+  }
+
+  db.page<StoredPackage>(rows, "id", paging.page())
+}
+
+fn show_package(user: MaybeStaff<Text>, id: Int) -> StoredPackage {
+  error.found(db.one<StoredPackage>("select * from {visible_to(user)} visible where id = {id}"))
+}
+
+fn add_package(vendor: Vendor, edit tx: Tx, terms: Terms) -> Created<Added> {
+  check_names(edit tx, terms)
+  own = access.own_packages(vendor)
+  if row.required(tx.one<Int>("select count(*) from {own}")) >= max_per_vendor {
+    fail error.conflict("A vendor may have at most {max_per_vendor} packages.", code: "over_quota")
+  }
+
+  Created(
+    row.required(
+      tx.execute_one<Added>("insert into {own} (terms) values ({json.AsText(terms)}) returning id")
+    )
+  )
+}
+
+// Another vendor's package gets 404, as if it didn't exist.
+fn replace_terms(vendor: Vendor, edit tx: Tx, id: Int, terms: Terms) {
+  check_names(edit tx, terms)
+  tx.must_change(
+    "update {access.own_packages(vendor)} set terms = {json.AsText(terms)} where id = {id}"
+  )
+}
+
+fn withdraw(vendor: Vendor, edit tx: Tx, id: Int) {
+  tx.must_change("delete from {access.own_packages(vendor)} where id = {id}")
+}
+
+// Needs and accounts are never deleted, so what passes here stays true.
+fn check_names(edit tx: Tx, terms: Terms) {
+  needs.check_known(edit tx, terms.named_needs())
+
+  named = terms.named_vendors()
+  known = tx.all<Int>("select id from {access.vendors()} vendor where id = any({named})")
+  if named.first_where(id => not known.has(id)) is some(unknown) {
+    fail error.bad_request("There's no vendor {unknown}.", code: "unknown_vendor")
+  }
+}
