@@ -29,6 +29,30 @@ pub Vendor is verbs.Caller<Text> {
   }
 }
 
+pub check Couple { account: auth.Owner }
+
+pub Couple is verbs.Caller<Text> {
+  checks = ["couple"]
+  fn admit(take by: SignedIn<Text>, _given: (), edit _tx: verbs.NoDatabase) -> Couple {
+    if by.role != Int(Role.couple) { fail error.forbidden("Only a couple may do this.") }
+    Couple { account: by.owner() }
+  }
+}
+
+// Weddings lead to many vendors' prices, so every route that reads one takes this or a Planner.
+pub check CoupleOrPlanner { pub user: MaybeStaff<Text> }
+
+pub CoupleOrPlanner is verbs.Caller<Text> {
+  checks = ["not a vendor"]
+  fn admit(take by: MaybeStaff<Text>, _given: (), edit _tx: verbs.NoDatabase) -> CoupleOrPlanner {
+    if by.staff is none and by.caller.role != Int(Role.couple) {
+      fail error.forbidden("Only a couple or a planner may do this.")
+    }
+
+    CoupleOrPlanner { user: by }
+  }
+}
+
 // The first migration adds this account.
 const first_planner_id: Str = "1"
 
@@ -101,4 +125,21 @@ pub fn own_packages(vendor: Vendor) -> sql.Writable<Packages> { Packages.writabl
 pub fn visible_packages(user: MaybeStaff<Text>) -> sql.Rows<Packages> {
   if user.staff is some(planner) { return Packages.whole().for_staff(planner).read_only() }
   Packages.readable(user.caller.owner())
+}
+
+// ## Weddings
+
+pub type Weddings {}
+
+Weddings is tables.OfMember {
+  name = "wedding"
+  member_column = "couple_id"
+}
+
+pub fn own_weddings(couple: Couple) -> sql.Writable<Weddings> { Weddings.writable(couple.account) }
+
+// Planners see every wedding, and a couple only their own.
+pub fn visible_weddings(reader: CoupleOrPlanner) -> sql.Rows<Weddings> {
+  if reader.user.staff is some(planner) { return Weddings.whole().for_staff(planner).read_only() }
+  Weddings.readable(reader.user.caller.owner())
 }

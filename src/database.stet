@@ -41,5 +41,17 @@ pub Migrations is db.Schema {
         create index package_by_vendor on package (vendor_id, id)
         """,
     ),
+    db.step(
+      "create_wedding",
+      """
+        create table wedding (
+          id bigserial primary key,
+          couple_id bigint not null references account,
+          date date not null,
+          guests integer not null check (guests > 0),
+          needs text[] not null);
+        create index wedding_by_couple on wedding (couple_id, id)
+        """,
+    ),
   ]
 }

@@ -13,11 +13,13 @@ import ./accounts
 import ./database
 import ./needs
 import ./packages
+import ./weddings
 
 fn add_routes(edit router: http.Router<Text>) {
   accounts.add_routes(edit router)
   needs.add_routes(edit router)
   packages.add_routes(edit router)
+  weddings.add_routes(edit router)
   router.health("/healthz", () => true)
 }
 

@@ -1,6 +1,7 @@
 // These tests run the real server beside an empty database, on a simulated network and clock.
 import json
 import keys { FakeKeys }
+import tasks
 import server/db { Schema }
 import server/scenarios { TestClient, anonymous, as_user }
 import server/test_db
@@ -41,6 +42,12 @@ fn terms(includes: Str, flat_cents: Int, conditions: Str = "") -> Text {
 fn Account.offer(self, includes: Str, flat_cents: Int, conditions: Str = "") -> Int {
   @client.post("/packages", terms(includes, flat_cents, conditions)).int_at("id")
 }
+
+fn wedding(needs: Str, guests: Int = 100, date: Str = "2027-06-12") -> Text {
+  json.object().put("date", date).put("guests", guests).put("needs", needs.words().list()).finish()
+}
+
+fn Account.plan(self, needs: Str) -> Int { @client.post("/weddings", wedding(needs)).int_at("id") }
 
 // ## Accounts
 
@@ -187,5 +194,65 @@ test "a retry doesn't enter a package twice, even if a reply is lost" {
     _ = simulate(only: [:lost_reply], () => barn.post("/packages", terms("venue", 1)))
     expect barn.post("/packages", terms("venue", 1)).status() == 201
     expect ids_at(barn, "/packages").size == 1
+  })
+}
+
+// ## Weddings
+
+test "a couple enters a wedding, changes it and deletes it" {
+  with_server(() => {
+    ann = add_account("Ann", "couple")
+    path = "/weddings/{ann.plan("venue tables")}"
+    expect ann.client.get(path).body
+      == `{"id":1,"couple_id":2,"date":"2027-06-12","guests":100,"needs":["venue","tables"]}`
+
+    expect ann.client.put(path, wedding("cake", 80, "2028-02-29")).status() == 204
+    expect ann.client.get(path).body
+      == `{"id":1,"couple_id":2,"date":"2028-02-29","guests":80,"needs":["cake"]}`
+
+    expect ann.client.delete(path).status() == 204
+    expect ann.client.get(path).status() == 404
+  })
+}
+
+test "a wedding needs a real date, some guests and needs that exist" {
+  with_server(() => {
+    ann = add_account("Ann", "couple")
+    path = "/weddings/{ann.plan("venue")}"
+    for bad in [
+      wedding(""),
+      wedding("caterer"),
+      wedding("venue", guests: 0),
+      wedding("venue", guests: 10_001),
+      wedding("venue", date: "2027-02-29"),
+      wedding("venue", date: "0000-01-01"),
+    ] {
+      expect ann.client.post("/weddings", bad).status() == 400
+      expect ann.client.put(path, bad).status() == 400
+    }
+  })
+}
+
+test "a wedding is seen by its couple and the planners, and by nobody else" {
+  with_server(() => {
+    (ann, bo) = (add_account("Ann", "couple"), add_account("Bo", "couple"))
+    (anns, bos) = (ann.plan("venue"), bo.plan("venue"))
+    expect ids_at(bo.client, "/weddings") == [bos] and ids_at(planner(), "/weddings") == [anns, bos]
+    expect bo.client.get("/weddings/{anns}").status() == 404
+    expect bo.client.put("/weddings/{anns}", wedding("cake")).status() == 404
+    expect bo.client.delete("/weddings/{anns}").status() == 404
+
+    barn = add_account("The Barn", "vendor").client
+    expect barn.get("/weddings").status() == 403 and barn.get("/weddings/{anns}").status() == 403
+    expect barn.post("/weddings", wedding("venue")).status() == 403
+  })
+}
+
+test "requests at the same time can't take a couple past their quota" {
+  with_server(() => {
+    ann = add_account("Ann", "couple")
+    for _ in 0..99 { _ = ann.plan("venue") }
+    statuses = tasks.map_index(3, _ => ann.client.post("/weddings", wedding("venue")).status())
+    expect statuses.sorted() == [201, 409, 409]
   })
 }
