@@ -9,6 +9,7 @@ import server/auth
 import server/http { MaybeStaff, SignedIn, Staff }
 import server/tables
 import server/verbs
+import ./planning/offer { Terms }
 
 // ## Callers
 
@@ -112,19 +113,25 @@ pub fn all_needs(planner: Planner) -> sql.Writable<NeedNames, sql.Everyone> {
 
 // ## Packages
 
-pub type Packages {}
+pub data PackageRow is Row { id: Int, vendor_id: Int, terms: json.AsText<Terms> }
 
-Packages is tables.OfMember {
+PackageRow is tables.OfMember {
   name = "package"
   member_column = "vendor_id"
 }
 
-pub fn own_packages(vendor: Vendor) -> sql.Writable<Packages> { Packages.writable(vendor.account) }
+pub fn own_packages(vendor: Vendor) -> sql.Writable<PackageRow> {
+  PackageRow.writable(vendor.account)
+}
+
+pub fn all_packages(planner: Planner) -> sql.Rows<PackageRow> {
+  PackageRow.whole().for_staff(planner).read_only()
+}
 
 // Planners see every package, and a vendor only its own.
-pub fn visible_packages(user: MaybeStaff<Text>) -> sql.Rows<Packages> {
-  if user.staff is some(planner) { return Packages.whole().for_staff(planner).read_only() }
-  Packages.readable(user.caller.owner())
+pub fn visible_packages(user: MaybeStaff<Text>) -> sql.Rows<PackageRow> {
+  if user.staff is some(planner) { return all_packages(planner) }
+  PackageRow.readable(user.caller.owner())
 }
 
 // ## Weddings
@@ -138,8 +145,43 @@ Weddings is tables.OfMember {
 
 pub fn own_weddings(couple: Couple) -> sql.Writable<Weddings> { Weddings.writable(couple.account) }
 
+pub fn all_weddings(planner: Planner) -> sql.Rows<Weddings> {
+  Weddings.whole().for_staff(planner).read_only()
+}
+
 // Planners see every wedding, and a couple only their own.
 pub fn visible_weddings(reader: CoupleOrPlanner) -> sql.Rows<Weddings> {
-  if reader.user.staff is some(planner) { return Weddings.whole().for_staff(planner).read_only() }
+  if reader.user.staff is some(planner) { return all_weddings(planner) }
   Weddings.readable(reader.user.caller.owner())
+}
+
+// ## Shortlists
+
+pub type ShortlistEntries {}
+
+ShortlistEntries is tables.OfParent {
+  Parent = Weddings
+  name = "shortlist_entry"
+  parent_column = "wedding_id"
+  may_cross = ["package_id"]
+}
+
+// An entry is a couple's and its package is a vendor's. Only a planner may join the two.
+pub fn shortlist_to_edit(planner: Planner, wedding_id: Int) -> sql.Writable<ShortlistEntries> {
+  tables.any_owner_references<ShortlistEntries>()
+  weddings = Weddings.whole().for_staff(planner)
+  ShortlistEntries.under(weddings.as_parents()).writable().under_parent(wedding_id)
+}
+
+// The only way for anyone but a planner to read a package that isn't their own.
+pub fn shortlisted_packages(reader: CoupleOrPlanner, wedding_id: Int) -> sql.Rows<PackageRow> {
+  weddings = match reader.user.staff {
+    some(planner) => Weddings.whole().for_staff(planner).as_parents()
+    none => Weddings.writable(reader.user.caller.owner()).as_parents()
+  }
+
+  entries = ShortlistEntries.under(weddings).readable()
+  PackageRow.whole().any_owner_read<PackageRow>(
+    "id in (select entry.package_id from {entries} entry where entry.wedding_id = {wedding_id})"
+  )
 }

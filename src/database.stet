@@ -53,5 +53,15 @@ pub Migrations is db.Schema {
         create index wedding_by_couple on wedding (couple_id, id)
         """,
     ),
+    db.step(
+      "create_shortlist_entry",
+      """
+        create table shortlist_entry (
+          wedding_id bigint not null references wedding on delete cascade,
+          package_id bigint not null references package on delete cascade,
+          primary key (wedding_id, package_id));
+        create index shortlist_entry_by_package on shortlist_entry (package_id)
+        """,
+    ),
   ]
 }

@@ -13,6 +13,7 @@ import ./accounts
 import ./database
 import ./needs
 import ./packages
+import ./shortlists
 import ./weddings
 
 fn add_routes(edit router: http.Router<Text>) {
@@ -20,6 +21,7 @@ fn add_routes(edit router: http.Router<Text>) {
   needs.add_routes(edit router)
   packages.add_routes(edit router)
   weddings.add_routes(edit router)
+  shortlists.add_routes(edit router)
   router.health("/healthz", () => true)
 }
 

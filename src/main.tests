@@ -49,6 +49,11 @@ fn wedding(needs: Str, guests: Int = 100, date: Str = "2027-06-12") -> Text {
 
 fn Account.plan(self, needs: Str) -> Int { @client.post("/weddings", wedding(needs)).int_at("id") }
 
+fn set_shortlist(wedding_id: Int, package_ids: [Int], by: TestClient = planner()) -> Int {
+  by.put("/weddings/{wedding_id}/shortlist", json.object().put("package_ids", package_ids).finish())
+    .status()
+}
+
 // ## Accounts
 
 test "a planner adds an account, which needs a name and a role" {
@@ -100,9 +105,9 @@ test "a planner adds to the list of needs, which everyone may read" {
 
 // ## Packages
 
-fn ids_at(client: TestClient, path: Str) -> List<Int> {
+fn ids_at(client: TestClient, path: Str, list: Str = "items") -> List<Int> {
   reply = client.get(path)
-  List.filled_by(Size(reply.int_at("items.size")), at => reply.int_at("items.{at}.id"))
+  List.filled_by(Size(reply.int_at("{list}.size")), at => reply.int_at("{list}.{at}.id"))
 }
 
 test "a vendor enters a package, changes it and withdraws it" {
@@ -254,5 +259,57 @@ test "requests at the same time can't take a couple past their quota" {
     for _ in 0..99 { _ = ann.plan("venue") }
     statuses = tasks.map_index(3, _ => ann.client.post("/weddings", wedding("venue")).status())
     expect statuses.sorted() == [201, 409, 409]
+  })
+}
+
+// ## Shortlists
+
+fn shortlisted(client: TestClient, wedding_id: Int) -> List<Int> {
+  ids_at(client, "/weddings/{wedding_id}/shortlist", list: "packages")
+}
+
+test "a planner replaces one wedding's shortlist, which only its couple sees" {
+  with_server(() => {
+    (ann, bo) = (add_account("Ann", "couple"), add_account("Bo", "couple"))
+    barn = add_account("The Barn", "vendor")
+    (hire, bar) = (barn.offer("venue", 5000), barn.offer("bar", 900))
+    (anns, anns_other, bos) = (ann.plan("venue"), ann.plan("bar"), bo.plan("venue"))
+    expect set_shortlist(anns, [bar, hire]) == 204 and set_shortlist(bos, [bar]) == 204
+    expect shortlisted(ann.client, anns) == [hire, bar]
+    expect shortlisted(ann.client, anns_other).is_empty()
+
+    expect set_shortlist(anns, []) == 204 and shortlisted(ann.client, anns).is_empty()
+    expect shortlisted(planner(), bos) == [bar]
+
+    expect ann.client.get("/weddings/{bos}/shortlist").status() == 404
+    expect barn.client.get("/weddings/{bos}/shortlist").status() == 403
+    for other in [ann, barn] { expect set_shortlist(anns, [hire], by: other.client) == 403 }
+  })
+}
+
+test "a refused shortlist leaves the last one, and a withdrawn package leaves it" {
+  with_server(() => {
+    barn = add_account("The Barn", "vendor")
+    (hire, bar) = (barn.offer("venue", 5000), barn.offer("bar", 900))
+    ann = add_account("Ann", "couple")
+    id = ann.plan("venue")
+    expect set_shortlist(id, [hire, bar]) == 204
+    expect set_shortlist(id, [hire, 99]) == 400 and set_shortlist(id, [hire, hire]) == 400
+    expect set_shortlist(99, []) == 404
+    expect shortlisted(planner(), id) == [hire, bar]
+
+    expect barn.client.delete("/packages/{hire}").status() == 204
+    expect shortlisted(planner(), id) == [bar]
+    expect ann.client.delete("/weddings/{id}").status() == 204
+  })
+}
+
+test "two shortlists that are saved at the same time aren't mixed" {
+  with_server(() => {
+    barn = add_account("The Barn", "vendor")
+    lists = List.filled_by(2, _ => [barn.offer("venue", 1), barn.offer("bar", 1)][..].sorted())
+    id = add_account("Ann", "couple").plan("venue")
+    expect tasks.map_index(2, at => set_shortlist(id, lists[at])) == [204, 204]
+    expect lists.has(shortlisted(planner(), id))
   })
 }

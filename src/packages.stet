@@ -6,7 +6,7 @@ import server/db { Page, Tx }
 import server/http { Created, MaybeStaff }
 import server/row
 import server/verbs { Verbs }
-import ./access { Vendor }
+import ./access { PackageRow, Vendor }
 import ./needs
 import ./planning/offer { Terms }
 import ./planning/wedding { Need }
@@ -29,11 +29,15 @@ pub data StoredPackage is Json, Row {
   terms: json.AsText<Terms>,
 }
 
-pub fn visible_to(user: MaybeStaff<Text>) -> sql.Rows<StoredPackage> {
+pub fn with_vendor_names(rows: sql.Rows<PackageRow>) -> sql.Rows<StoredPackage> {
   """
     select package.id, package.vendor_id, vendor.name as vendor_name, package.terms
-    from {access.visible_packages(user)} join {access.vendors()} vendor on vendor.id = package.vendor_id
+    from {rows} package join {access.vendors()} vendor on vendor.id = package.vendor_id
     """
+}
+
+fn visible_to(user: MaybeStaff<Text>) -> sql.Rows<StoredPackage> {
+  with_vendor_names(access.visible_packages(user))
 }
 
 data Filter is http.Query { vendor_id: Int? = none, includes: Need? = none }
