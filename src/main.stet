@@ -10,6 +10,7 @@ import server/db { Db }
 import server/http
 import ./access { Role }
 import ./accounts
+import ./combinations
 import ./database
 import ./needs
 import ./packages
@@ -22,6 +23,7 @@ fn add_routes(edit router: http.Router<Text>) {
   packages.add_routes(edit router)
   weddings.add_routes(edit router)
   shortlists.add_routes(edit router)
+  combinations.add_routes(edit router)
   router.health("/healthz", () => true)
 }
 

@@ -3,7 +3,7 @@ import json
 import keys { FakeKeys }
 import tasks
 import server/db { Schema }
-import server/scenarios { TestClient, anonymous, as_user }
+import server/scenarios { Reply, TestClient, anonymous, as_user, kill, start }
 import server/test_db
 import ./planning/samples
 
@@ -311,5 +311,123 @@ test "two shortlists that are saved at the same time aren't mixed" {
     id = add_account("Ann", "couple").plan("venue")
     expect tasks.map_index(2, at => set_shortlist(id, lists[at])) == [204, 204]
     expect lists.has(shortlisted(planner(), id))
+  })
+}
+
+// ## Combinations
+
+// The Barn includes tables and insists on Feast. The Meadow looks cheaper, but includes nothing,
+// has no power and charges for any caterer.
+data Market { ann: Account, path: Text, barn: Account, meadow: Account }
+
+fn set_up_market() -> Market {
+  (feast, truck) = (add_account("Feast", "vendor"), add_account("Taco Truck", "vendor"))
+  (barn, meadow) = (add_account("The Barn", "vendor"), add_account("The Meadow", "vendor"))
+  (rentals, ann) = (add_account("Rentals", "vendor"), add_account("Ann", "couple"))
+  expect feast.id == 2
+
+  dinner = `{"name":"Dinner","includes":["catering"],"price":{"per_guest_cents":6500}}`
+  shortlist = [
+    barn.offer("venue tables", 500_000, barn_rules),
+    meadow.offer(
+      "venue",
+      300_000,
+      `"extra_needs":["generator"],"outside_fees":[{"need":"catering","fee":{"flat_cents":50000}}]`,
+    ),
+    feast.client.post("/packages", dinner).int_at("id"),
+    truck.offer("catering", 400_000, `"minimum_spend_cents":550000`),
+    rentals.offer("tables", 180_000),
+    rentals.offer("generator", 90_000),
+  ]
+  id = ann.plan("venue tables catering")
+  expect set_shortlist(id, shortlist) == 204
+  Market { ann, path: "/weddings/{id}", barn, meadow }
+}
+
+const barn_rules: Str =
+  `"exclusive_suppliers":[{"need":"catering","vendor_ids":[2]}],"availability":{"max_guests":120}`
+
+fn Market.search(self, query: Str = "") -> Reply { @ann.client.get("{@path}/combinations{query}") }
+
+fn totals(reply: Reply) -> List<Int> {
+  List.filled_by(
+    Size(reply.int_at("combinations.size")),
+    at => reply.int_at("combinations.{at}.total_cents"),
+  )
+}
+
+test "the venue that looks dearer is cheaper, once everything is counted" {
+  with_server(() => {
+    market = set_up_market()
+    found = market.search()
+    expect totals(found) == [1_150_000, 1_170_000, 1_270_000]
+    expect found.text_at("combinations.0.packages.0.vendor_name") == "The Barn"
+    expect found.text_at("combinations.0.packages.1.name") == "Dinner"
+    expect found.json_at("combinations.1.extra_needs")
+      == `[{"need":"generator","created_by":2,"covered_by":[6]}]`
+    expect found.json_at("combinations.1.charges")
+      == "["
+        + [
+          `{"kind":"flat_price","vendor_id":5,"package_id":2,"cents":300000}`,
+          `{"kind":"flat_price","vendor_id":3,"package_id":4,"cents":400000}`,
+          `{"kind":"flat_price","vendor_id":6,"package_id":5,"cents":180000}`,
+          `{"kind":"flat_price","vendor_id":6,"package_id":6,"cents":90000}`,
+          `{"kind":"minimum_spend_top_up","vendor_id":3,"package_id":4,"cents":150000}`,
+          `{"kind":"outside_fee","vendor_id":5,"package_id":2,"cents":50000,"outside_vendor_id":3,"need":"catering"}`,
+        ].join(",")
+        + "]"
+
+    expect totals(market.search("?limit=1")) == [1_150_000]
+    for bad in ["0", "51"] { expect market.search("?limit={bad}").status() == 400 }
+  })
+}
+
+test "results follow a change to the wedding or to a package" {
+  with_server(() => {
+    market = set_up_market()
+    expect market.ann.client.put(market.path, wedding("venue tables catering", 121)).status() == 204
+    expect totals(market.search()) == [1_170_000, 1_406_500]
+    expect market.search().json_at("left_out") == `[{"package_id":1,"reason":"too_many_guests"}]`
+
+    expect market.barn.client.put("/packages/1", terms("venue tables catering", 7)).status() == 204
+    expect totals(market.search())[0] == 7
+  })
+}
+
+test "when nothing is complete, the gaps say why" {
+  with_server(() => {
+    market = set_up_market()
+    expect market.ann.client.put(market.path, wedding("venue cake")).status() == 204
+    expect set_shortlist(1, [2, 3]) == 204
+    expect market.search().body
+      == `{"combinations":[],"left_out":[],"gaps":[{"need":"cake"},{"need":"generator","created_by":2}]}`
+  })
+}
+
+test "only the couple and the planners see a wedding's combinations" {
+  with_server(() => {
+    market = set_up_market()
+    path = "{market.path}/combinations"
+    expect planner().get(path).body == market.search().body
+    expect market.meadow.client.get(path).status() == 403
+    expect add_account("Bo", "couple").client.get(path).status() == 404
+    expect anonymous().get(path).status() == 401
+  })
+}
+
+test "a search sees a package's old terms or its new ones, and the results outlast a restart" {
+  with_server(() => {
+    market = set_up_market()
+    replies = tasks.map_index(3, at => {
+      if at != 1 { return market.search("?limit=1") }
+      market.barn.client.put("/packages/1", terms("venue tables", 100_000))
+    })
+
+    expect replies[1].status() == 204
+    for at in [0, 2] { expect totals(replies[at]) is [1_150_000] | [650_000] }
+
+    kill()
+    start([])
+    expect totals(market.search("?limit=1")) == [650_000]
   })
 }

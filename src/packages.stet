@@ -8,7 +8,7 @@ import server/row
 import server/verbs { Verbs }
 import ./access { PackageRow, Vendor }
 import ./needs
-import ./planning/offer { Terms }
+import ./planning/offer { Package, Terms }
 import ./planning/wedding { Need }
 import ./wire { Added, Paging }
 
@@ -27,6 +27,10 @@ pub data StoredPackage is Json, Row {
   vendor_id: Int,
   vendor_name: Text,
   terms: json.AsText<Terms>,
+}
+
+pub fn StoredPackage.package(self) -> Package {
+  Package { id: @id, vendor_id: @vendor_id, vendor_name: @vendor_name, terms: @terms.value }
 }
 
 pub fn with_vendor_names(rows: sql.Rows<PackageRow>) -> sql.Rows<StoredPackage> {

@@ -1,0 +1,52 @@
+// The cheapest complete combinations for a wedding. They're worked out for each request, so they
+// always follow the vendors' current terms.
+import cores
+import error
+import tasks
+import server/db
+import server/http
+import server/slots
+import server/verbs { Verbs }
+import ./access { CoupleOrPlanner }
+import ./planning/offer { Package }
+import ./planning/report { Report }
+import ./planning/search { Count }
+import ./planning/wedding { Wedding }
+import ./shortlists
+import ./weddings
+
+// A shortlist can be contrived so that searching it takes years. These keep one from holding up
+// other callers.
+const max_search_time = 5s
+const searches_at_once = slots.Limit { name: "searches", max_per_key: 4 }
+
+pub fn add_routes(edit router: http.Router<Text>) {
+  router.read("GET /weddings/:id/combinations", list_combinations)
+}
+
+data Wanted is http.Query { limit: Count = 5 }
+
+fn list_combinations(reader: CoupleOrPlanner, id: Int, wanted: Wanted) -> Report {
+  slots.try_run(searches_at_once, reader.user.caller.id, () => {
+    // The snapshot ends before the search begins, so that it doesn't hold a connection.
+    (stored, shortlist) = db.snapshot(tx => {
+      (weddings.show_wedding(reader, edit tx, id), shortlists.packages_on(reader, edit tx, id))
+    })
+
+    report_in_time(stored.wedding.value, shortlist.map(listed => listed.package()), wanted.limit)
+  }) else fail error.new(429, "Wait for your other searches to finish.", code: "too_many_searches")
+}
+
+// The best so far is never sent, since the couple would take it for the cheapest.
+fn report_in_time(wedding: Wedding, shortlist: [Package], count: Count) -> Report {
+  tasks.limit_waits(max_search_time, () => {
+    cores.compute(() => Report.of(wedding, shortlist, count)) else {
+      if not tasks.is_canceled() { fail error.unavailable("too many searches are waiting") }
+      fail error.new(
+        422,
+        "The search ran out of time. Try a shorter shortlist.",
+        code: "search_too_long",
+      )
+    }
+  })
+}
