@@ -30,7 +30,12 @@ pub data StoredPackage is Json, Row {
 }
 
 pub fn StoredPackage.package(self) -> Package {
-  Package { id: @id, vendor_id: @vendor_id, vendor_name: @vendor_name, terms: @terms.value }
+  Package {
+    id: @id,
+    vendor_id: @vendor_id,
+    vendor_name: @vendor_name,
+    terms: Frozen.of(@terms.value),
+  }
 }
 
 pub fn with_vendor_names(rows: sql.Rows<PackageRow>) -> sql.Rows<StoredPackage> {

@@ -18,7 +18,11 @@ fn with_fee(id: Int, fee: Str) -> Package {
 
 test "a price has a flat part and a part for each guest" {
   var dinner = sample(10, "catering")
-  dinner.terms.price = Price { flat_cents: 25_000, per_guest_cents: 8_333 }
+  dinner.terms.edit_value(terms => terms.price = Price {
+    flat_cents: 25_000,
+    per_guest_cents: 8_333,
+  })
+
   expect items([dinner]) == [(:flat_price, 10, 25_000), (:per_guest_price, 10, 833_300)]
   expect total([dinner]) == 858_300
 }

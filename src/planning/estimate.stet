@@ -32,7 +32,7 @@ pub fn Rates.of(packages: [Package], guests: Guests) -> Rates {
     price = package.terms.price.cents_for(guests)
     rates.push(Rate { vendor, price, minimum: package.terms.minimum_spend_cents })
     for earlier in 0..at {
-      cents = bill.outside_fees([packages[earlier], package], guests).sum(fee => fee.cents)
+      cents = bill.outside_fees([packages[earlier], copy package], guests).sum(fee => fee.cents)
       if cents == 0 { continue }
       rates[at].fees_with.push((earlier, cents))
       rates[earlier].fees_with.push((at, cents))

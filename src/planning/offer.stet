@@ -51,7 +51,8 @@ pub fn Terms.named_vendors(self) -> List<Int> {
   rules.flat_map(rule => rule.vendor_ids) + @outside_fees.flat_map(rule => rule.vendor_ids)
 }
 
-pub data Package { id: Int, vendor_id: Int, vendor_name: Text, terms: Terms }
+// The terms are shared, since the search copies packages at each step.
+pub data Package { id: Int, vendor_id: Int, vendor_name: Text, terms: Frozen<Terms> }
 
 pub fn Package.includes(self, need: Need) -> Bool { @terms.includes.has(need) }
 

@@ -19,5 +19,5 @@ pub fn sample(id: Int, includes: Str, flat_cents: Int = 0, conditions: Str = "")
     copy conditions,
   ]
   terms = json.decode_strict<Terms>("\{{members.filter(member => member != "").join(",")}}")
-  Package { id, vendor_id: id / 10, vendor_name: "Vendor {id / 10}", terms }
+  Package { id, vendor_id: id / 10, vendor_name: "Vendor {id / 10}", terms: Frozen.of(terms) }
 }

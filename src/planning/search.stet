@@ -32,6 +32,7 @@ data Found { chosen: List<Size>, total_cents: Int }
 
 type Search { guests: Guests, count: Count, rates: Rates, best: List<Found> = [] }
 
+// allow(may-not-terminate): each call closes a package, so it goes no deeper than the shortlist is long.
 fn Search.explore(edit self, problem: Problem, take branch: Branch) {
   if branch.has_spare_package(problem) { return }
 

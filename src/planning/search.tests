@@ -98,7 +98,7 @@ fn any_package(edit rng: Rng, id: Int) -> Package {
     outside_fees: up_to(edit rng, 3, any_fee),
   }
 
-  Package { id, vendor_id: any_vendor(edit rng), vendor_name: "Vendor", terms }
+  Package { id, vendor_id: any_vendor(edit rng), vendor_name: "Vendor", terms: Frozen.of(terms) }
 }
 
 test "the search finds what trying every subset finds" {
@@ -145,9 +145,8 @@ test "the one cheapest combination is found among 200 overlapping packages" {
   var shortlist = List.filled_by(195, at => {
     trades = Set.of(up_to(edit rng, 2, same => same.below(20)) + [at % 20]).keys()
     cents = trades.size * 1000 + 1 + rng.below(400)
-    var package = sample(at * 10, trades.map(trade).join(" "), cents)
-    package.terms.minimum_spend_cents = rng.below(2) * (cents + rng.below(300))
-    package
+    minimum = rng.below(2) * (cents + rng.below(300))
+    sample(at * 10, trades.map(trade).join(" "), cents, `"minimum_spend_cents":` + "{minimum}")
   })
 
   bundles = List.filled_by(5, at => {
