@@ -86,7 +86,7 @@ fn Rates.rooms(self, chosen: [Size]) -> List<Room> {
 // ## Shares
 
 // `siblings` are the other open packages of the suppliers' vendors.
-data Share { suppliers: List<Size>, siblings: List<Size>, cents: Int = 0 }
+data Share { suppliers: List<Size>, siblings: List<Size>, is_venue: Bool, cents: Int = 0 }
 
 fn Share.of(problem: Problem, rates: Rates, branch: Branch, demand: Size) -> Share {
   suppliers = branch.open_suppliers(problem, demand)
@@ -101,7 +101,7 @@ fn Share.of(problem: Problem, rates: Rates, branch: Branch, demand: Size) -> Sha
     }
   }
 
-  Share { suppliers, siblings }
+  Share { suppliers, siblings, is_venue: problem.demands[demand].is_venue }
 }
 
 // Takes one part in `parts` of the room that's left.
@@ -142,8 +142,9 @@ pub fn Estimate.of(problem: Problem, rates: Rates, branch: Branch) -> Estimate? 
     for edit share in shares { share.grow(edit rooms, parts) }
   }
 
-  // Forced choices go first, and then the dearest.
-  next = shares.max_by(share => (share.suppliers.size == 1, share.cents))
+  // Forced choices go first, then the venue, whose fees and rules bear on all the rest, and then
+  // the dearest.
+  next = shares.max_by(share => (share.suppliers.size == 1, share.is_venue, share.cents))
     else panic("there's an unmet demand")
   Estimate {
     least_cents: shares.sum(share => share.cents),

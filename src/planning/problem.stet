@@ -8,6 +8,7 @@ import ./wedding { Need, Wedding, venue }
 pub data Demand {
   suppliers: List<Size>,
   is_met_by: List<Bool>,
+  is_venue: Bool = false,
   is_wanted: Bool = false,
   creators: List<Size> = [],
 }
@@ -50,7 +51,8 @@ pub fn Problem.of(wedding: Wedding, shortlist: [Package]) -> Problem {
     for demand in created { demands[demand].creators.push(package) }
   }
 
-  for at, demand in demands {
+  for at, edit demand in demands {
+    demand.is_venue = demand.suppliers.all(supplier => packages[supplier].includes(venue))
     for supplier in demand.suppliers { met_by[supplier].push(at) }
   }
 
