@@ -14,6 +14,7 @@ import ./planning/search { Count }
 import ./planning/wedding { Wedding }
 import ./shortlists
 import ./weddings
+import ./wire
 
 // A shortlist can be contrived so that searching it takes years. These keep one from holding up
 // other callers.
@@ -21,7 +22,10 @@ const max_search_time = 5s
 const searches_at_once = slots.Limit { name: "searches", max_per_key: 4 }
 
 pub fn add_routes(edit router: http.Router<Text>) {
-  router.read("GET /weddings/:id/combinations", list_combinations)
+  router.with(
+    wire.many_packages,
+    group => group.read("GET /weddings/:id/combinations", list_combinations),
+  )
 }
 
 data Wanted is http.Query { limit: Count = 5 }

@@ -16,7 +16,7 @@ const max_per_vendor = 1000
 
 pub fn add_routes(edit router: http.Router<Text>) {
   router.change("POST /packages", add_package)
-  router.read("GET /packages", list_packages)
+  router.with(wire.many_packages, group => group.read("GET /packages", list_packages))
   router.read("GET /packages/:id", show_package)
   router.change("PUT /packages/:id", replace_terms)
   router.change("DELETE /packages/:id", withdraw)

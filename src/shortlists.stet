@@ -8,10 +8,14 @@ import server/verbs { Verbs }
 import ./access { CoupleOrPlanner, Planner }
 import ./packages { StoredPackage }
 import ./weddings
+import ./wire
 
 pub fn add_routes(edit router: http.Router<Text>) {
   router.change("PUT /weddings/:id/shortlist", replace_shortlist)
-  router.query("GET /weddings/:id/shortlist", show_shortlist)
+  router.with(
+    wire.many_packages,
+    group => group.query("GET /weddings/:id/shortlist", show_shortlist),
+  )
 }
 
 type PackageIds = Set<Int> where it.size <= 200, "may have at most 200 packages"

@@ -1,0 +1,116 @@
+#!/usr/bin/env python3
+"""Sends the built program the largest and the hardest shortlists that its limits allow."""
+import concurrent.futures
+import datetime
+import random
+import sys
+import time
+
+sys.dont_write_bytecode = True
+import service
+
+MOST_CENTS, MOST_GUESTS = 1_000_000_000, 10_000
+NEEDS = [f"need-{n:02}-".ljust(40, "x") for n in range(100)]
+
+
+def plan(needs, terms, guests=100):
+    """Enters a wedding, and shortlists a package from each vendor. Returns the wedding's path."""
+    ids = [vendor.ok("POST", "/packages", each)["id"] for vendor, each in zip(vendors, terms)]
+    wedding = {"date": "2027-06-12", "guests": guests, "needs": needs}
+    path = f"/weddings/{couple.ok('POST', '/weddings', wedding)['id']}"
+    planner.ok("PUT", f"{path}/shortlist", {"package_ids": ids})
+    assert planner.call("PUT", f"{path}/shortlist", {"package_ids": ids + [0]})[0] == 400
+    return path
+
+
+def search(name, path):
+    began = time.monotonic()
+    found = couple.ok("GET", f"{path}/combinations?limit=50")["combinations"]
+    print(f"{name}: {time.monotonic() - began:.2f} s")
+    totals = [each["total_cents"] for each in found]
+    assert len(totals) == 50 and totals == sorted(totals)
+    assert totals == [sum(charge["cents"] for charge in each["charges"]) for each in found]
+    return found
+
+
+def a_busy_market():
+    """Twenty needs, with bundles, minimum spends, fees and needs that packages create."""
+    rng, needs = random.Random(1), ["venue"] + NEEDS[:21]
+
+    def terms(at):
+        includes = {needs[at % 22], *rng.sample(needs[1:], rng.choice([0, 0, 1, 2]))}
+        cents = len(includes) * rng.randrange(80_000, 120_000)
+        fees = [{"need": need, "fee": {"flat_cents": 20_000}} for need in rng.sample(needs, 3)]
+        return {
+            "name": f"Package {at}",
+            "includes": sorted(includes),
+            "price": {"flat_cents": cents},
+            "minimum_spend_cents": rng.choice([0, 0, cents * 5 // 4]),
+            "extra_needs": rng.sample(needs[20:], rng.choice([0, 0, 0, 1])),
+            "outside_fees": fees if "venue" in includes else [],
+        }
+
+    found = search("a busy market", plan(needs[:20], map(terms, range(200))))
+    for each in found:
+        covered = {need for package in each["packages"] for need in package["includes"]}
+        assert covered >= {*needs[:20], *(extra["need"] for extra in each["extra_needs"])}
+
+
+def every_field_at_its_limit():
+    first = datetime.date(2030, 1, 1)
+    approved = [vendor.id for vendor in vendors[:100]]
+    dearest = {"flat_cents": MOST_CENTS, "per_guest_cents": MOST_CENTS}
+    rules = [{"need": need, "vendor_ids": approved} for need in NEEDS[:20]]
+    terms = {
+        "name": "\N{WEDDING}" * 200,
+        "includes": NEEDS,
+        "price": dearest,
+        "availability": {"closed_on": [str(first + datetime.timedelta(n)) for n in range(2000)]},
+        "minimum_spend_cents": MOST_CENTS,
+        "extra_needs": NEEDS,
+        "required_suppliers": rules,
+        "exclusive_suppliers": rules,
+        "outside_fees": [{**rule, "fee": dearest} for rule in rules],
+    }
+    path = plan(NEEDS, [terms] * 200, MOST_GUESTS)
+    assert len(couple.ok("GET", f"{path}/shortlist")["packages"]) == 200
+    assert len(planner.ok("GET", f"/packages?includes={NEEDS[99]}")["items"]) == 100
+    found = search("every field at its limit", path)
+    assert found[49]["total_cents"] == MOST_CENTS * (1 + MOST_GUESTS)
+
+
+def a_hundred_packages_in_each_combination():
+    terms = [
+        {"name": "One", "includes": [NEEDS[at % 100]], "price": {"flat_cents": 100 + at // 100}}
+        for at in range(200)
+    ]
+    found = search("a hundred packages in each", plan(NEEDS, terms))
+    assert [each["total_cents"] for each in found] == [10_000] + [10_001] * 49
+
+
+def a_search_that_cannot_finish():
+    """It's refused, and meanwhile the server answers others."""
+    rng = random.Random(2)
+    terms = [
+        {"name": "Bundle", "includes": rng.sample(NEEDS, 10), "price": {"flat_cents": 100}}
+        for _ in range(200)
+    ]
+    path = plan(NEEDS, terms)
+    with concurrent.futures.ThreadPoolExecutor(5) as pool:
+        searches = [pool.submit(couple.call, "GET", f"{path}/combinations") for _ in range(5)]
+        next(concurrent.futures.as_completed(searches))
+        vendors[0].ok("GET", "/needs")
+        assert sum(search.done() for search in searches) == 1
+    replies = sorted((status, reply.get("code")) for status, reply in (s.result() for s in searches))
+    assert replies == [(422, "search_too_long")] * 4 + [(429, "too_many_searches")], replies
+
+
+with service.running() as planner:
+    for need in NEEDS:
+        planner.ok("POST", "/needs", {"name": need})
+    vendors = [planner.add_account(f"Vendor {n}", "vendor") for n in range(200)]
+    couple = planner.add_account("Ann and Bo", "couple")
+    a_search_that_cannot_finish()
+    a_busy_market()
+    a_hundred_packages_in_each_combination()
+    every_field_at_its_limit()
