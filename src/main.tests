@@ -183,6 +183,7 @@ test "a price has to be whole cents in range, and a misspelled condition is refu
       `{"name":"Hire","includes":["venue"],"price":{"flat_cents":10.5}}`,
       `{"name":"Hire","includes":["venue"],"price":{"flat_cents":1000000001}}`,
       `{"name":"Hire","includes":["venue"]}`,
+      `{"name":"Hire","includes":["bar","bar"],"price":{}}`,
       `{"name":"Hire","includes":[],"price":{}}`,
       `{"name":"Hire\u0000","includes":["venue"],"price":{}}`,
       `{"name":"Hire","includes":["venue"],"price":{},"exclusive_supplier":[{"need":"bar"}]}`,

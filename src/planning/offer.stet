@@ -12,6 +12,8 @@ pub data Price { flat_cents: Cents = 0, per_guest_cents: Cents = 0 }
 
 pub fn Price.cents_for(self, guests: Guests) -> Int { @flat_cents + @per_guest_cents * guests }
 
+pub type Inclusions = Set<Need> where 1 <= it.size <= 100, "must have 1 to 100 needs"
+
 pub type VendorIds = List<Int> where it.size <= 100, "may have at most 100 vendors"
 
 // The vendors that a package approves of for one need. Its own vendor needn't be listed.
@@ -25,7 +27,7 @@ pub type OutsideFees = List<OutsideFee> where it.size <= 20, "may have at most 2
 
 pub data Terms {
   name: Name,
-  includes: Needs,
+  includes: Inclusions,
   price: Price,
   availability: Availability = Availability {},
   // The least that the vendor has to be paid, for all of its packages in a combination together.
@@ -37,13 +39,16 @@ pub data Terms {
   // Nobody else may supply these needs, though the wedding may do without them.
   exclusive_suppliers: SupplierRules = [],
   outside_fees: OutsideFees = [],
-} where not includes.is_empty(), "must include at least one need"
+}
 
 pub Terms is Json { is_saved = true }
 
 pub fn Terms.named_needs(self) -> List<Need> {
   rules = @required_suppliers + @exclusive_suppliers
-  @includes + @extra_needs + rules.map(rule => rule.need) + @outside_fees.map(rule => rule.need)
+  @includes.keys()
+    + @extra_needs
+    + rules.map(rule => rule.need)
+    + @outside_fees.map(rule => rule.need)
 }
 
 pub fn Terms.named_vendors(self) -> List<Int> {

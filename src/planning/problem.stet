@@ -31,7 +31,7 @@ pub fn Problem.of(wedding: Wedding, shortlist: [Package]) -> Problem {
 
   var suppliers_of = Map<Need, List<Size>>()
   for at, package in packages {
-    for need in package.terms.includes { suppliers_of.get_or_insert(need, []).push_unique(at) }
+    for need in package.terms.includes { suppliers_of.get_or_insert(need, []).push(at) }
   }
 
   var numbers = DemandNumbers {}, created_by = List<List<Size>>()

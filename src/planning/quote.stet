@@ -51,14 +51,14 @@ fn QuotedPackage.of(package: Package) -> QuotedPackage {
     name: package.terms.name,
     vendor_id: package.vendor_id,
     vendor_name: package.vendor_name,
-    includes: package.terms.includes,
+    includes: package.terms.includes.keys(),
   }
 }
 
 fn overlaps(packages: [Package]) -> List<Overlap> {
   var suppliers = Map<Need, List<Int>>()
   for package in packages {
-    for need in package.terms.includes { suppliers.get_or_insert(need, []).push_unique(package.id) }
+    for need in package.terms.includes { suppliers.get_or_insert(need, []).push(package.id) }
   }
 
   suppliers

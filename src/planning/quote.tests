@@ -11,7 +11,7 @@ fn quote(take needs: Needs, packages: [Package]) -> Quote {
 test "whatever two packages include is paid for twice, even if nobody asked for it" {
   packages = [
     sample(10, "venue tables lighting"),
-    sample(20, "catering tables cake cake"),
+    sample(20, "catering tables cake"),
     sample(30, "music lighting tables"),
   ]
   expect quote(["venue", "catering", "music", "tables"], packages).paid_twice == [

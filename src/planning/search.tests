@@ -88,7 +88,7 @@ fn any_fee(edit rng: Rng) -> OutsideFee {
 fn any_package(edit rng: Rng, id: Int) -> Package {
   terms = Terms {
     name: "Package",
-    includes: up_to(edit rng, 2, any_need) + [any_need(edit rng)],
+    includes: Set.of(up_to(edit rng, 2, any_need) + [any_need(edit rng)]),
     price: any_price(edit rng),
     availability: Availability { max_guests: 2 + rng.below(12) },
     minimum_spend_cents: rng.below(2) * rng.below(25),
