@@ -2,9 +2,12 @@
 import json
 import keys { FakeKeys }
 import tasks
+import server/access_test { Customer }
 import server/db { Schema }
+import server/request_search
 import server/scenarios { Reply, TestClient, anonymous, as_user, kill, start }
 import server/test_db
+import server/two_worlds
 import ./planning/samples
 
 with scenarios
@@ -190,6 +193,16 @@ test "a price has to be whole cents in range, and a misspelled condition is refu
     ] {
       expect barn.post("/packages", bad).status() == 400
     }
+  })
+}
+
+test "a vendor's quota refuses one more package, and frees up when one is withdrawn" {
+  with_server(() => {
+    barn = add_account("The Barn", "vendor")
+    for _ in 0..1000 { _ = barn.offer("venue", 1) }
+    expect barn.client.post("/packages", terms("venue", 1)).text_at("code") == "over_quota"
+    expect barn.client.delete("/packages/1").status() == 204
+    expect barn.client.post("/packages", terms("venue", 1)).status() == 201
   })
 }
 
@@ -431,4 +444,84 @@ test "a search sees a package's old terms or its new ones, and the results outla
     start([])
     expect totals(market.search("?limit=1")) == [650_000]
   })
+}
+
+// ## Keeping prices and weddings private
+
+test "nothing that a vendor is sent depends on a competitor's prices" {
+  set_time_limit(5m)
+  two_worlds.run(with_server, worlds => {
+    (barn, loft) = (add_account("Barn", "vendor"), add_account("Loft", "vendor"))
+    ann = add_account("Ann", "couple")
+    loft_hire = loft.offer("venue", 5000, `"required_suppliers":[{"need":"bar","vendor_ids":[2]}]`)
+    cheap = terms("venue bar", 1000, `"outside_fees":[{"need":"cake","fee":{"flat_cents":10}}]`)
+    dear = terms("venue bar", 9000, `"minimum_spend_cents":9500`)
+    barn_hire = worlds
+      .secretly_either(
+        owner: barn.client,
+        outsiders: [loft.client, anonymous()],
+        () => barn.client.post("/packages", cheap),
+        () => barn.client.post("/packages", dear),
+      )
+      .int_at("id")
+    expect set_shortlist(ann.plan("venue"), [loft_hire, barn_hire]) == 204
+  })
+}
+
+// The access test knows whose a row is by its id alone, so no two tables may have the same ids.
+fn with_distinct_ids(scene: fn()) {
+  test_db.run(
+    main,
+    database.Migrations.steps,
+    inserts: [
+      "alter sequence package_id_seq restart with 10000",
+      "alter sequence wedding_id_seq restart with 20000",
+    ],
+    scene,
+  )
+}
+
+// A couple, and the one vendor on their shortlist.
+fn set_up_customer(name: Str) -> Customer {
+  (couple, vendor) = (add_account("{name} couple", "couple"), add_account("Vendor", "vendor"))
+  hire = json.object()
+    .put("name", "{name} hall")
+    .put("includes", ["venue"])
+    .object("price", json.object())
+    .finish()
+  ids = List.filled_by(2, _ => vendor.client.post("/packages", hire).int_at("id"))
+  expect vendor.client.put("/packages/{ids[0]}", hire).status() == 204
+  for _ in 0..2 {
+    id = couple.plan("venue")
+    expect couple.client.put("/weddings/{id}", wedding("venue", 80)).status() == 204
+    expect set_shortlist(id, ids) == 204
+  }
+
+  for (client, path) in [(couple.client, "/weddings"), (vendor.client, "/packages")] {
+    _ = client.get("{path}?after={client.get("{path}?limit=1").text_at("next")}")
+  }
+
+  Customer {
+    people: [couple.client, vendor.client],
+    staff: [planner()],
+    staff_only: ["/accounts/*", "POST /needs", "PUT /weddings/:id/shortlist"],
+    refused: [(vendor.client, "/weddings/*")],
+  }
+}
+
+// This finds each route by itself, including any that's added later.
+test "each route keeps one couple and their vendor apart from another" {
+  set_time_limit(5m)
+  access_test.run(with_distinct_ids, set_up_customer, [
+    :shared("GET /needs"),
+    :shared("/vendors"),
+    // A package's rules may name any vendor. A scene above keeps vendors apart on these two.
+    :shared("POST /packages"),
+    :shared("PUT /packages/:id"),
+  ])
+}
+
+test "no request makes the server fail" (seed: request_search.Seed) {
+  set_time_limit(5m)
+  request_search.run(with_server, seed, set_up_customer)
 }
