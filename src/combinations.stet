@@ -18,7 +18,7 @@ import ./wire
 
 // A shortlist can be contrived so that searching it takes years. These keep one from holding up
 // other callers.
-const max_search_time = 5s
+const max_search_time = 8s
 const searches_at_once = slots.Limit { name: "searches", max_per_key: 4 }
 
 pub fn add_routes(edit router: http.Router<Text>) {
