@@ -20,3 +20,25 @@
    that we could do without.
 6. A vendor never sees a competitor's prices.
 7. No other couple sees or changes our wedding.
+
+## Other rules
+- A combination is padded if some of its packages would be complete without the rest. Leaving those
+  out never costs more.
+- Of combinations with equal totals, the same ones are shown each time, in no meaningful order.
+- If a vendor's packages have several minimum spends, the highest applies.
+- A vendor charges an outside fee once for each need and outside vendor, at its highest rate.
+- Any package may have supplier rules and fees, not only a venue's. An exclusive rule doesn't make a
+  couple book that need, so a venue that insists on that also lists it in `required_suppliers`.
+- An add-on that's only sold at its vendor's own venue says so by requiring `venue`, with no vendors.
+- A package covers a need for all of the guests. Two smaller ones can't share it.
+- What's paid for twice has no amount, since a bundle has one price.
+- `extra_needs` leaves out a need that the couple listed themselves.
+- Limits on guests and dates include their ends. A wedding's date may be in the past.
+- Nothing is booked or held, and results follow the vendors' current terms. A package that's withdrawn
+  leaves every shortlist.
+- A couple sees a package only on one of their own shortlists.
+- A search that takes over 8 seconds gets 422, and never the best so far. An account's fifth search
+  at the same time, on one copy of the server, gets 429.
+- A vendor may have 1,000 packages, a couple 100 weddings, and a shortlist 200 packages. A wedding may
+  have 10,000 guests, and an amount may be 1,000,000,000 cents. A list may have 100 needs, 100
+  vendors, 20 rules or 2,000 dates, and a request 64 KiB.

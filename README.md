@@ -1,4 +1,102 @@
 # Wedding Packages Without Gaps
 
-A wedding planner's HTTP service, on Postgres. It combines vendors' packages to cover a couple's
-needs. SPEC.md has the brief, and NOTES.md has the rules.
+A wedding planner's HTTP service, on Postgres. Vendors enter packages, a couple lists what their
+wedding needs, and the planner shortlists some packages. The service then finds the cheapest complete
+combinations for the date and guest count. Each has its true total, with minimum spends and fees for
+outside vendors, and shows what's paid for twice and what extra needs its packages create.
+
+## Running it
+Build it with `stet build`, which writes tmp/main. Then give it a Postgres database, version 14 or
+later, and a token for the first planner. It listens on 127.0.0.1:8080, unless you set HOST or PORT.
+
+    export PLANNER_TOKEN=$(openssl rand -hex 16)
+    DATABASE_URL=postgres://localhost/weddings tmp/main &
+
+## An example
+On an empty database, this finds that the Barn comes to $11,500, and the cheaper-looking Meadow to
+$13,000.
+
+```sh
+call() { curl -s "127.0.0.1:8080$3" -X "$2" -H "Authorization: Bearer $1" --json "${4:-}"; echo; }
+account() {
+  id=$(call $PLANNER_TOKEN POST /accounts "{\"name\":\"$1\",\"role\":\"$2\"}" | tr -dc 0-9)
+  call $PLANNER_TOKEN POST /accounts/$id/token | cut -d'"' -f4
+}
+feast=$(account Feast vendor)  # This is vendor 2.
+barn=$(account "The Barn" vendor)
+meadow=$(account "The Meadow" vendor)
+rentals=$(account Rentals vendor)
+ann=$(account "Ann and Bo" couple)
+
+call $feast POST /packages '{"name":"Dinner","includes":["catering"],"price":{"per_guest_cents":6500}}'
+call $barn POST /packages '{"name":"Barn hire","includes":["venue","tables"],"price":{"flat_cents":500000},
+  "availability":{"max_guests":120},"exclusive_suppliers":[{"need":"catering","vendor_ids":[2]}]}'
+call $meadow POST /packages '{"name":"Meadow hire","includes":["venue"],"price":{"flat_cents":300000},
+  "extra_needs":["generator"],"outside_fees":[{"need":"catering","fee":{"flat_cents":50000}}]}'
+call $rentals POST /packages '{"name":"Tables and power","includes":["tables","generator"],
+  "price":{"flat_cents":270000},"minimum_spend_cents":300000}'
+
+call $ann POST /weddings '{"date":"2027-06-12","guests":100,"needs":["venue","tables","catering"]}'
+call $PLANNER_TOKEN PUT /weddings/1/shortlist '{"package_ids":[1,2,3,4]}'
+call $ann GET /weddings/1/combinations
+```
+
+## Routes
+Each takes a bearer token. Lists take `limit` and `after`, and return `items` and `next`. A write may
+be retried safely under an `Idempotency-Key` header, except the one that makes a token.
+
+| Route | Who | What it does |
+|-|-|-|
+| `POST /accounts`, `GET /accounts` | Planner | Adds a `name` with a `role` (`vendor`, `couple` or `planner`), or lists them |
+| `POST /accounts/:id/token` | Planner | Makes a token, which replaces the last |
+| `GET /vendors`, `GET /needs` | All | Lists the vendors and the needs that terms and weddings may name |
+| `POST /needs` | Planner | Adds a need's `name`. Common ones are there already |
+| `POST /packages`, `PUT` or `DELETE /packages/:id` | Vendor | Enters, replaces or withdraws a package's terms |
+| `GET /packages`, `GET /packages/:id` | Vendor, planner | A vendor's own, or all for a planner. Filter by `vendor_id` or `includes` |
+| `POST /weddings`, `PUT` or `DELETE /weddings/:id` | Couple | Enters, replaces or deletes a `date`, `guests` and `needs` |
+| `GET /weddings`, `GET /weddings/:id` | Couple, planner | A couple's own, or all for a planner |
+| `PUT /weddings/:id/shortlist` | Planner | Replaces its `package_ids` |
+| `GET /weddings/:id/shortlist` | Couple, planner | Shows those packages' terms |
+| `GET /weddings/:id/combinations` | Couple, planner | Finds the cheapest `limit`, which is 5 unless you ask for 1 to 50 |
+
+**A package's terms.** The first three are required. A rule's `vendor_ids` are the vendors that it
+approves of, besides the package's own.
+
+| Field | Meaning |
+|-|-|
+| `name` | What it's called |
+| `includes` | The needs that it covers |
+| `price` | `flat_cents`, `per_guest_cents` or both |
+| `availability` | Any of `min_guests`, `max_guests`, `first_date`, `last_date`, `weekdays` (such as `["saturday"]`) and `closed_on` (dates) |
+| `minimum_spend_cents` | The least that this vendor is paid, for all of its packages in the combination |
+| `extra_needs` | What the wedding then also needs, from any vendor |
+| `required_suppliers` | `[{need, vendor_ids}]`. The need has to be booked from an approved vendor |
+| `exclusive_suppliers` | `[{need, vendor_ids}]`. Nobody else may supply the need |
+| `outside_fees` | `[{need, vendor_ids, fee}]`. The `fee`, which is like a `price`, is charged for each other vendor who supplies the need |
+
+**The results.** Each of the `combinations` has `total_cents`, `packages`, `charges`, `paid_twice` and
+`extra_needs`. Beside them, `left_out` has the packages that don't take the date or the guest count,
+and `gaps` has the needs that nothing on the shortlist can cover.
+
+## What's proved, and what's tested
+**Checked on every search.** Each combination that the search finds is checked before it's shown. The
+check is proved to pass just those that keep all of these rules:
+- It covers every need of the couple's, and every extra need and required supplier of its packages.
+- It breaks no exclusive supplier rule.
+- Each of its packages takes the date and the guest count.
+- It has at most one venue, and no package twice.
+
+**Proved** of each combination's quote:
+- The charges add up to the total, to the cent, and none is negative.
+- The charges for prices add up to exactly the packages' prices for that many guests.
+- Each vendor is paid at least its minimum spends, and each outside fee that's due is charged in full.
+
+**Only tested:**
+- That the combinations shown are the cheapest, that none is padded, and that no top-up or fee is
+  more than is owed. A slow planner that tries every subset has to agree on 3,000 random shortlists.
+- What's listed as paid twice, as an extra need, as left out or as a gap.
+- That vendors never see competitors' prices, and couples never see each other's weddings. One test
+  runs the server with two different prices, and a competitor has to get the same replies from every
+  route.
+- Storing and loading the terms, retries, and requests at the same time.
+- Speed. Shortlists of 200 packages for 20 needs usually take under a second.
