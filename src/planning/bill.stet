@@ -145,6 +145,8 @@ fn without_repeats(fees: [Charge]) -> List<Charge> {
   var highest = Map<FeeReason, Charge>()
   for at, fee in fees {
     invariant every reason, kept in highest { kept.reason() == reason and fees.has(kept) }
+
+    // Each fee so far has been kept, or has given way to one that's as high.
     invariant every done in fees[..at] {
       highest.get(done.reason()) is some(kept) and kept.cents >= done.cents
     }
