@@ -44,9 +44,23 @@ pub spec fn Availability.takes(self, wedding: Wedding) -> Bool {
     and every closed in @closed_on { closed != wedding.date }
 }
 
+pub spec fn Misfit.is_true_of(self, limits: Availability, wedding: Wedding) -> Bool {
+  match self {
+    :too_few_guests => limits.min_guests is some(least) and wedding.guests < least
+    :too_many_guests => limits.max_guests is some(most) and wedding.guests > most
+    :out_of_season => not ((limits.first_date else wedding.date)
+      <= wedding.date
+      <= (limits.last_date else wedding.date))
+    :wrong_weekday => limits.weekdays is some(days)
+      and every day in days { day.number != wedding.date.weekday() }
+    :closed_that_day => limits.closed_on.has(wedding.date)
+  }
+}
+
 // Returns the first reason why this wedding can't have the package, if there is one.
 pub fn Availability.misfit(self, wedding: Wedding) -> Misfit? {
   claim (result is none) == @takes(wedding)
+  claim if result is some(reason) { reason.is_true_of(self, wedding) }
 
   if @min_guests is some(least) and wedding.guests < least { return :too_few_guests }
   if @max_guests is some(most) and wedding.guests > most { return :too_many_guests }

@@ -113,7 +113,7 @@ pub spec fn ExtraNeed.comes_from(self, package: Package, suppliers: [Package]) -
   }
 }
 
-spec fn ExtraNeed.is_for_rule(
+pub spec fn ExtraNeed.is_for_rule(
   self,
   rule: Suppliers,
   package: Package,

@@ -2,7 +2,7 @@
 // way of others.
 import json { Json }
 import ./availability { Misfit }
-import ./offer { Package }
+import ./offer { Package, Suppliers }
 import ./quote { Quote }
 import ./search { Count }
 import ./wedding { Need, Wedding }
@@ -18,8 +18,14 @@ pub data LeftOut { package_id: Int, reason: Misfit }
 pub data Gap { need: Need, created_by: Int? = none }
 
 pub fn Report.of(wedding: Wedding, shortlist: [Package], count: Count) -> Report {
+  claim lists_misfits(result.left_out, wedding, shortlist)
+  claim lists_gaps(result.gaps, wedding, taking(wedding, shortlist))
+
   var left_out = List<LeftOut>(), usable = List<Package>()
-  for package in shortlist {
+  for at, package in shortlist {
+    invariant identical(usable[..], taking(wedding, shortlist[..at]))
+    invariant lists_misfits(left_out, wedding, shortlist[..at])
+
     match package.terms.availability.misfit(wedding) {
       some(reason) => left_out.push(LeftOut { package_id: package.id, reason })
       none => usable.push(package)
@@ -30,17 +36,102 @@ pub fn Report.of(wedding: Wedding, shortlist: [Package], count: Count) -> Report
   Report { combinations, left_out, gaps: gaps(wedding, usable) }
 }
 
+// ## The rules
+
+spec fn taking(wedding: Wedding, shortlist: [Package]) -> [Package] {
+  shortlist.filter(package => package.terms.availability.takes(wedding))
+}
+
+// Just the packages that don't take the wedding are listed, each with a reason that's true.
+spec fn lists_misfits(listed: [LeftOut], wedding: Wedding, shortlist: [Package]) -> Bool {
+  misfits = shortlist.filter(package => not package.terms.availability.takes(wedding))
+  listed.size == misfits.size and every at, entry in listed {
+    entry.package_id == misfits[at].id
+      and entry.reason.is_true_of(misfits[at].terms.availability, wedding)
+  }
+}
+
+// Each gap that's listed is real, and each need that has no supplier is listed.
+spec fn lists_gaps(listed: [Gap], wedding: Wedding, usable: [Package]) -> Bool {
+  (every gap in listed { gap.is_real(wedding, usable) })
+    and (every need in wedding.needs { is_supplied(need, usable) or has_gap(listed, need, none) })
+    and every package in usable { lists_gaps_of(package, listed, usable) }
+}
+
+spec fn lists_gaps_of(package: Package, listed: [Gap], usable: [Package]) -> Bool {
+  (every need in package.terms.extra_needs {
+    is_supplied(need, usable) or has_gap(listed, need, package.id)
+  })
+    and every rule in package.terms.required_suppliers {
+      can_be_met(rule, package, usable) or has_gap(listed, rule.need, package.id)
+    }
+}
+
+spec fn Gap.is_real(self, wedding: Wedding, usable: [Package]) -> Bool {
+  match @created_by {
+    none => wedding.needs.has(@need) and not is_supplied(@need, usable)
+    some(id) => any package in usable { package.id == id and is_stuck_on(@need, package, usable) }
+  }
+}
+
+spec fn is_stuck_on(need: Need, package: Package, usable: [Package]) -> Bool {
+  (package.terms.extra_needs.has(need) and not is_supplied(need, usable))
+    or any rule in package.terms.required_suppliers {
+      rule.need == need and not can_be_met(rule, package, usable)
+    }
+}
+
+spec fn has_gap(listed: [Gap], need: Need, created_by: Int?) -> Bool {
+  any gap in listed { gap.need == need and gap.created_by == created_by }
+}
+
+spec fn is_supplied(need: Need, usable: [Package]) -> Bool {
+  any supplier in usable { supplier.terms.includes.has(need) }
+}
+
+spec fn can_be_met(rule: Suppliers, package: Package, usable: [Package]) -> Bool {
+  any supplier in usable {
+    supplier.terms.includes.has(rule.need)
+      and (supplier.vendor_id == package.vendor_id or rule.vendor_ids.has(supplier.vendor_id))
+  }
+}
+
+// ## The gaps
+
 fn gaps(wedding: Wedding, usable: [Package]) -> List<Gap> {
+  claim lists_gaps(result, wedding, usable)
+
   var found = List<Gap>()
   for need in wedding.needs {
     if not usable.any(package => package.includes(need)) { found.push_unique(Gap { need }) }
   }
 
-  for created in usable.flat_map(package => quote.needs_created_by(package, usable)) {
-    if created.covered_by.is_empty() {
-      found.push(Gap { need: created.need, created_by: created.created_by })
-    }
+  found + usable.flat_map(package => gaps_created_by(package, usable))
+}
+
+fn gaps_created_by(package: Package, usable: [Package]) -> List<Gap> {
+  claim every gap in result {
+    gap.created_by == package.id and is_stuck_on(gap.need, package, usable)
   }
 
-  found
+  claim lists_gaps_of(package, result, usable)
+
+  created = quote.needs_created_by(package, usable)
+  prove every extra in created {
+    if extra.covered_by.is_empty() { is_stuck_on(extra.need, package, usable) }
+  }
+
+  prove every extra in created {
+    extra.created_by == package.id
+      and (is_supplied(extra.need, usable) or extra.covered_by.is_empty())
+  }
+
+  prove every rule in package.terms.required_suppliers {
+    can_be_met(rule, package, usable)
+      or any extra in created { extra.need == rule.need and extra.covered_by.is_empty() }
+  }
+
+  created
+    .filter(extra => extra.covered_by.is_empty())
+    .map(extra => Gap { need: extra.need, created_by: extra.created_by })
 }
