@@ -31,6 +31,18 @@ pub fn add_routes(edit router: http.Router<Text>) {
 data Wanted is http.Query { limit: Count = 5 }
 
 fn list_combinations(reader: CoupleOrPlanner, id: Int, wanted: Wanted) -> Report {
+  // The reply is about the wedding in the path and its shortlist, as they were read for this
+  // caller.
+  claim if succeeds {
+    any weddings.show_wedding(_, _, wedding_id) returned stored {
+      any shortlists.packages_on(_, _, shortlist_id) returned listed {
+        wedding_id == id
+          and shortlist_id == id
+          and result.answers(stored.wedding.value, listed.map(each => each.package()), wanted.limit)
+      }
+    }
+  }
+
   slots.try_run(searches_at_once, reader.user.caller.id, () => {
     // The snapshot ends before the search begins, so that it doesn't hold a connection.
     (stored, shortlist) = db.snapshot(tx => {
@@ -43,6 +55,8 @@ fn list_combinations(reader: CoupleOrPlanner, id: Int, wanted: Wanted) -> Report
 
 // The best so far is never sent, since the couple would take it for the cheapest.
 fn report_in_time(wedding: Wedding, shortlist: [Package], count: Count) -> Report {
+  claim if succeeds { result.answers(wedding, shortlist, count) }
+
   tasks.limit_waits(max_search_time, () => {
     cores.compute(() => Report.of(wedding, shortlist, count)) else {
       if not tasks.is_canceled() { fail error.unavailable("too many searches are waiting") }

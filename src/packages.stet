@@ -30,6 +30,9 @@ pub data StoredPackage is Json, Row {
 }
 
 pub fn StoredPackage.package(self) -> Package {
+  claim result.id == @id and result.terms == @terms.value
+  claim result.vendor_id == @vendor_id and result.vendor_name == @vendor_name
+
   Package {
     id: @id,
     vendor_id: @vendor_id,

@@ -58,6 +58,13 @@ spec fn has_no_double_booking(packages: [Package]) -> Bool {
   }
 }
 
+// It's for this wedding, and has only packages from this shortlist, on the same terms.
+pub spec fn Combination.is_from(self, wedding: Wedding, shortlist: [Package]) -> Bool {
+  @wedding == wedding and every package in @packages {
+    any listed in shortlist { identical(listed, package) }
+  }
+}
+
 // ## The check
 
 pub fn Combination.of(wedding: Wedding, take packages: List<Package>) -> Combination? {
@@ -66,7 +73,9 @@ pub fn Combination.of(wedding: Wedding, take packages: List<Package>) -> Combina
       and keeps_exclusive_rules(old packages)
       and all_take(wedding, old packages)
       and has_no_double_booking(old packages))
-  claim if result is some(made) { made.wedding == wedding and made.packages == old packages }
+  claim if result is some(made) {
+    made.wedding == wedding and identical(made.packages, old packages)
+  }
 
   if not is_complete(wedding, packages) or has_barred_supplier(packages) { return none }
   if packages.any(package => package.terms.availability.misfit(wedding) is not none) { return none }

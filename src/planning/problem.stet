@@ -27,6 +27,10 @@ pub data Problem {
 }
 
 pub fn Problem.of(wedding: Wedding, shortlist: [Package]) -> Problem {
+  claim every package in result.packages {
+    any listed in shortlist { identical(listed, package) }
+  }
+
   packages = shortlist.filter(package => package.terms.availability.misfit(wedding) is none)
 
   var suppliers_of = Map<Need, List<Size>>()

@@ -2,6 +2,7 @@
 // way of others.
 import json { Json }
 import ./availability { Misfit }
+import ./combination { Combination }
 import ./offer { Package, Suppliers }
 import ./quote { Quote }
 import ./search { Count }
@@ -18,8 +19,7 @@ pub data LeftOut { package_id: Int, reason: Misfit }
 pub data Gap { need: Need, created_by: Int? = none }
 
 pub fn Report.of(wedding: Wedding, shortlist: [Package], count: Count) -> Report {
-  claim lists_misfits(result.left_out, wedding, shortlist)
-  claim lists_gaps(result.gaps, wedding, taking(wedding, shortlist))
+  claim result.answers(wedding, shortlist, count)
 
   var left_out = List<LeftOut>(), usable = List<Package>()
   for at, package in shortlist {
@@ -32,11 +32,35 @@ pub fn Report.of(wedding: Wedding, shortlist: [Package], count: Count) -> Report
     }
   }
 
-  combinations = search.cheapest(wedding, usable, count).map(Quote.of)
+  // The search's order isn't proved, so this goes by the totals that are shown.
+  quotes = search.cheapest(wedding, usable, count).map(Quote.of)
+  combinations = quotes.sorted_by(shown => shown.total_cents)
   Report { combinations, left_out, gaps: gaps(wedding, usable) }
 }
 
 // ## The rules
+
+// This doesn't say that the combinations are the cheapest, or that any is found. search.tests does.
+pub spec fn Report.answers(self, wedding: Wedding, shortlist: [Package], count: Int) -> Bool {
+  (every shown in @combinations { is_quote_for(shown, wedding, shortlist) })
+    and @combinations.size <= count
+    and is_cheapest_first(@combinations)
+    and lists_misfits(@left_out, wedding, shortlist)
+    and lists_gaps(@gaps, wedding, taking(wedding, shortlist))
+}
+
+// Every Combination keeps the rules in combination.stet, so the quote's packages do.
+spec fn is_quote_for(shown: Quote, wedding: Wedding, shortlist: [Package]) -> Bool {
+  any found: Combination {
+    found.is_from(wedding, shortlist) and shown.describes(wedding, found.packages)
+  }
+}
+
+spec fn is_cheapest_first(quotes: [Quote]) -> Bool {
+  every later in 0..quotes.size {
+    every earlier in 0..later { quotes[earlier].total_cents <= quotes[later].total_cents }
+  }
+}
 
 spec fn taking(wedding: Wedding, shortlist: [Package]) -> [Package] {
   shortlist.filter(package => package.terms.availability.takes(wedding))

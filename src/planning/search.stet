@@ -14,6 +14,9 @@ pub type Count = Int where 1 <= it <= 50
 // Returns the `count` cheapest combinations that aren't padded, or all if there are fewer, with the
 // cheapest first. The shortlist mustn't have a package twice.
 pub fn cheapest(wedding: Wedding, shortlist: [Package], count: Count) -> List<Combination> {
+  claim result.size <= count
+  claim every found in result { found.is_from(wedding, shortlist) }
+
   problem = Problem.of(wedding, shortlist)
   var search = Search {
     guests: wedding.guests,
@@ -31,9 +34,12 @@ pub fn cheapest(wedding: Wedding, shortlist: [Package], count: Count) -> List<Co
 data Found { chosen: List<Size>, total_cents: Int }
 
 type Search { guests: Guests, count: Count, rates: Rates, best: List<Found> = [] }
+  claim @best.size <= @count
 
 // allow(may-not-terminate): each call closes a package, so it goes no deeper than the shortlist is long.
 fn Search.explore(edit self, problem: Problem, take branch: Branch) {
+  claim @count == old @count
+
   if branch.has_spare_package(problem) { return }
 
   total_cents = Bill.of(branch.chosen.map(at => problem.packages[at]), @guests).total_cents
