@@ -8,6 +8,8 @@ import server/request_search
 import server/scenarios { Reply, TestClient, anonymous, as_user, kill, start }
 import server/test_db
 import server/two_worlds
+import ./planning/availability { Availability }
+import ./planning/offer { OutsideFee, Price, Suppliers, Terms }
 import ./planning/samples
 
 with scenarios
@@ -30,7 +32,10 @@ data Account { id: Int, client: TestClient }
 
 fn add_account(name: Str, role: Str) -> Account {
   body = json.object().put("name", name).put("role", role).finish()
-  id = planner().post("/accounts", body).int_at("id")
+  sign_in(name, planner().post("/accounts", body).int_at("id"))
+}
+
+fn sign_in(name: Str, id: Int) -> Account {
   Account {
     id,
     client: with_token(name, planner().post("/accounts/{id}/token", "").text_at("token")),
@@ -465,31 +470,68 @@ test "nothing that a vendor is sent depends on a competitor's prices" {
       )
       .int_at("id")
     expect set_shortlist(ann.plan("venue"), [loft_hire, barn_hire]) == 204
+
+    // The Loft probes with amounts between the two, in terms that name the Barn.
+    probe = terms(
+      "venue bar",
+      4000,
+      `"minimum_spend_cents":4500,"outside_fees":[{"need":"cake","vendor_ids":[2],"fee":{"flat_cents":5}}]`,
+    )
+    expect loft.client.post("/packages", probe).status() == 201
+    expect loft.client.put("/packages/{loft_hire}", probe).status() == 204
+    expect loft.client.put("/packages/{barn_hire}", probe).status() == 404
   })
 }
 
-// The access test knows whose a row is by its id alone, so no two tables may have the same ids.
-fn with_distinct_ids(scene: fn()) {
+// The access test knows whose a row is by its id alone, so no two tables may have the same ids. It
+// takes an id for a customer's if their set-up made it, and a package's rules may name any vendor.
+// So the vendors, whose ids are 2 to 6, are there before either customer.
+fn with_vendors(scene: fn()) {
   test_db.run(
     main,
     database.Migrations.steps,
     inserts: [
       "alter sequence package_id_seq restart with 10000",
       "alter sequence wedding_id_seq restart with 20000",
+      "insert into account (name, role) select 'Vendor', 'vendor' from generate_series(2, 6)",
     ],
     scene,
   )
 }
 
-// A couple, and the one vendor on their shortlist.
+// Both customers' packages name this one.
+const approved_vendor = 6
+
+const every_limit: Str = """
+  \{"min_guests":10,"max_guests":200,"first_date":"2027-01-01","last_date":"2027-12-31",
+  "weekdays":["saturday","sunday"],"closed_on":["2027-12-25","2027-12-26"]}
+  """
+
+// Its amounts go up from `cents`. The access test only looks for those that have 8 digits or more.
+fn full_terms(name: Str, cents: Int) -> Text {
+  fee = Price { flat_cents: cents + 2, per_guest_cents: cents + 3 }
+  json.encode(Terms {
+    name,
+    includes: Set.of(["venue", "bar"]),
+    price: Price { flat_cents: cents, per_guest_cents: cents + 1 },
+    availability: json.try_decode<Availability>(every_limit) else panic("those are valid limits"),
+    minimum_spend_cents: cents + 4,
+    extra_needs: ["bar", "venue"],
+    required_suppliers: [Suppliers { need: "bar", vendor_ids: [approved_vendor] }],
+    exclusive_suppliers: [Suppliers { need: "music", vendor_ids: [approved_vendor] }],
+    outside_fees: [OutsideFee { need: "cake", vendor_ids: [approved_vendor], fee }],
+  })
+}
+
+// A couple, and a vendor who's on their shortlist beside a competitor.
 fn set_up_customer(name: Str) -> Customer {
-  (couple, vendor) = (add_account("{name} couple", "couple"), add_account("Vendor", "vendor"))
-  hire = json.object()
-    .put("name", "{name} hall")
-    .put("includes", ["venue"])
-    .object("price", json.object())
-    .finish()
-  ids = List.filled_by(2, _ => vendor.client.post("/packages", hire).int_at("id"))
+  couple = add_account("{name} couple", "couple")
+  number = access_test.names.find(name) else panic("that's one of the test's names")
+  (vendor, rival) = (sign_in("Vendor", 2 + number), sign_in("Rival", 4 + number))
+  hire = full_terms("{name} hall", 11_111_110 + number * 1000)
+  rival_hire = full_terms("{name} barn", 77_777_770 + number * 1000)
+  var ids = List.filled_by(2, _ => vendor.client.post("/packages", hire).int_at("id"))
+  ids.push(rival.client.post("/packages", rival_hire).int_at("id"))
   expect vendor.client.put("/packages/{ids[0]}", hire).status() == 204
   for _ in 0..2 {
     id = couple.plan("venue")
@@ -506,22 +548,33 @@ fn set_up_customer(name: Str) -> Customer {
     staff: [planner()],
     staff_only: ["/accounts/*", "POST /needs", "PUT /weddings/:id/shortlist"],
     refused: [(vendor.client, "/weddings/*")],
+    never_sees: [
+      (
+        [vendor.client],
+        """
+          select amount::text from package, jsonb_path_query(terms, 'strict $.**') amount
+          where vendor_id = {rival.id} and jsonb_typeof(amount) = 'number'
+          """,
+      ),
+    ],
+    never_changes: [
+      ([vendor.client, couple.client], "select * from package where vendor_id = {rival.id}"),
+    ],
   }
 }
 
 // This finds each route by itself, including any that's added later.
 test "each route keeps one couple and their vendor apart from another" {
   set_time_limit(5m)
-  access_test.run(with_distinct_ids, set_up_customer, [
-    :shared("GET /needs"),
-    :shared("/vendors"),
-    // A package's rules may name any vendor. A scene above keeps vendors apart on these two.
-    :shared("POST /packages"),
-    :shared("PUT /packages/:id"),
-  ])
+  access_test.run(
+    with_vendors,
+    set_up_customer,
+    [:shared("GET /needs"), :shared("/vendors")],
+    read_rows: test_db.rows,
+  )
 }
 
 test "no request makes the server fail" (seed: request_search.Seed) {
   set_time_limit(5m)
-  request_search.run(with_server, seed, set_up_customer)
+  request_search.run(with_vendors, seed, set_up_customer)
 }
