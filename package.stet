@@ -8,3 +8,7 @@ limits src/main.stet
   // One file says which rows a statement can reach. Plain SQL could reach any.
   only src/access may use server/tables
   nobody may use db.unchecked
+
+  // src/main.stet says who may read other owners' rows. There's no other way to them.
+  only src/access may use owned.Whole.any_owner_read, tables.any_owner_references
+  nobody may use other opt-outs

@@ -18,6 +18,9 @@ pub type Role = vendor | couple | planner
 pub Role is Json
 pub Role is Row
 
+// A role that was added after `planner` would see every price.
+claim every role: Role { Int(role) <= Int(Role.planner) }
+
 pub type Planner = Staff<Text>
 
 pub check Vendor { account: auth.Owner }
@@ -25,6 +28,8 @@ pub check Vendor { account: auth.Owner }
 pub Vendor is verbs.Caller<Text> {
   checks = ["vendor"]
   fn admit(take by: SignedIn<Text>, _given: (), edit _tx: verbs.NoDatabase) -> Vendor {
+    claim if succeeds { by.role == Int(Role.vendor) }
+
     if by.role != Int(Role.vendor) { fail error.forbidden("Only a vendor may do this.") }
     Vendor { account: by.owner() }
   }
@@ -41,11 +46,13 @@ pub Couple is verbs.Caller<Text> {
 }
 
 // Weddings lead to many vendors' prices, so every route that reads one takes this or a Planner.
-pub check CoupleOrPlanner { pub user: MaybeStaff<Text> }
+pub check CoupleOrPlanner { pub readonly user: MaybeStaff<Text> }
 
 pub CoupleOrPlanner is verbs.Caller<Text> {
   checks = ["not a vendor"]
   fn admit(take by: MaybeStaff<Text>, _given: (), edit _tx: verbs.NoDatabase) -> CoupleOrPlanner {
+    claim succeeds == (by.staff is not none or by.caller.role == Int(Role.couple))
+
     if by.staff is none and by.caller.role != Int(Role.couple) {
       fail error.forbidden("Only a couple or a planner may do this.")
     }

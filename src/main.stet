@@ -8,6 +8,7 @@ import system
 import server/config
 import server/db { Db }
 import server/http
+import server/owned
 import ./access { Role }
 import ./accounts
 import ./combinations
@@ -16,6 +17,16 @@ import ./needs
 import ./packages
 import ./shortlists
 import ./weddings
+
+// No vendor's request is given another's packages. The library only gives out a caller's own rows,
+// or all of them to staff, and these close the ways around that. They cover any route that's added.
+claim never uses owned.Whole.any_owner_read except [access.vendors, access.shortlisted_packages]
+
+claim before access.shortlisted_packages(reader, _) inside http.run_route {
+  reader.user.staff is not none or reader.user.caller.role == Int(Role.couple)
+}
+
+claim before http.serve(_, _, given) { given.staff_role == Int(Role.planner) }
 
 fn add_routes(edit router: http.Router<Text>) {
   accounts.add_routes(edit router)
