@@ -1,12 +1,13 @@
 // A slow and obvious planner, which tries every subset of the shortlist. It's written from SPEC.md
 // and NOTES.md, and calls none of the real code.
+import time { Date }
+import ./availability { Misfit }
 import ./offer { Package, Price }
 import ./wedding { Need, Wedding }
 
 pub data Answer { package_ids: List<Int>, total_cents: Int }
 
-// Every complete combination that has no smaller one inside it, with the cheapest first. Of a
-// package's availability, it only knows `max_guests`.
+// Every complete combination that has no smaller one inside it, with the cheapest first.
 pub fn every_answer(wedding: Wedding, shortlist: [Package]) -> List<Answer> {
   var complete = List<Int>(), answers = List<Answer>()
   for subset in 0..(1 << shortlist.size) {
@@ -37,9 +38,7 @@ fn can_be_booked(wedding: Wedding, chosen: [Package]) -> Bool {
   }
 
   for package in chosen {
-    if package.terms.availability.max_guests is some(most) and wedding.guests > most {
-      return false
-    }
+    if not misfits(wedding, package).is_empty() { return false }
 
     for rule in package.terms.required_suppliers {
       approved = rule.vendor_ids + [package.vendor_id]
@@ -53,6 +52,35 @@ fn can_be_booked(wedding: Wedding, chosen: [Package]) -> Bool {
   }
 
   vendors_of("venue", chosen).size <= 1
+}
+
+// Every reason why the package doesn't take the wedding.
+pub fn misfits(wedding: Wedding, package: Package) -> List<Misfit> {
+  limits = package.terms.availability
+  var reasons = List<Misfit>()
+  if wedding.guests < (limits.min_guests else 0) { reasons.push(:too_few_guests) }
+  if wedding.guests > (limits.max_guests else 1_000_000) { reasons.push(:too_many_guests) }
+
+  day = day_number(wedding.date)
+  if limits.first_date is some(first) and day < day_number(first) { reasons.push(:out_of_season) }
+  if limits.last_date is some(last) and day > day_number(last) { reasons.push(:out_of_season) }
+  if limits.weekdays is some(open) and not open.any(each => each.name == day_names[day % 7]) {
+    reasons.push(:wrong_weekday)
+  }
+
+  if limits.closed_on.map(day_number).has(day) { reasons.push(:closed_that_day) }
+  reasons
+}
+
+const day_names: [Str] = [
+  "saturday", "sunday", "monday", "tuesday", "wednesday", "thursday", "friday",
+]
+
+// The days since Saturday, 1 January 2028, for a date in that year.
+fn day_number(date: Date) -> Int {
+  require date.year == 2028
+
+  [31, 29, 31, 30, 31, 30, 31, 31, 30, 31, 30][..date.month - 1].sum() + date.day - 1
 }
 
 fn cost(price: Price, guests: Int) -> Int { price.flat_cents + guests * price.per_guest_cents }

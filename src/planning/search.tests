@@ -1,7 +1,6 @@
-import random { Rng }
-import ./availability { Availability }
+import random
+import ./markets { Market, up_to }
 import ./model { Answer }
-import ./offer { OutsideFee, Price, Suppliers, Terms }
 import ./samples { sample, wedding_for }
 import ./wedding { Need, Needs }
 
@@ -57,57 +56,14 @@ test "two packages may meet each other's needs, but aren't added to a complete c
 }
 
 // ## Against the model
-// With few needs, vendors and prices, packages often overlap, clash and tie.
-
-const few_needs: List<Need> = ["venue", "tables", "catering", "bar", "music", "generator"]
-
-fn up_to<T>(edit rng: Rng, most: Int, make: fn(edit Rng) -> T) -> List<T> {
-  List.filled_by(rng.below(most + 1), _ => make(edit rng))
-}
-
-fn any_need(edit rng: Rng) -> Need { few_needs[rng.below(few_needs.size)] }
-
-fn any_vendor(edit rng: Rng) -> Int { rng.below(5) }
-
-fn any_price(edit rng: Rng) -> Price {
-  Price { flat_cents: rng.below(8), per_guest_cents: rng.below(2) }
-}
-
-fn any_suppliers(edit rng: Rng) -> Suppliers {
-  Suppliers { need: any_need(edit rng), vendor_ids: up_to(edit rng, 3, any_vendor) }
-}
-
-fn any_fee(edit rng: Rng) -> OutsideFee {
-  OutsideFee {
-    need: any_need(edit rng),
-    vendor_ids: up_to(edit rng, 1, any_vendor),
-    fee: any_price(edit rng),
-  }
-}
-
-fn any_package(edit rng: Rng, id: Int) -> Package {
-  terms = Terms {
-    name: "Package",
-    includes: Set.of(up_to(edit rng, 2, any_need) + [any_need(edit rng)]),
-    price: any_price(edit rng),
-    availability: Availability { max_guests: 2 + rng.below(12) },
-    minimum_spend_cents: rng.below(2) * rng.below(25),
-    extra_needs: up_to(edit rng, rng.below(3), any_need),
-    required_suppliers: up_to(edit rng, rng.below(2), any_suppliers),
-    exclusive_suppliers: up_to(edit rng, rng.below(2), any_suppliers),
-    outside_fees: up_to(edit rng, 3, any_fee),
-  }
-
-  Package { id, vendor_id: any_vendor(edit rng), vendor_name: "Vendor", terms: Frozen.of(terms) }
-}
 
 test "the search finds what trying every subset finds" {
   set_time_limit(120s)
   var with_a_choice = 0
   for seed in 0..3000 {
     var rng = random.new(u64(seed))
-    wedding = wedding_for(up_to(edit rng, 5, any_need) + [any_need(edit rng)], guests: 3)
-    shortlist = List.filled_by(6 + rng.below(5), id => any_package(edit rng, id))
+    wedding = Market {}.wedding(edit rng)
+    shortlist = Market {}.shortlist(edit rng, 6 + rng.below(5))
     every_answer = model.every_answer(wedding, shortlist)
     if every_answer.size > 1 { with_a_choice += 1 }
 
