@@ -1,3 +1,6 @@
+import random { Rng }
+import ./markets { Market }
+import ./model
 import ./samples { sample, wedding_for }
 import ./wedding { Needs }
 
@@ -37,3 +40,59 @@ test "a fee that's on the bill already isn't counted again" {
   shortlist = [sample(10, "venue", 0, fee), sample(20, "catering"), sample(21, "catering bar", 100)]
   expect least_cents(["venue", "bar", "catering"], shortlist, chosen: 2) == 100
 }
+
+// ## Against the model
+// A search only goes wrong if it drops a branch that has one of the answers, so comparing answers
+// seldom shows an estimate that's a little too high. This looks at each estimate itself.
+
+// The lowest total of the branch's packages and any open ones that meet its unmet demands.
+fn cheapest_completion(problem: Problem, branch: Branch, guests: Int) -> Int? {
+  open = List.filled_by(problem.packages.size, at => Size(at)).filter(at => branch.is_open[at])
+  var totals = List<Int>()
+  for subset in 0..(1 << open.size) {
+    added = model.picked(open, subset)
+    if branch.unmet.all(demand => problem.demands[demand].suppliers.any(at => added.has(at))) {
+      totals.push(model.total((branch.chosen + added).map(at => problem.packages[at]), guests))
+    }
+  }
+
+  totals.min()
+}
+
+// Books or closes random packages one at a time, and checks the estimate at each step. Returns how
+// many were exact, where one more cent would have been too high.
+fn check_estimates(seed: u64) -> Int {
+  var rng = random.new(seed)
+  market = Market { vendors: 2 + rng.below(4), prices: 8 << rng.below(6) }
+  wedding = market.wedding(edit rng)
+  problem = Problem.of(wedding, market.shortlist(edit rng, 9))
+  rates = Rates.of(problem.packages, wedding.guests)
+
+  var branch = Branch.root(problem), exact = 0
+  for package in 0..problem.packages.size {
+    if branch.unmet.is_empty() { break }
+    cheapest = cheapest_completion(problem, branch, wedding.guests)
+    estimate = Estimate.of(problem, rates, branch)
+    expect (estimate is none) == (cheapest is none)
+    (some(found), some(lowest)) = (estimate, cheapest) else break
+
+    booked = model.total(branch.chosen.map(at => problem.packages[at]), wedding.guests)
+    expect booked + found.least_cents <= lowest
+    if found.least_cents > 0 and booked + found.least_cents == lowest { exact += 1 }
+
+    if replace(edit branch.is_open[package], false) and rng.below(3) > 0 {
+      branch = branch.adding(problem, package)
+    }
+  }
+
+  exact
+}
+
+test "no estimate is more than the cheapest way to complete its branch" {
+  set_time_limit(120s)
+  var exact = 0
+  for seed in 0..2000 { exact += check_estimates(u64(seed)) }
+  expect exact > 1000
+}
+
+test "nor is it on other shortlists" (seed: u64) { _ = check_estimates(seed) }

@@ -11,11 +11,7 @@ pub data Answer { package_ids: List<Int>, total_cents: Int }
 pub fn every_answer(wedding: Wedding, shortlist: [Package]) -> List<Answer> {
   var complete = List<Int>(), answers = List<Answer>()
   for subset in 0..(1 << shortlist.size) {
-    var chosen = List<Package>()
-    for at, package in shortlist {
-      if ((subset >> at) & 1) == 1 { chosen.push(package) }
-    }
-
+    chosen = picked(shortlist, subset)
     if not can_be_booked(wedding, chosen) { continue }
     if not complete.any(smaller => (smaller & subset) == smaller) {
       total_cents = total(chosen, wedding.guests)
@@ -26,6 +22,16 @@ pub fn every_answer(wedding: Wedding, shortlist: [Package]) -> List<Answer> {
   }
 
   answers.sorted_by(answer => answer.total_cents)
+}
+
+// The items whose bits are set in `subset`.
+pub fn picked<T: Copy>(items: [T], subset: Int) -> List<T> {
+  var chosen = List<T>()
+  for at, item in items {
+    if ((subset >> at) & 1) == 1 { chosen.push(item) }
+  }
+
+  chosen
 }
 
 fn vendors_of(need: Need, chosen: [Package]) -> List<Int> {
@@ -85,7 +91,7 @@ fn day_number(date: Date) -> Int {
 
 fn cost(price: Price, guests: Int) -> Int { price.flat_cents + guests * price.per_guest_cents }
 
-fn total(chosen: [Package], guests: Int) -> Int {
+pub fn total(chosen: [Package], guests: Int) -> Int {
   var spends = Map<Int, Int>(), fees = Map<(Int, Need, Int), Int>()
   for package in chosen {
     spends.get_or_insert(package.vendor_id, 0) += cost(package.terms.price, guests)
