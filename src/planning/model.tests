@@ -14,14 +14,48 @@ pub fn every_answer(wedding: Wedding, shortlist: [Package]) -> List<Answer> {
     chosen = picked(shortlist, subset)
     if not can_be_booked(wedding, chosen) { continue }
     if not complete.any(smaller => (smaller & subset) == smaller) {
-      total_cents = total(chosen, wedding.guests)
-      answers.push(Answer { package_ids: chosen.map(package => package.id), total_cents })
+      answers.push(Answer.of(wedding, chosen))
     }
 
     complete.push(subset)
   }
 
   answers.sorted_by(answer => answer.total_cents)
+}
+
+// Those of `every_answer` that cost at most `most_cents`, for a shortlist that has too many subsets
+// to try. It adds each supplier of a missing need in turn, and estimates nothing.
+pub fn answers_up_to(wedding: Wedding, shortlist: [Package], most_cents: Int) -> List<Answer> {
+  require shortlist.size <= 60
+
+  var to_try: List<Int> = [0], tried = Set<Int>(), complete = List<Int>()
+  while to_try.pop() is some(subset) {
+    if not tried.add(subset) { continue }
+    chosen = picked(shortlist, subset)
+    if total(chosen, wedding.guests) > most_cents or has_conflict(wedding, chosen) { continue }
+    missing = first_missing(wedding, chosen) else {
+      complete.push(subset)
+      continue
+    }
+
+    for at, package in shortlist {
+      if not package.terms.includes.has(missing.need) { continue }
+      if missing.approved is some(vendors) and not vendors.has(package.vendor_id) { continue }
+      to_try.push(subset | (1 << at))
+    }
+  }
+
+  complete
+    .filter(subset => not complete.any(other => other != subset and (other & subset) == other))
+    .map(subset => Answer.of(wedding, picked(shortlist, subset)))
+    .sorted_by(answer => answer.total_cents)
+}
+
+fn Answer.of(wedding: Wedding, chosen: [Package]) -> Answer {
+  Answer {
+    package_ids: chosen.map(package => package.id),
+    total_cents: total(chosen, wedding.guests),
+  }
 }
 
 // The items whose bits are set in `subset`.
@@ -39,25 +73,41 @@ fn vendors_of(need: Need, chosen: [Package]) -> List<Int> {
 }
 
 fn can_be_booked(wedding: Wedding, chosen: [Package]) -> Bool {
-  for need in wedding.needs + chosen.flat_map(package => package.terms.extra_needs) {
-    if vendors_of(need, chosen).is_empty() { return false }
-  }
+  first_missing(wedding, chosen) is none and not has_conflict(wedding, chosen)
+}
 
+// If `approved` is none, any vendor will do.
+data Missing { need: Need, approved: List<Int>? = none }
+
+fn first_missing(wedding: Wedding, chosen: [Package]) -> Missing? {
   for package in chosen {
-    if not misfits(wedding, package).is_empty() { return false }
-
     for rule in package.terms.required_suppliers {
       approved = rule.vendor_ids + [package.vendor_id]
-      if not vendors_of(rule.need, chosen).any(vendor => approved.has(vendor)) { return false }
+      if not vendors_of(rule.need, chosen).any(vendor => approved.has(vendor)) {
+        return Missing { need: rule.need, approved }
+      }
     }
+  }
+
+  for need in wedding.needs + chosen.flat_map(package => package.terms.extra_needs) {
+    if vendors_of(need, chosen).is_empty() { return Missing { need } }
+  }
+
+  none
+}
+
+// Whether they break a rule that more packages couldn't mend.
+fn has_conflict(wedding: Wedding, chosen: [Package]) -> Bool {
+  for package in chosen {
+    if not misfits(wedding, package).is_empty() { return true }
 
     for rule in package.terms.exclusive_suppliers {
       approved = rule.vendor_ids + [package.vendor_id]
-      if not vendors_of(rule.need, chosen).all(vendor => approved.has(vendor)) { return false }
+      if not vendors_of(rule.need, chosen).all(vendor => approved.has(vendor)) { return true }
     }
   }
 
-  vendors_of("venue", chosen).size <= 1
+  vendors_of("venue", chosen).size > 1
 }
 
 // Every reason why the package doesn't take the wedding.

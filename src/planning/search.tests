@@ -57,6 +57,15 @@ test "two packages may meet each other's needs, but aren't added to a complete c
 
 // ## Against the model
 
+// Of answers that tie, any may be found.
+fn expect_cheapest_of(every_answer: [Answer], found: [Answer], count: Count) {
+  expect found.map(answer => answer.total_cents)
+    == every_answer.first_items(count).map(answer => answer.total_cents)
+  expect found.all(
+    answer => every_answer.has(answer) and found.count(other => other == answer) == 1
+  )
+}
+
 test "the search finds what trying every subset finds" {
   set_time_limit(120s)
   var with_a_choice = 0
@@ -68,16 +77,53 @@ test "the search finds what trying every subset finds" {
     if every_answer.size > 1 { with_a_choice += 1 }
 
     for count in [1, 3, 50] {
-      found = answers(wedding, shortlist, count)
-      expect found.map(answer => answer.total_cents)
-        == every_answer.first_items(count).map(answer => answer.total_cents)
-      expect found.all(
-        answer => every_answer.has(answer) and found.count(other => other == answer) == 1
-      )
+      expect_cheapest_of(every_answer, answers(wedding, shortlist, count), count)
     }
+
+    // The next tests rely on this other model.
+    grown = model.answers_up_to(wedding, shortlist, Int.max_value())
+    expect grown.size == every_answer.size and every_answer.all(answer => grown.has(answer))
   }
 
   expect with_a_choice > 1000
+}
+
+// The model's answers, as far as the dearest that was found. If too few were, it has them all.
+fn rivals_of(
+  found: [Answer],
+  wedding: Wedding,
+  shortlist: [Package],
+  count: Count,
+) -> List<Answer> {
+  most_cents = if found.size == count { found[count - 1].total_cents } else { Int.max_value() }
+  model.answers_up_to(wedding, shortlist, most_cents)
+}
+
+// Returns whether there were as many combinations as it asked for.
+fn check_long_shortlist(seed: u64) -> Bool {
+  var rng = random.new(seed)
+  market = Market {
+    needs: List.filled_by(8 + rng.below(7), trade),
+    vendors: 4 + rng.below(12),
+    prices: 8 << rng.below(8),
+  }
+
+  wedding = market.wedding(edit rng)
+  shortlist = market.shortlist(edit rng, 20 + rng.below(21))
+  count = [1, 5, 50][rng.below(3)]
+  found = answers(wedding, shortlist, count)
+  expect_cheapest_of(rivals_of(found, wedding, shortlist, count), found, count)
+  found.size == count
+}
+
+test "nothing cheaper is missed among 40 packages for 14 needs" {
+  set_time_limit(120s)
+  var with_enough = 0
+  for seed in 0..1000 {
+    if check_long_shortlist(u64(seed)) { with_enough += 1 }
+  }
+
+  expect with_enough > 500
 }
 
 // ## At full size
@@ -112,4 +158,25 @@ test "the one cheapest combination is found among 200 overlapping packages" {
   found = answers(wedding_for(List.filled_by(20, trade)), shortlist + bundles, 5)
   expect found[0] == Answer { package_ids: [2000, 2010, 2020, 2030, 2040], total_cents: 20_000 }
   expect found.size == 5 and found[1].total_cents > 20_000
+}
+
+// The shortlist is made of markets that share no need or vendor. So each answer is one from each
+// market, and the model can give the exact totals.
+test "the cheapest totals are found among 200 packages with every kind of condition" {
+  set_time_limit(120s)
+  var rng = random.new(u64(each(0..5)))
+  var wedding = Wedding { ..Market {}.wedding(edit rng), needs: List.filled_by(20, trade) }
+  var shortlist = List<Package>(), totals: List<Int> = [0]
+  for part in 0..5 {
+    needs = List.filled_by(4, at => trade(part * 4 + at))
+    market = Market { needs, vendors: 12, prices: 1000, first_id: part * 40 }
+    packages = market.shortlist(edit rng, 40)
+    own = model.answers_up_to(Wedding { ..wedding, needs }, packages, Int.max_value())
+    sums = totals.flat_map(total => own.first_items(50).map(answer => total + answer.total_cents))
+    totals = copy sums.sorted().first_items(50)
+    shortlist += packages
+  }
+
+  expect totals.size == 50
+  expect answers(wedding, shortlist, 50).map(answer => answer.total_cents) == totals
 }
