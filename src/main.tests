@@ -1,6 +1,7 @@
 // These tests run the real server beside an empty database, on a simulated network and clock.
 import json
 import keys { FakeKeys }
+import random
 import tasks
 import server/access_test { Customer }
 import server/db { Schema }
@@ -9,6 +10,8 @@ import server/scenarios { Reply, TestClient, anonymous, as_user, kill, start }
 import server/test_db
 import server/two_worlds
 import ./planning/availability { Availability }
+import ./planning/markets
+import ./planning/model
 import ./planning/offer { OutsideFee, Price, Suppliers, Terms }
 import ./planning/samples
 
@@ -420,6 +423,35 @@ test "when nothing is complete, the gaps say why" {
     expect set_shortlist(1, [2, 3]) == 204
     expect market.search().body
       == `{"combinations":[],"left_out":[],"gaps":[{"need":"cake"},{"need":"generator","created_by":2}]}`
+  })
+}
+
+// The proofs begin once the rows are loaded. This takes every kind of term through the database.
+test "random terms that are entered and shortlisted give the model's totals" {
+  set_time_limit(120s)
+  with_server(() => {
+    market = markets.Market { first_id: 2 }
+    vendors = List.filled_by(market.vendors, at => add_account("Vendor {at}", "vendor"))
+    ann = add_account("Ann", "couple").client
+    var rng = random.new(1), with_a_choice = 0
+    for _ in 0..30 {
+      (wanted, shortlist) = (market.wedding(edit rng), market.shortlist(edit rng, 10))
+      ids = shortlist.map(package => {
+        vendor = vendors[package.vendor_id - market.first_id]
+        vendor.client.post("/packages", json.encode(package.terms)).int_at("id")
+      })
+
+      id = ann.post("/weddings", json.encode(wanted)).int_at("id")
+      expect set_shortlist(id, ids) == 204
+      found = ann.get("/weddings/{id}/combinations?limit=50")
+      answers = model.every_answer(wanted, shortlist)
+      expect totals(found) == answers.first_items(50).map(answer => answer.total_cents)
+      expect found.int_at("left_out.size")
+        == shortlist.count(package => not model.misfits(wanted, package).is_empty())
+      if answers.size > 1 { with_a_choice += 1 }
+    }
+
+    expect with_a_choice > 10
   })
 }
 

@@ -1,0 +1,84 @@
+// The whole report, against what the model makes of the same random shortlists.
+import random
+import ./markets { Market }
+import ./model { Answer }
+
+fn ids_with(need: Need, packages: [Package]) -> List<Int> {
+  packages.filter(package => package.terms.includes.has(need)).map(package => package.id)
+}
+
+fn check_quote(shown: Quote, wedding: Wedding, chosen: [Package]) {
+  for need in Market {}.needs {
+    suppliers = ids_with(need, chosen)
+    listed = shown.paid_twice.filter(overlap => overlap.need == need)
+    expect listed.map(overlap => overlap.package_ids)
+      == [copy suppliers].filter(ids => ids.size > 1)
+
+    extras = shown.extra_needs.filter(extra => extra.need == need)
+    creators = chosen.filter(package => {
+      package.terms.extra_needs.has(need)
+        or package.terms.required_suppliers.any(rule => rule.need == need)
+    })
+
+    if wedding.needs.has(need) {
+      expect extras.is_empty()
+    } else {
+      expect Set.of(extras.map(extra => extra.created_by))
+        == Set.of(creators.map(package => package.id))
+      expect extras.all(
+        extra => not extra.covered_by.is_empty() and extra.covered_by.all(id => suppliers.has(id))
+      )
+    }
+  }
+}
+
+fn check_left_out(left_out: [LeftOut], wedding: Wedding, shortlist: [Package]) {
+  for package in shortlist {
+    reasons = left_out.filter(entry => entry.package_id == package.id).map(entry => entry.reason)
+    expect reasons == model.misfits(wedding, package).first_items(1)
+  }
+}
+
+// A couple is never told of a gap that some combination gets past.
+fn check_gaps(listed: [Gap], every_answer: [Answer]) {
+  for gap in listed {
+    match gap.created_by {
+      none => expect every_answer.is_empty()
+      some(id) => expect not every_answer.any(answer => answer.package_ids.has(id))
+    }
+  }
+}
+
+test "a report shows the model's answers, and all that it says beside them is true" {
+  set_time_limit(120s)
+  var reports = List<Report>()
+  for seed in 0..2000 {
+    var rng = random.new(u64(seed))
+    wedding = Market {}.wedding(edit rng)
+    shortlist = Market {}.shortlist(edit rng, rng.below(10))
+    count = 1 + rng.below(5)
+    report = Report.of(wedding, shortlist, count)
+
+    every_answer = model.every_answer(wedding, shortlist)
+    expect report.combinations.map(shown => shown.total_cents)
+      == every_answer.first_items(count).map(answer => answer.total_cents)
+    for shown in report.combinations {
+      package_ids = shown.packages.map(package => package.id)
+      expect every_answer.has(Answer { package_ids, total_cents: shown.total_cents })
+      check_quote(shown, wedding, shortlist.filter(package => package_ids.has(package.id)))
+    }
+
+    check_left_out(report.left_out, wedding, shortlist)
+    check_gaps(report.gaps, every_answer)
+    reports.push(report)
+  }
+
+  // Each kind of entry came up often.
+  quotes = reports.flat_map(report => report.combinations)
+  expect quotes.count(shown => not shown.paid_twice.is_empty()) > 200
+  expect quotes.count(shown => not shown.extra_needs.is_empty()) > 200
+  expect reports.count(report => not report.gaps.is_empty()) > 200
+  for reason in Misfit.all {
+    expect reports.count(report => report.left_out.any(entry => entry.reason == reason)) > 20
+  }
+}
