@@ -515,6 +515,25 @@ test "nothing that a vendor is sent depends on a competitor's prices" {
   })
 }
 
+// A wedding has no name, so the access test could miss its details in another's reply.
+test "nothing that others are sent depends on a couple's date, guests or needs" {
+  set_time_limit(5m)
+  two_worlds.run(with_server, worlds => {
+    (ann, bo) = (add_account("Ann", "couple"), add_account("Bo", "couple"))
+    barn = add_account("Barn", "vendor")
+    hire = barn.offer("venue", 5000)
+    anns = worlds
+      .secretly_either(
+        owner: ann.client,
+        outsiders: [bo.client, barn.client],
+        () => ann.client.post("/weddings", wedding("venue")),
+        () => ann.client.post("/weddings", wedding("venue cake", 80, "2028-02-29")),
+      )
+      .int_at("id")
+    for id in [anns, bo.plan("venue")] { expect set_shortlist(id, [hire]) == 204 }
+  })
+}
+
 // The access test knows whose a row is by its id alone, so no two tables may have the same ids. It
 // takes an id for a customer's if their set-up made it, and a package's rules may name any vendor.
 // So the vendors, whose ids are 2 to 6, are there before either customer.
