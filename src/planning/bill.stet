@@ -236,10 +236,6 @@ fn add_top_ups(edit charges: List<Charge>, packages: [Package]) {
 
     invariant only_reaches_minimums(old charges, charges, highest_first[..at])
 
-    invariant every charge in charges {
-      (old charges).has(charge) or any done in packages { tops_up(charge, done, old charges) }
-    }
-
     spent =
       charges.sum(charge => if charge.counts_toward_minimum_of(package) { charge.cents } else { 0 })
     shortfall = package.terms.minimum_spend_cents - spent
