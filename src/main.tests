@@ -530,7 +530,12 @@ test "nothing that others are sent depends on a couple's date, guests or needs" 
         () => ann.client.post("/weddings", wedding("venue cake", 80, "2028-02-29")),
       )
       .int_at("id")
-    for id in [anns, bo.plan("venue")] { expect set_shortlist(id, [hire]) == 204 }
+    bos = bo.plan("venue")
+    for id in [anns, bos] { expect set_shortlist(id, [hire]) == 204 }
+
+    // Bo probes with the same day as one of Ann's two.
+    expect bo.client.put("/weddings/{bos}", wedding("venue")).status() == 204
+    for other in [bo, barn] { _ = other.client.put("/weddings/{anns}", wedding("venue")) }
   })
 }
 
