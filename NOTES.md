@@ -14,7 +14,8 @@
 ## Rules that must always hold
 1. A combination leaves no gap. It covers all that we asked for, and all that its own packages need.
 2. A venue's exclusive supplier rule is never broken.
-3. The itemized charges add up to the total, to the cent, and no minimum spend or fee is left out.
+3. The itemized charges add up to the total, to the cent. No minimum spend or fee is left out, and
+   nothing is charged that isn't owed.
 4. Every package that we're offered takes our date and our number of guests.
 5. We're shown the cheapest combinations on our shortlist, and none that's padded with a package
    that we could do without.
@@ -33,6 +34,9 @@
 - A package covers a need for all of the guests. Two smaller ones can't share it.
 - What's paid for twice has no amount, since a bundle has one price.
 - `extra_needs` leaves out a need that the couple listed themselves.
+- A gap is a need that has no supplier. If its suppliers only clash with other packages, there may be
+  no combination and no gap.
+- A package that's left out has one reason: its guests, season, weekdays or closed dates, in that order.
 - Limits on guests and dates include their ends. A wedding's date may be in the past.
 - Nothing is booked or held, and results follow the vendors' current terms. A package that's withdrawn
   leaves every shortlist.

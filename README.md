@@ -86,17 +86,43 @@ check is proved to pass just those that keep all of these rules:
 - Each of its packages takes the date and the guest count.
 - It has at most one venue, and no package twice.
 
-**Proved** of each combination's quote:
+**Proved** of each reply from `GET /weddings/:id/combinations`:
+- Each combination passed that check for the wedding in the path, and has only packages from its
+  shortlist. There are at most `limit` of them, and none costs less than the one before it.
 - The charges add up to the total, to the cent, and none is negative.
-- The charges for prices add up to exactly the packages' prices for that many guests.
-- Each vendor is paid at least its minimum spends, and each outside fee that's due is charged in full.
+- Each charge is the amount that one of the packages' terms asks for.
+- Outside fees apart, each vendor gets exactly its packages' prices or its highest minimum spend,
+  whichever is more.
+- Each outside fee that's due is charged once, at its highest rate, and no other is charged.
+- `paid_twice` has just the needs that several of the packages include, and `extra_needs` has just
+  those that they create and the couple didn't list. Each names the right packages.
+- `left_out` has just the packages that don't take the wedding, each with a reason that's true.
+- `gaps` has just the needs, of the couple's or of a remaining package's, that no remaining package
+  would do for.
+
+These proofs begin with the rows that the database returned, and end before the reply is written as
+JSON. They trust the library's calendar. A search that found nothing would pass them.
+
+**Proved** of every route, about who reads prices:
+- Only a couple's or a planner's request reads the packages on a shortlist.
+- No role but the planner's counts as staff.
+- The compiler also checks that the only other way to read others' rows without being staff is the
+  function that lists the vendors' names.
+
+These trust the server library to give a caller just their own rows, and all rows only to staff. They
+don't look inside the SQL, or show that signing in finds the right account and role.
 
 **Only tested:**
-- That the combinations shown are the cheapest, that none is padded, and that no top-up or fee is
-  more than is owed. A slow planner that tries every subset has to agree on 3,000 random shortlists.
-- What's listed as paid twice, as an extra need, as left out or as a gap.
-- That vendors never see competitors' prices, and couples never see each other's weddings. One test
-  runs the server with two different prices, and a competitor has to get the same replies from every
-  route.
+- That the combinations shown are the cheapest, that none is missing, and that none is padded or
+  shown twice. Slow planners that share no code with the search have to agree with it:
+  - on 3,000 random shortlists of up to 10 packages, by trying every subset
+  - on 1,000 of up to 40 packages for up to 14 needs
+  - on the totals for five of 200 packages for 20 needs, each made of five separate markets
+- That the estimate by which the search drops a branch is never too high. On 2,000 shortlists of 9
+  packages, it's compared with every way to complete the branch.
+- That no reply to a vendor gives away a competitor's prices, and none to a vendor or another couple
+  gives away a wedding's date, guests or needs. Two tests run the server with two different secrets,
+  and outsiders have to get the same replies from every route. Another tries each route with other
+  people's ids. None looks at how long a reply takes, and ids show how many rows there are.
 - Storing and loading the terms, retries, and requests at the same time.
 - Speed. Shortlists of 200 packages for 20 needs usually take under a second.
