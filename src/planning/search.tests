@@ -127,7 +127,7 @@ test "nothing cheaper is missed among 40 packages for 14 needs" {
 }
 
 // ## At full size
-// Neither of these would finish if the search tried every combination.
+// None of these would finish if the search tried every combination.
 
 fn trade(number: Int) -> Need {
   if number == 0 { "venue" } else { Need("trade-{number}") }
@@ -179,4 +179,18 @@ test "the cheapest totals are found among 200 packages with every kind of condit
 
   expect totals.size == 50
   expect answers(wedding, shortlist, 50).map(answer => answer.total_cents) == totals
+}
+
+// Five choices for each of twelve trades, each trade cheaper than the one before it.
+test "a generator that the cheapest trade needs doesn't hold up the search" {
+  shortlist = List.filled_by(60, at => {
+    conditions = if at % 12 == 11 { `"extra_needs":["generator"]` } else { "" }
+    sample(at * 10, trade(at % 12), 1000 * (12 - at % 12) + at / 12, conditions)
+  })
+
+  wedding = wedding_for(List.filled_by(12, trade))
+  expect answers(wedding, shortlist, 5).is_empty()
+
+  found = answers(wedding, shortlist + [sample(600, "generator", 900)], 5)
+  expect found.map(answer => answer.total_cents) == [78_900, 78_901, 78_901, 78_901, 78_901]
 }
