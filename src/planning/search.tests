@@ -172,8 +172,7 @@ test "the cheapest totals are found among 200 packages with every kind of condit
     market = Market { needs, vendors: 12, prices: 1000, first_id: part * 40 }
     packages = market.shortlist(edit rng, 40)
     own = model.answers_up_to(Wedding { ..wedding, needs }, packages, Int.max_value())
-    sums = totals.flat_map(total => own.first_items(50).map(answer => total + answer.total_cents))
-    totals = copy sums.sorted().first_items(50)
+    totals = cheapest_sums(totals, own.first_items(50).map(answer => answer.total_cents))
     shortlist += packages
   }
 
@@ -193,4 +192,39 @@ test "a generator that the cheapest trade needs doesn't hold up the search" {
 
   found = answers(wedding, shortlist + [sample(600, "generator", 900)], 5)
   expect found.map(answer => answer.total_cents) == [78_900, 78_901, 78_901, 78_901, 78_901]
+}
+
+// The 50 lowest sums of one total from each list.
+fn cheapest_sums(totals: [Int], others: [Int]) -> List<Int> {
+  sums = totals.flat_map(total => others.map(other => total + other))
+  copy sums.sorted().first_items(50)
+}
+
+// A small market with every kind of condition sits among fourteen plain trades. Those are dearer,
+// and their prices are close, so a search that settles them first has 8^14 ways to go wrong.
+test "no conditions among a few needs hold up the search for the rest" {
+  set_time_limit(120s)
+  var with_none = 0, with_some = 0
+  for seed in 0..300 {
+    var rng = random.new(u64(seed))
+    market = Market { prices: 1000 }
+    var wedding = market.wedding(edit rng), shortlist = market.shortlist(edit rng, 12)
+    var totals =
+      model.answers_up_to(wedding, shortlist, Int.max_value()).map(answer => answer.total_cents)
+    if totals.is_empty() { with_none += 1 } else { with_some += 1 }
+
+    for number in 1..=14 {
+      prices = List.filled_by(8, _ => 100_000 + rng.below(20))
+      for cents in prices {
+        shortlist.push(sample(shortlist.size * 10, trade(number), cents))
+      }
+
+      wedding = Wedding { ..wedding, needs: wedding.needs + [trade(number)] }
+      totals = cheapest_sums(totals, prices)
+    }
+
+    expect answers(wedding, shortlist, 5).map(answer => answer.total_cents) == totals.first_items(5)
+  }
+
+  expect with_none > 30 and with_some > 30
 }
