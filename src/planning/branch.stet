@@ -1,5 +1,5 @@
 // A part of the search.
-import ./problem { Demand, Problem }
+import ./problem { Problem }
 
 // The combinations that have all of `chosen`, and otherwise only packages that are still open.
 pub data Branch { chosen: List<Size>, is_open: List<Bool>, unmet: List<Size> }
@@ -29,21 +29,58 @@ pub fn Branch.open_suppliers(self, problem: Problem, demand: Size) -> List<Size>
   problem.demands[demand].suppliers.filter(package => @is_open[package])
 }
 
-// Whether a chosen package would be spare however the branch were completed, since other chosen
-// packages meet every demand that it could be needed for.
-pub fn Branch.has_spare_package(self, problem: Problem) -> Bool {
+// ## Padding
+
+// Whether some of the chosen packages would be spare however the search completed the branch. Once
+// it's complete, that's whether some of them would be complete without the rest.
+pub fn Branch.is_padded(self, problem: Problem) -> Bool {
   var supplier_counts = List.filled(problem.demands.size, 0)
   for package in @chosen {
     for demand in problem.met_by[package] { supplier_counts[demand] += 1 }
   }
 
-  not @chosen.all(package => {
-    problem.met_by[package].any(
-      demand => supplier_counts[demand] == 1 and @may_have(problem.demands[demand])
-    )
-  })
+  must_stay_met = @lasting_demands(problem, supplier_counts)
+  @chosen.any(package => @can_do_without(problem, package, supplier_counts, must_stay_met))
 }
 
-fn Branch.may_have(self, demand: Demand) -> Bool {
-  demand.is_wanted or demand.creators.any(package => @is_open[package] or @chosen.has(package))
+// Marks the couple's demands, the unmet ones, and those of any package that may yet be added.
+fn Branch.lasting_demands(self, problem: Problem, supplier_counts: [Int]) -> List<Bool> {
+  var is_lasting = problem.demands.map(demand => demand.is_wanted), to_meet = copy @unmet
+  for demand in @unmet { is_lasting[demand] = true }
+  while to_meet.pop() is some(demand) {
+    for supplier in problem.demands[demand].suppliers {
+      if not @is_open[supplier] { continue }
+      for created in problem.created_by[supplier] {
+        was_marked = replace(edit is_lasting[created], true)
+        if not was_marked and supplier_counts[created] == 0 { to_meet.push(created) }
+      }
+    }
+  }
+
+  is_lasting
+}
+
+// Any package that relied on this one goes with it, since two spare ones may each need the other.
+fn Branch.can_do_without(
+  self,
+  problem: Problem,
+  package: Size,
+  supplier_counts: [Int],
+  must_stay_met: [Bool],
+) -> Bool {
+  var dropped: List<Size> = [package], done = 0
+  while dropped.get(done) is some(next) {
+    for demand in problem.met_by[next] {
+      lost = dropped.count(each => problem.demands[demand].is_met_by[each])
+      if lost < supplier_counts[demand] { continue }
+      if must_stay_met[demand] { return false }
+      for creator in problem.demands[demand].creators {
+        if @chosen.has(creator) { dropped.push_unique(creator) }
+      }
+    }
+
+    done += 1
+  }
+
+  true
 }

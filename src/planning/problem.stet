@@ -96,21 +96,3 @@ fn DemandNumbers.demands(self, package_count: Size) -> List<Demand> {
 pub fn Problem.is_met(self, demand: Size, chosen: [Size]) -> Bool {
   chosen.any(package => @demands[demand].is_met_by[package])
 }
-
-// Whether some of these packages would be complete without the rest. Leaving out one at a time
-// wouldn't tell, since two spare packages may each need the other.
-pub fn Problem.is_padded(self, chosen: [Size]) -> Bool {
-  chosen.any(left_out => {
-    rest = @without_unsupplied(chosen.filter(package => package != left_out))
-    @wanted.all(demand => @is_met(demand, rest))
-  })
-}
-
-// Drops the packages whose own demands aren't met, until all that remain have what they need.
-fn Problem.without_unsupplied(self, take chosen: List<Size>) -> List<Size> {
-  loop {
-    rest = chosen.filter(package => @created_by[package].all(demand => @is_met(demand, chosen)))
-    if rest.size == chosen.size { return rest }
-    chosen = rest
-  }
-}

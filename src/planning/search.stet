@@ -40,13 +40,13 @@ type Search { guests: Guests, count: Count, rates: Rates, best: List<Found> = []
 fn Search.explore(edit self, problem: Problem, take branch: Branch) {
   claim @count == old @count
 
-  if branch.has_spare_package(problem) { return }
+  if branch.is_padded(problem) { return }
 
   total_cents = Bill.of(branch.chosen.map(at => problem.packages[at]), @guests).total_cents
   if not @has_room_for(total_cents) { return }
 
   if branch.unmet.is_empty() {
-    if not problem.is_padded(branch.chosen) { @keep(Found { chosen: branch.chosen, total_cents }) }
+    @keep(Found { chosen: branch.chosen, total_cents })
     return
   }
 
