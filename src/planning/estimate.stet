@@ -86,7 +86,13 @@ fn Rates.rooms(self, chosen: [Size]) -> List<Room> {
 // ## Shares
 
 // `siblings` are the other open packages of the suppliers' vendors.
-data Share { suppliers: List<Size>, siblings: List<Size>, is_venue: Bool, cents: Int = 0 }
+data Share {
+  demand: Size,
+  suppliers: List<Size>,
+  siblings: List<Size>,
+  is_venue: Bool,
+  cents: Int = 0,
+}
 
 fn Share.of(problem: Problem, rates: Rates, branch: Branch, demand: Size) -> Share {
   suppliers = branch.open_suppliers(problem, demand)
@@ -101,7 +107,7 @@ fn Share.of(problem: Problem, rates: Rates, branch: Branch, demand: Size) -> Sha
     }
   }
 
-  Share { suppliers, siblings, is_venue: problem.demands[demand].is_venue }
+  Share { demand, suppliers, siblings, is_venue: problem.demands[demand].is_venue }
 }
 
 // Takes one part in `parts` of the room that's left.
@@ -127,7 +133,7 @@ fn Share.grow(edit self, edit rooms: [Room], parts: Int) {
 // several rounds the sum comes out higher, and a large search is tens of times quicker.
 const rounds = 10
 
-pub data Estimate { least_cents: Int, suppliers_to_try: List<Size> }
+pub type Estimate { shares: List<Share>, rooms: List<Room> }
 
 // Returns none if the branch can't be completed, because a demand has no open supplier.
 pub fn Estimate.of(problem: Problem, rates: Rates, branch: Branch) -> Estimate? {
@@ -142,12 +148,23 @@ pub fn Estimate.of(problem: Problem, rates: Rates, branch: Branch) -> Estimate? 
     for edit share in shares { share.grow(edit rooms, parts) }
   }
 
-  // Forced choices go first, then the venue, whose fees and rules bear on all the rest, and then
-  // the dearest.
-  next = shares.max_by(share => (share.suppliers.size == 1, share.is_venue, share.cents))
-    else panic("there's an unmet demand")
-  Estimate {
-    least_cents: shares.sum(share => share.cents),
-    suppliers_to_try: next.suppliers.sorted_by(package => rooms[package].cents()),
-  }
+  Estimate { shares, rooms }
+}
+
+pub fn Estimate.least_cents(self) -> Int { @shares.sum(share => share.cents) }
+
+// An unmet demand and its open suppliers, with the likeliest first.
+pub data Choice { demand: Size, suppliers: List<Size> }
+
+// Forced choices go first, then the venue, whose fees and rules bear on all the rest, then the
+// `urgent` demands, and then the dearest.
+pub fn Estimate.choices(self, urgent: Set<Size>) -> List<Choice> {
+  @shares
+    .sorted_by(share => {
+      (share.suppliers.size > 1, not share.is_venue, not urgent.has(share.demand), -share.cents)
+    })
+    .map(share => Choice {
+      demand: share.demand,
+      suppliers: share.suppliers.sorted_by(package => @rooms[package].cents()),
+    })
 }

@@ -8,12 +8,9 @@ import ./wedding { Needs }
 fn least_cents(take needs: Needs, shortlist: [Package], chosen: Size = 0) -> Int? {
   problem = Problem.of(wedding_for(needs), shortlist)
   var branch = Branch.root(problem)
-  for package in 0..chosen {
-    branch.is_open[package] = false
-    branch = branch.adding(problem, package)
-  }
+  for package in 0..chosen { branch = branch.adding(problem, package) }
 
-  Estimate.of(problem, Rates.of(problem.packages, 100), branch)?.least_cents
+  Estimate.of(problem, Rates.of(problem.packages, 100), branch).map(found => found.least_cents())
 }
 
 const minimum: Str = `"minimum_spend_cents":1000`
@@ -77,8 +74,8 @@ fn check_estimates(seed: u64) -> Int {
     (some(found), some(lowest)) = (estimate, cheapest) else break
 
     booked = model.total(branch.chosen.map(at => problem.packages[at]), wedding.guests)
-    expect booked + found.least_cents <= lowest
-    if found.least_cents > 0 and booked + found.least_cents == lowest { exact += 1 }
+    expect booked + found.least_cents() <= lowest
+    if found.least_cents() > 0 and booked + found.least_cents() == lowest { exact += 1 }
 
     if replace(edit branch.is_open[package], false) and rng.below(3) > 0 {
       branch = branch.adding(problem, package)

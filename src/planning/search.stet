@@ -1,6 +1,10 @@
 // Finds the cheapest combinations, by branch and bound. It takes a demand that isn't met yet, and
 // tries each of its suppliers in turn. Adding a package never lowers a bill, so a branch is dropped
 // once it's sure to cost as much as the dearest of the combinations that would be shown.
+//
+// An estimate doesn't see the needs, clashes and fees that come with packages that aren't chosen
+// yet. So the search looks one package ahead, and takes the demand that hides the most. If that
+// were left until last, its cost would be found again under every choice for the others.
 import ./bill { Bill }
 import ./branch { Branch }
 import ./combination { Combination }
@@ -33,31 +37,104 @@ pub fn cheapest(wedding: Wedding, shortlist: [Package], count: Count) -> List<Co
 
 data Found { chosen: List<Size>, total_cents: Int }
 
-type Search { guests: Guests, count: Count, rates: Rates, best: List<Found> = [] }
+type Search {
+  guests: Guests,
+  count: Count,
+  rates: Rates,
+  best: List<Found> = [],
+  // The demands that have hidden a cost in some branch. They go first where looking ahead shows no
+  // difference, since that cost may take several packages to show.
+  urgent: Set<Size> = Set(),
+}
   claim @best.size <= @count
 
 // allow(may-not-terminate): each call closes a package, so it goes no deeper than the shortlist is long.
 fn Search.explore(edit self, problem: Problem, take branch: Branch) {
   claim @count == old @count
 
-  if branch.is_padded(problem) { return }
-
-  total_cents = Bill.of(branch.chosen.map(at => problem.packages[at]), @guests).total_cents
-  if not @has_room_for(total_cents) { return }
-
   if branch.unmet.is_empty() {
-    @keep(Found { chosen: branch.chosen, total_cents })
+    @keep(Found { chosen: branch.chosen, total_cents: @total_of(problem, branch) })
     return
   }
 
-  estimate = Estimate.of(problem, @rates, branch) else return
-  for package in estimate.suppliers_to_try {
-    if not @has_room_for(total_cents + estimate.least_cents) { return }
+  for step in @next_steps(problem, edit branch) {
+    if not @has_room_for(step.least_cents) { return }
 
-    // It stays closed for the later suppliers, so that no combination is found twice.
-    branch.is_open[package] = false
-    @explore(problem, branch.adding(problem, package))
+    @explore(problem, branch.adding(problem, step.package))
+
+    // It's closed for the later suppliers, so that no combination is found twice.
+    branch.is_open[step.package] = false
   }
+}
+
+// A package to add, and the least that a combination could then cost.
+data Step { package: Size, least_cents: Int }
+
+// The suppliers of the demand whose cheapest step is dearest, with that step first. It closes each
+// package that turns out not to be worth trying.
+fn Search.next_steps(edit self, problem: Problem, edit branch: Branch) -> List<Step> {
+  claim @count == old @count
+
+  estimate = Estimate.of(problem, @rates, branch) else return []
+  least_cents = @total_of(problem, branch) + estimate.least_cents()
+  if not @has_room_for(least_cents) { return [] }
+
+  var dearest = List<Step>()
+  for choice in estimate.choices(@urgent) {
+    to_beat = dearest.first()?.least_cents
+    dearest =
+      @steps_over(to_beat, problem, edit branch, choice.suppliers, least_cents) else continue
+    if dearest.all(step => step.least_cents > least_cents) { @make_urgent(problem, choice.demand) }
+    if dearest.size <= 1 { break }  // It's a dead end, or there's no choice to make.
+  }
+
+  dearest
+}
+
+// A demand that a package creates only comes up once that's chosen, so the urgency passes back to
+// the demands that such a package meets.
+fn Search.make_urgent(edit self, problem: Problem, demand: Size) {
+  var to_mark: List<Size> = [demand]
+  while to_mark.pop() is some(next) {
+    if not @urgent.add(next) or problem.demands[next].is_wanted { continue }
+    for creator in problem.demands[next].creators { to_mark += problem.met_by[creator] }
+  }
+}
+
+// Returns none as soon as a step costs no more than `to_beat`, as the first usually does.
+fn Search.steps_over(
+  self,
+  to_beat: Int?,
+  problem: Problem,
+  edit branch: Branch,
+  suppliers: [Size],
+  branch_cents: Int,
+) -> List<Step>? {
+  var steps = List<Step>()
+  for package in suppliers {
+    if not branch.is_open[package] { continue }
+    if @least_total(problem, branch.adding(problem, package)) is some(cents)
+        and @has_room_for(cents) {
+      least_cents = max(cents, branch_cents)
+      if to_beat is some(dearest) and least_cents <= dearest { return none }
+      steps.push(Step { package, least_cents })
+    } else {
+      branch.is_open[package] = false
+    }
+  }
+
+  steps.sorted_by(step => step.least_cents)
+}
+
+// Returns none if it's clear that the branch has nothing to show.
+fn Search.least_total(self, problem: Problem, branch: Branch) -> Int? {
+  if branch.is_padded(problem) { return none }
+  if branch.unmet.is_empty() { return @total_of(problem, branch) }
+  (try Estimate.of(problem, @rates, branch)).least_cents() + @total_of(problem, branch)
+}
+
+fn Search.total_of(self, problem: Problem, branch: Branch) -> Int {
+  Bill.of(branch.chosen.map(at => problem.packages[at]), @guests).total_cents
 }
 
 // A tie goes to the combination that was found first.
