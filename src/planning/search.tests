@@ -228,3 +228,19 @@ test "no conditions among a few needs hold up the search for the rest" {
 
   expect with_none > 30 and with_some > 30
 }
+
+// Every vendor sells each of sixteen trades by itself, and has the same minimum on them all.
+fn price_lists(minimums: [Int], cents: fn(Int, Int) -> Int) -> List<Package> {
+  List.filled_by(minimums.size * 16, at => {
+    (vendor_id, number) = (at / 16, at % 16)
+    minimum = `"minimum_spend_cents":` + "{minimums[vendor_id]}"
+    Package { ..sample(at, trade(number), cents(vendor_id, number), minimum), vendor_id }
+  })
+}
+
+// Each of eight vendors is the cheapest for two trades, which just meet its minimum.
+test "minimum spends that take two packages to meet don't hold up the search" {
+  shortlist = price_lists([2000; 8], (vendor, number) => 1000 + 10 * (vendor - number).floor_mod(8))
+  found = answers(wedding_for(List.filled_by(16, trade)), shortlist, 5)
+  expect found[0].total_cents == 16_000 and found.size == 5
+}
