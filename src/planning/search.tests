@@ -244,3 +244,28 @@ test "minimum spends that take two packages to meet don't hold up the search" {
   found = answers(wedding_for(List.filled_by(16, trade)), shortlist, 5)
   expect found[0].total_cents == 16_000 and found.size == 5
 }
+
+// Each minimum is at most what that vendor gets if every trade is bought where it's cheapest. So
+// that's the best total, though no one package need meet a minimum.
+test "no minimum spends that the cheapest packages would meet hold up the search" {
+  set_time_limit(120s)
+  for seed in 0..40 {
+    var rng = random.new(u64(seed))
+    vendors = 3 + rng.below(10)
+    prices = List.filled_by(16, _ => {
+      usual = 20_000 + rng.below(200_000)
+      List.filled_by(vendors, _ => usual + rng.below(usual / 2))
+    })
+
+    var spends = List.filled(vendors, 0)
+    for offers in prices {
+      vendor = offers.find_min_by(cents => cents) else panic("there are vendors")
+      spends[vendor] += offers[vendor]
+    }
+
+    minimums = spends.map(spend => spend - rng.below(spend / 2 + 1))
+    shortlist = price_lists(minimums, (vendor, number) => prices[number][vendor])
+    found = answers(wedding_for(List.filled_by(16, trade)), shortlist, 5)
+    expect found[0].total_cents == spends.sum() and found.size == 5
+  }
+}
