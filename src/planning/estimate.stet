@@ -54,7 +54,9 @@ fn Room.cents(self) -> Int { max(@own, @pooled) }
 
 data Booking { spent: Int = 0, minimum: Int = 0, is_booked: Bool = false }
 
-fn Rates.rooms(self, chosen: [Size]) -> List<Room> {
+// Returns each package's room, and a credit that has to come off the sum of the shares.
+// `is_of_use` marks the open packages that meet an unmet demand.
+fn Rates.rooms(self, chosen: [Size], is_of_use: [Bool]) -> (List<Room>, Int) {
   var bookings = List.filled(@packages_by_vendor.size, Booking {})
   var fees = List.filled(@rates.size, 0)
   for package in chosen {
@@ -71,7 +73,20 @@ fn Rates.rooms(self, chosen: [Size]) -> List<Room> {
     booking.is_booked = true
   }
 
-  List.filled_by(@rates.size, package => {
+  // The unspent part of a minimum is on the bill already, so it comes off each of that vendor's
+  // prices. If that adds up to more than is unspent, it's tighter to credit it just once.
+  var credit = 0
+  for vendor, edit booking in bookings {
+    unspent = booking.minimum - booking.spent
+    if unspent <= 0 { continue }
+    of_use = @packages_by_vendor[vendor].filter(package => is_of_use[package])
+    if of_use.sum(package => min(@rates[package].price, unspent)) > unspent {
+      credit += unspent
+      booking.minimum = 0
+    }
+  }
+
+  rooms = List.filled_by(@rates.size, package => {
     rate = @rates[package]
     booking = bookings[rate.vendor]
     paid = max(booking.spent, booking.minimum)
@@ -81,6 +96,8 @@ fn Rates.rooms(self, chosen: [Size]) -> List<Room> {
     new_fees = if booking.is_booked { 0 } else { fees[package] }
     Room { own, pooled: max(own, rate.minimum - paid) + new_fees }
   })
+
+  (rooms, credit)
 }
 
 // ## Shares
@@ -133,7 +150,7 @@ fn Share.grow(edit self, edit rooms: [Room], parts: Int) {
 // several rounds the sum comes out higher, and a large search is tens of times quicker.
 const rounds = 10
 
-pub type Estimate { shares: List<Share>, rooms: List<Room> }
+pub type Estimate { shares: List<Share>, rooms: List<Room>, credit: Int }
 
 // Returns none if the branch can't be completed, because a demand has no open supplier.
 pub fn Estimate.of(problem: Problem, rates: Rates, branch: Branch) -> Estimate? {
@@ -143,15 +160,20 @@ pub fn Estimate.of(problem: Problem, rates: Rates, branch: Branch) -> Estimate? 
   shares.sort_by(share => share.suppliers.size)
   if shares[0].suppliers.is_empty() { return none }
 
-  var rooms = rates.rooms(branch.chosen)
+  var is_of_use = List.filled(problem.packages.size, false)
+  for share in shares {
+    for package in share.suppliers { is_of_use[package] = true }
+  }
+
+  var (rooms, credit) = rates.rooms(branch.chosen, is_of_use)
   for parts in reverse 1..=rounds {
     for edit share in shares { share.grow(edit rooms, parts) }
   }
 
-  Estimate { shares, rooms }
+  Estimate { shares, rooms, credit }
 }
 
-pub fn Estimate.least_cents(self) -> Int { @shares.sum(share => share.cents) }
+pub fn Estimate.least_cents(self) -> Int { max(@shares.sum(share => share.cents) - @credit, 0) }
 
 // An unmet demand and its open suppliers, with the likeliest first.
 pub data Choice { demand: Size, suppliers: List<Size> }

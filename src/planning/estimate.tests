@@ -28,6 +28,11 @@ test "a minimum spend isn't added to the packages that would meet it" {
   expect least_cents(["bar", "cake"], shortlist, chosen: 1) == 0
 }
 
+test "what's left of a minimum spend doesn't pay for several packages at once" {
+  shortlist = [sample(10, "bar", 0, minimum), sample(11, "cake", 800), sample(12, "music", 700)]
+  expect least_cents(["bar", "cake", "music"], shortlist, chosen: 1) == 500
+}
+
 test "a fee that two chosen packages share is counted once" {
   shortlist = [sample(10, "venue", 0, fee), sample(11, "bar", 0, fee), sample(20, "catering", 100)]
   expect least_cents(["venue", "bar", "catering"], shortlist, chosen: 2) == 150
