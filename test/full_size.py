@@ -114,3 +114,7 @@ with service.running() as planner:
     a_busy_market()
     a_hundred_packages_in_each_combination()
     every_field_at_its_limit()
+
+# A core has limits of its own, which searches otherwise only reach if they happen to share one.
+with service.running(STET_CORES="1") as planner:
+    a_search_that_cannot_finish()

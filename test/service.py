@@ -37,10 +37,11 @@ class Client:
 
 
 @contextlib.contextmanager
-def running():
+def running(**settings):
     """Runs the server, and gives the planner's client."""
     token = secrets.token_hex(16)
-    server = subprocess.Popen([os.environ["PROGRAM"]], env={**os.environ, "PLANNER_TOKEN": token})
+    env = {**os.environ, "PLANNER_TOKEN": token, **settings}
+    server = subprocess.Popen([os.environ["PROGRAM"]], env=env)
     try:
         for _ in range(600):
             assert server.poll() is None, "the server ended"
