@@ -22,8 +22,9 @@ const max_search_time = 8s
 const searches_at_once = slots.Limit { name: "searches", max_per_key: 4 }
 
 pub fn add_routes(edit router: http.Router<Text>) {
+  // Without a time limit of the route's own, only two searches on a core may go past its CPU limit.
   router.with(
-    wire.many_packages,
+    http.Options { ..wire.many_packages, time_limit: 30s },
     group => group.read("GET /weddings/:id/combinations", list_combinations),
   )
 }
