@@ -90,6 +90,13 @@ test "only a planner hands out tokens, and a new token ends the last one" {
   })
 }
 
+test "the first planner isn't told that their token was replaced, since it's a setting" {
+  with_server(() => {
+    refusal = planner().post("/accounts/1/token", "")
+    expect refusal.status() == 409 and refusal.text_at("code") == "token_is_a_setting"
+  })
+}
+
 test "every account may list the vendors, and only a planner the rest" {
   with_server(() => {
     (barn, _) = (add_account("The Barn", "vendor"), add_account("Ann", "couple"))
