@@ -97,6 +97,23 @@ test "the first planner isn't told that their token was replaced, since it's a s
   })
 }
 
+test "each account has one token that works, which is the last that it was given" {
+  with_server(() => {
+    accounts = [Account { id: 1, client: planner() }][..]
+      + Role.all.map(role => add_account(role.name, role.name))
+    for account in accounts {
+      var tokens: List<TestClient> = [account.client]
+      for _ in 0..2 {
+        reply = planner().post("/accounts/{account.id}/token", "")
+        if reply.status() == 201 { tokens.push(with_token("new", reply.text_at("token"))) }
+      }
+
+      expect tokens.map(client => client.get("/needs").status())
+        == List.filled(tokens.size - 1, 401) + [200]
+    }
+  })
+}
+
 test "every account may list the vendors, and only a planner the rest" {
   with_server(() => {
     (barn, _) = (add_account("The Barn", "vendor"), add_account("Ann", "couple"))
