@@ -48,7 +48,7 @@ be retried safely under an `Idempotency-Key` header, except the one that makes a
 | Route | Who | What it does |
 |-|-|-|
 | `POST /accounts`, `GET /accounts` | Planner | Adds a `name` with a `role` (`vendor`, `couple` or `planner`), or lists them |
-| `POST /accounts/:id/token` | Planner | Makes a token, which replaces the last |
+| `POST /accounts/:id/token` | Planner | Makes a token, which replaces the last. To replace the first planner's, change PLANNER_TOKEN |
 | `GET /vendors`, `GET /needs` | All | Lists the vendors and the needs that terms and weddings may name |
 | `POST /needs` | Planner | Adds a need's `name`. Common ones are there already |
 | `POST /packages`, `PUT` or `DELETE /packages/:id` | Vendor | Enters, replaces or withdraws a package's terms |

@@ -62,7 +62,7 @@ pub CoupleOrPlanner is verbs.Caller<Text> {
 }
 
 // The first migration adds this account.
-const first_planner_id: Str = "1"
+pub const first_planner_id = 1
 
 data TokenOwner is Row { id: Int, role: Role }
 
@@ -73,7 +73,7 @@ pub fn sign_in(request: http.SignInRequest, planner_token: keys.Key) -> auth.Sig
   }
 
   if proof is not none {
-    return auth.by_proof_lookup(proof, _ => :found(copy first_planner_id, Int(Role.planner)))
+    return auth.by_proof_lookup(proof, _ => :found("{first_planner_id}", Int(Role.planner)))
   }
 
   auth.by_hash(request.bearer(), hash => {

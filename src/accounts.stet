@@ -1,4 +1,5 @@
 // Planners add the accounts of vendors, couples and other planners, and hand out their tokens.
+import error
 import json { Json }
 import sql { Row }
 import server/auth
@@ -40,6 +41,13 @@ fn list_vendors(_: SignedIn<Text>, paging: Paging) -> Page<ListedVendor> {
 
 // The account's last token stops working.
 fn replace_token(planner: Planner, edit tx: Tx, id: Int) -> http.Response {
+  if id == access.first_planner_id {
+    fail error.conflict(
+      "To replace the first planner's token, change PLANNER_TOKEN and restart the server.",
+      code: "token_is_a_setting",
+    )
+  }
+
   token = auth.new_token()
   tx.must_change(
     "update {access.all_accounts(planner)} set token_hash = {token.hash} where id = {id}"

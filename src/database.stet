@@ -63,5 +63,12 @@ pub Migrations is db.Schema {
         create index shortlist_entry_by_package on shortlist_entry (package_id)
         """,
     ),
+    db.step(
+      "first_planner_has_no_stored_token",
+      """
+        update account set token_hash = null where id = 1;
+        alter table account add check (id <> 1 or token_hash is null)
+        """,
+    ).ignorable(),
   ]
 }

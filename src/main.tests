@@ -114,6 +114,19 @@ test "each account has one token that works, which is the last that it was given
   })
 }
 
+test "a token that an older build stored for the first planner stops working" {
+  test_db.run(
+    main,
+    database.Migrations.steps[..7],
+    inserts: ["update account set token_hash = sha256('a stored token') where id = 1"],
+    () => {
+      expect with_token("old", "a stored token").get("/needs").status() == 401
+      expect test_db.rows("select id from account where token_hash is not null").is_empty()
+      expect planner().get("/needs").status() == 200
+    },
+  )
+}
+
 test "every account may list the vendors, and only a planner the rest" {
   with_server(() => {
     (barn, _) = (add_account("The Barn", "vendor"), add_account("Ann", "couple"))
