@@ -104,7 +104,8 @@ These proofs begin with the rows that the database returned, and end before the 
 JSON. They trust the library's calendar. A search that found nothing would pass them.
 
 **Proved** of every route, about who reads prices:
-- Only a couple's or a planner's request reads the packages on a shortlist.
+- Only a couple's or a planner's request reads a shortlist. That a couple reads only their own is
+  only tested.
 - No role but the planner's counts as staff.
 - The compiler also checks that the only other way to read others' rows without being staff is the
   function that lists the vendors' names.
@@ -124,5 +125,13 @@ don't look inside the SQL, or show that signing in finds the right account and r
   gives away a wedding's date, guests or needs. Two tests run the server with two different secrets,
   and outsiders have to get the same replies from every route. Another tries each route with other
   people's ids. None looks at how long a reply takes, and ids show how many rows there are.
-- Storing and loading the terms, retries, and requests at the same time.
-- Speed. Shortlists of 200 packages for 20 needs usually take under a second.
+- Storing and loading the terms, retries, requests at the same time, and that a replaced token stops
+  working.
+- Speed. The search has to finish, with the right totals, on 300 shortlists where a few cheap needs
+  have every kind of condition, and on 40 where a vendor's minimum spend covers many packages.
+
+## How long a search takes
+Shortlists of 200 packages for 20 needs usually take under a second, and a few seconds if most of the
+packages have several conditions. Some still run out of their 8 seconds, as when six vendors each
+sell all of 18 needs separately, at close prices and under high minimum spends. A lower `limit` or a
+shorter shortlist is quicker.
