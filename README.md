@@ -78,6 +78,16 @@ approves of, besides the package's own.
 `extra_needs`. Beside them, `left_out` has the packages that don't take the date or the guest count,
 and `gaps` has the needs that nothing on the shortlist can cover.
 
+**Why nothing fits.** If there's no combination, there's always a gap or a clash. `clashes` is empty if
+there's a combination, or if one of the couple's own needs is a gap. Otherwise it lists every clash
+among the packages that take the date and guest count, and not only those that decide the matter. So
+settling one may not be enough, or may not be needed. Lists of ids are ascending.
+
+| `reason` | Other fields | Listed |
+|-|-|-|
+| `exclusive_supplier` | `package_id`, `need`, `barred_package_ids` | Once for each package and need where its exclusive rule bars another package, in order of `package_id` and then `need` |
+| `one_venue` | `package_ids` | Last, if two or more packages include `venue`. It names them all |
+
 ## What's proved, and what's tested
 **Checked on every search.** Each combination that the search finds is checked before it's shown. The
 check is proved to pass just those that keep all of these rules:

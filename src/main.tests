@@ -459,7 +459,7 @@ test "when nothing is complete, the gaps say why" {
     expect market.ann.client.put(market.path, wedding("venue cake")).status() == 204
     expect set_shortlist(1, [2, 3]) == 204
     expect market.search().body
-      == `{"combinations":[],"left_out":[],"gaps":[{"need":"cake"},{"need":"generator","created_by":2}]}`
+      == `{"combinations":[],"left_out":[],"gaps":[{"need":"cake"},{"need":"generator","created_by":2}],"clashes":[]}`
   })
 }
 
@@ -517,6 +517,88 @@ test "a search sees a package's old terms or its new ones, and the results outla
     kill()
     start([])
     expect totals(market.search("?limit=1")) == [650_000]
+  })
+}
+
+// ## Clashes
+
+// The packages' ids. The vendors of Dinner and Truck are 2 and 3.
+const barn_id = 1
+const dinner_id = 2
+const truck_id = 3
+const hall_id = 4
+const meadow_id = 5
+
+// Returns Dinner's vendor.
+fn offer_clashing_packages() -> Account {
+  (feast, tacos) = (add_account("Feast", "vendor"), add_account("Tacos", "vendor"))
+  only_feast = `"exclusive_suppliers":[{"need":"catering","vendor_ids":[2]}]`
+  expect add_account("Barn", "vendor").offer("venue tables", 500_000, only_feast) == barn_id
+  expect feast.offer("catering", 650_000) == dinner_id
+  expect tacos.offer("catering", 280_000) == truck_id
+  expect add_account("Hall", "vendor").offer("venue chairs", 300_000) == hall_id
+  expect add_account("Meadow", "vendor").offer("venue", 200_000, `"extra_needs":["generator"]`)
+    == meadow_id
+  feast
+}
+
+fn search_for(needs: Str, package_ids: [Int]) -> Reply {
+  ann = add_account("Ann", "couple")
+  id = ann.plan(needs)
+  expect set_shortlist(id, package_ids) == 204
+  ann.client.get("/weddings/{id}/combinations")
+}
+
+const barn_bars_truck: Str =
+  `{"reason":"exclusive_supplier","package_id":1,"need":"catering","barred_package_ids":[3]}`
+
+test "if the only venue bars the only caterer, the couple is told" {
+  with_server(() => {
+    _ = offer_clashing_packages()
+    expect search_for("venue catering", [barn_id, truck_id]).body
+      == `{"combinations":[],"left_out":[],"gaps":[],"clashes":[` + barn_bars_truck + "]}"
+  })
+}
+
+test "no clash is listed while there's a combination" {
+  with_server(() => {
+    feast = offer_clashing_packages()
+    found = search_for("venue catering", [barn_id, dinner_id, truck_id])
+    expect totals(found) == [1_150_000] and found.json_at("clashes") == "[]"
+    expect [0, 1].map(at => found.int_at("combinations.0.packages.{at}.id")) == [barn_id, dinner_id]
+
+    smaller = terms("catering", 650_000, `"availability":{"max_guests":99}`)
+    expect feast.client.put("/packages/{dinner_id}", smaller).status() == 204
+    later = planner().get("/weddings/1/combinations")
+    expect later.json_at("left_out") == `[{"package_id":2,"reason":"too_many_guests"}]`
+    expect totals(later).is_empty() and later.json_at("clashes") == "[{barn_bars_truck}]"
+  })
+}
+
+test "no clash is listed if one of the couple's needs has no supplier" {
+  with_server(() => {
+    _ = offer_clashing_packages()
+    expect search_for("venue catering cake", [barn_id, truck_id]).body
+      == `{"combinations":[],"left_out":[],"gaps":[{"need":"cake"}],"clashes":[]}`
+  })
+}
+
+test "two venues clash, and a rule that bars nobody isn't listed" {
+  with_server(() => {
+    _ = offer_clashing_packages()
+    expect search_for("venue tables chairs", [barn_id, hall_id]).body
+      == `{"combinations":[],"left_out":[],"gaps":[],"clashes":[{"reason":"one_venue","package_ids":[1,4]}]}`
+  })
+}
+
+test "a gap that a package creates doesn't hide the clashes" {
+  with_server(() => {
+    _ = offer_clashing_packages()
+    found = search_for("venue catering", [barn_id, meadow_id, truck_id])
+    expect totals(found).is_empty()
+    expect found.json_at("gaps") == `[{"need":"generator","created_by":5}]`
+    expect found.json_at("clashes")
+      == "[{barn_bars_truck}," + `{"reason":"one_venue","package_ids":[1,5]}]`
   })
 }
 

@@ -78,6 +78,13 @@ pub fn Package.bars(self, supplier: Package) -> Bool {
   })
 }
 
+// The same, for just the rules about `need`.
+pub fn Package.bars_from(self, need: Need, supplier: Package) -> Bool {
+  supplier.includes(need) and @terms.exclusive_suppliers.any(rule => {
+    rule.need == need and not @approves(rule.vendor_ids, supplier.vendor_id)
+  })
+}
+
 // Whether `supplier` brings on `rule`, which is one of this package's outside fees.
 pub fn Package.charges_for(self, rule: OutsideFee, supplier: Package) -> Bool {
   supplier.includes(rule.need) and not @approves(rule.vendor_ids, supplier.vendor_id)

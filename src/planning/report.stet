@@ -2,13 +2,20 @@
 // way of others.
 import json { Json }
 import ./availability { Misfit }
+import ./clashes { Clash }
 import ./combination { Combination }
 import ./offer { Package, Suppliers }
 import ./quote { Quote }
 import ./search { Count }
 import ./wedding { Need, Wedding }
 
-pub data Report { combinations: List<Quote>, left_out: List<LeftOut>, gaps: List<Gap> }
+pub data Report {
+  combinations: List<Quote>,
+  left_out: List<LeftOut>,
+  gaps: List<Gap>,
+  clashes: List<Clash>,
+}
+
 pub Report is Json
 
 // A package that doesn't take the wedding's date or guest count.
@@ -35,7 +42,16 @@ pub fn Report.of(wedding: Wedding, shortlist: [Package], count: Count) -> Report
   // The search's order isn't proved, so this goes by the totals that are shown.
   quotes = search.cheapest(wedding, usable, count).map(Quote.of)
   combinations = quotes.sorted_by(shown => shown.total_cents)
-  Report { combinations, left_out, gaps: gaps(wedding, usable) }
+  found_gaps = gaps(wedding, usable)
+
+  // A need of the couple's own that has no supplier is reason enough.
+  needs_reason = combinations.is_empty() and found_gaps.all(gap => gap.created_by is not none)
+  Report {
+    combinations,
+    left_out,
+    gaps: found_gaps,
+    clashes: if needs_reason { clashes.among(usable) } else { [] },
+  }
 }
 
 // ## The rules
