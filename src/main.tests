@@ -12,7 +12,7 @@ import server/two_worlds
 import ./planning/availability { Availability }
 import ./planning/markets
 import ./planning/model
-import ./planning/offer { OutsideFee, Price, Suppliers, Terms }
+import ./planning/offer { OutsideFee, Package, Price, Suppliers, Terms }
 import ./planning/samples
 
 with scenarios
@@ -473,18 +473,22 @@ test "random terms that are entered and shortlisted give the model's totals" {
     var rng = random.new(1), with_a_choice = 0
     for _ in 0..30 {
       (wanted, shortlist) = (market.wedding(edit rng), market.shortlist(edit rng, 10))
-      ids = shortlist.map(package => {
+      stored = shortlist.map(package => {
         vendor = vendors[package.vendor_id - market.first_id]
-        vendor.client.post("/packages", json.encode(package.terms)).int_at("id")
+        Package {
+          ..package,
+          id: vendor.client.post("/packages", json.encode(package.terms)).int_at("id"),
+        }
       })
 
       id = ann.post("/weddings", json.encode(wanted)).int_at("id")
-      expect set_shortlist(id, ids) == 204
+      expect set_shortlist(id, stored.map(package => package.id)) == 204
       found = ann.get("/weddings/{id}/combinations?limit=50")
       answers = model.every_answer(wanted, shortlist)
       expect totals(found) == answers.first_items(50).map(answer => answer.total_cents)
       expect found.int_at("left_out.size")
         == shortlist.count(package => not model.misfits(wanted, package).is_empty())
+      expect found.json_at("clashes") == json.encode(model.clashes_shown(wanted, stored))
       if answers.size > 1 { with_a_choice += 1 }
     }
 

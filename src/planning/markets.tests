@@ -14,6 +14,7 @@ pub data Market {
   vendors: Int = 5,
   prices: Int = 8,
   first_id: Int = 0,
+  most_exclusive_rules: Int = 1,
 }
 
 pub fn up_to<T>(edit rng: Rng, most: Int, make: fn(edit Rng) -> T) -> List<T> {
@@ -47,7 +48,11 @@ fn Market.terms(self, edit rng: Rng) -> Terms {
       rng.below(2) * (1 + rng.below(2)),
       same => @suppliers(edit same),
     ),
-    exclusive_suppliers: up_to(edit rng, rng.below(2), same => @suppliers(edit same)),
+    exclusive_suppliers: up_to(
+      edit rng,
+      rng.below(@most_exclusive_rules + 1),
+      same => @suppliers(edit same),
+    ),
     outside_fees: up_to(edit rng, 3, same => @fee(edit same)),
   }
 }

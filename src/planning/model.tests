@@ -2,6 +2,7 @@
 // and NOTES.md, and calls none of the real code.
 import time { Date }
 import ./availability { Misfit }
+import ./clashes { Clash, Exclusion, Venues }
 import ./offer { Package, Price }
 import ./wedding { Need, Wedding }
 
@@ -97,7 +98,7 @@ fn first_missing(wedding: Wedding, chosen: [Package]) -> Missing? {
 }
 
 // Whether they break a rule that more packages couldn't mend.
-fn has_conflict(wedding: Wedding, chosen: [Package]) -> Bool {
+pub fn has_conflict(wedding: Wedding, chosen: [Package]) -> Bool {
   for package in chosen {
     if not misfits(wedding, package).is_empty() { return true }
 
@@ -108,6 +109,38 @@ fn has_conflict(wedding: Wedding, chosen: [Package]) -> Bool {
   }
 
   vendors_of("venue", chosen).size > 1
+}
+
+// What a couple is told of clashes, for a shortlist that's in order of id.
+pub fn clashes_shown(wedding: Wedding, shortlist: [Package]) -> List<Clash> {
+  usable = shortlist.filter(package => misfits(wedding, package).is_empty())
+  if not every_answer(wedding, shortlist).is_empty() { return [] }
+  if wedding.needs.any(need => vendors_of(need, usable).is_empty()) { return [] }
+
+  var needs = usable.flat_map(package => package.terms.includes.keys()).sorted()
+  needs.dedup()
+
+  var shown = List<Clash>()
+  for host in usable {
+    for need in needs {
+      var barred_package_ids = List<Int>()
+      for other in usable {
+        if other.vendor_id == host.vendor_id or not other.terms.includes.has(need) { continue }
+        for rule in host.terms.exclusive_suppliers {
+          if rule.need == need and not rule.vendor_ids.has(other.vendor_id) {
+            barred_package_ids.push_unique(other.id)
+          }
+        }
+      }
+
+      if barred_package_ids.is_empty() { continue }
+      shown.push(:exclusive_supplier(Exclusion { package_id: host.id, need, barred_package_ids }))
+    }
+  }
+
+  venues = usable.filter(package => package.terms.includes.has("venue")).map(package => package.id)
+  if venues.size > 1 { shown.push(:one_venue(Venues { package_ids: venues })) }
+  shown
 }
 
 // Every reason why the package doesn't take the wedding.

@@ -82,3 +82,41 @@ test "a report shows the model's answers, and all that it says beside them is tr
     expect reports.count(report => report.left_out.any(entry => entry.reason == reason)) > 20
   }
 }
+
+// The packages that a clash says can't be booked together, two at a time.
+fn pairs_in(clash: Clash) -> List<(Int, Int)> {
+  match clash {
+    :exclusive_supplier(rule) => rule.barred_package_ids.map(id => (rule.package_id, id))
+    :one_venue(venues) => venues.package_ids[1..].map(id => (venues.package_ids[0], id))
+  }
+}
+
+test "a couple who gets no combination is told why, and the clashes are the model's" {
+  set_time_limit(120s)
+  market = Market { most_exclusive_rules: 5 }
+  var reports = List<Report>()
+  for seed in 0..5000 {
+    var rng = random.new(u64(seed))
+    wedding = market.wedding(edit rng)
+    shortlist = market.shortlist(edit rng, rng.below(9))
+    var shuffled = copy shortlist
+    rng.shuffle(edit shuffled)
+    report = Report.of(wedding, shuffled, 1)
+
+    expect report.clashes == model.clashes_shown(wedding, shortlist)
+    expect report.combinations.size + report.gaps.size + report.clashes.size > 0
+    for (one, other) in report.clashes.flat_map(pairs_in) {
+      expect model.has_conflict(wedding, [shortlist[one], shortlist[other]])
+    }
+
+    reports.push(report)
+  }
+
+  // Each kind of clash came up often, both beside gaps and as the only reason.
+  listed = reports.flat_map(report => report.clashes)
+  expect listed.count(clash => clash is :exclusive_supplier(_)) > 200
+  expect listed.count(clash => clash is :one_venue(_)) > 200
+  with_clashes = reports.filter(report => not report.clashes.is_empty())
+  expect with_clashes.count(report => report.gaps.is_empty()) > 50
+  expect with_clashes.count(report => not report.gaps.is_empty()) > 50
+}
