@@ -66,7 +66,7 @@ approves of, besides the package's own.
 |-|-|
 | `name` | What it's called |
 | `includes` | The needs that it covers |
-| `price` | `flat_cents`, `per_guest_cents` or both |
+| `price` | `flat_cents`, `per_guest_cents` or both. It has to name one, which may be 0 |
 | `availability` | Any of `min_guests`, `max_guests`, `first_date`, `last_date`, `weekdays` (such as `["saturday"]`) and `closed_on` (dates) |
 | `minimum_spend_cents` | The least that this vendor is paid, for all of its packages in the combination |
 | `extra_needs` | What the wedding then also needs, from any vendor |

@@ -231,13 +231,102 @@ test "a price has to be whole cents in range, and a misspelled condition is refu
       `{"name":"Hire","includes":["venue"],"price":{"flat_cents":10.5}}`,
       `{"name":"Hire","includes":["venue"],"price":{"flat_cents":1000000001}}`,
       `{"name":"Hire","includes":["venue"]}`,
-      `{"name":"Hire","includes":["bar","bar"],"price":{}}`,
-      `{"name":"Hire","includes":[],"price":{}}`,
-      `{"name":"Hire\u0000","includes":["venue"],"price":{}}`,
-      `{"name":"Hire","includes":["venue"],"price":{},"exclusive_supplier":[{"need":"bar"}]}`,
+      `{"name":"Hire","includes":["bar","bar"],"price":{"flat_cents":1}}`,
+      `{"name":"Hire","includes":[],"price":{"flat_cents":1}}`,
+      `{"name":"Hire\u0000","includes":["venue"],"price":{"flat_cents":1}}`,
+      `{"name":"Hire","includes":["venue"],"price":{"flat_cents":1},"exclusive_supplier":[{"need":"bar"}]}`,
     ] {
       expect barn.post("/packages", bad).status() == 400
     }
+  })
+}
+
+// Expects a POST and a PUT of the terms to be refused for `field`, and to store nothing. Returns
+// the message.
+fn refusal_of(bad: Str, field: Str) -> Text {
+  barn = add_account("The Barn", "vendor")
+  id = barn.offer("venue", 5000)
+  before = barn.client.get("/packages").body
+  (post, put) = (barn.client.post("/packages", bad), barn.client.put("/packages/{id}", bad))
+  expect post.status() == 400 and put.status() == 400 and post.body == put.body
+  expect post.text_at("field") == field
+  expect barn.client.get("/packages").body == before
+  post.text_at("error")
+}
+
+// `rest` is the price, and then any other members of the terms, as JSON.
+fn priced_at(rest: Str) -> Text {
+  `{"name":"Dinner","includes":["catering"],"price":` + rest + "}"
+}
+
+test "a price or a fee that names no amount is refused" {
+  with_server(() => {
+    for (rest, field) in [
+      (`{}`, "price"),
+      (`{},"minimum_spend_cents":5000`, "price"),
+      (`{"flat_cents":1},"outside_fees":[{"need":"cake","fee":{}}]`, "outside_fees[0].fee"),
+      (
+        `{"flat_cents":1},"outside_fees":[{"need":"bar","fee":{"flat_cents":1}},{"need":"cake","fee":{}}]`,
+        "outside_fees[1].fee",
+      ),
+    ] {
+      expect refusal_of(priced_at(rest), field).contains("flat_cents or per_guest_cents")
+    }
+  })
+}
+
+test "null isn't an amount" {
+  with_server(() => {
+    for (rest, field) in [
+      (`null`, "price"),
+      (`{"flat_cents":null}`, "price.flat_cents"),
+      (`{"flat_cents":1,"per_guest_cents":null}`, "price.per_guest_cents"),
+    ] {
+      _ = refusal_of(priced_at(rest), field)
+    }
+  })
+}
+
+test "a second price can't take the place of one that has an amount" {
+  with_server(() => {
+    feast = add_account("Feast", "vendor").client
+    for rest in [`{"flat_cents":1},"price":{}`, `{},"price":{"flat_cents":1}`] {
+      expect feast.post("/packages", priced_at(rest)).status() == 400
+    }
+  })
+}
+
+test "a price or a fee may be 0, and the terms that are shown for it can be sent back" {
+  with_server(() => {
+    feast = add_account("Feast", "vendor").client
+    for zero in [`{"flat_cents":0}`, `{"per_guest_cents":0}`] {
+      added = feast.post(
+        "/packages",
+        priced_at(zero + `,"outside_fees":[{"need":"cake","fee":` + zero + "}]"),
+      )
+      expect added.status() == 201
+      path = "/packages/{added.int_at("id")}"
+      shown = feast.get(path)
+      expect shown.json_at("terms.price") == `{"flat_cents":0,"per_guest_cents":0}`
+      expect feast.put(path, shown.json_at("terms")).status() == 204
+      expect feast.get(path).body == shown.body
+    }
+  })
+}
+
+// Stores terms without checking them, as an older build might have. Returns the package's id.
+fn Account.store_unchecked(self, stored: Str) -> Int {
+  with db.Db = test_db.of_scene() {
+    db.execute_one<Int>(
+      "insert into package (vendor_id, terms) values ({@id}, {stored}::text::jsonb) returning id"
+    ) else panic("it inserts a row")
+  }
+}
+
+test "a stored package with no amount is still free" {
+  with_server(() => {
+    id = add_account("Feast", "vendor").store_unchecked(priced_at(`{}`))
+    expect totals(search_for("catering", [id])) == [0]
   })
 }
 

@@ -68,8 +68,12 @@ fn show_package(user: MaybeStaff<Text>, id: Int) -> StoredPackage {
   error.found(db.one<StoredPackage>("select * from {visible_to(user)} visible where id = {id}"))
 }
 
-fn add_package(vendor: Vendor, edit tx: Tx, terms: Terms) -> Created<Added> {
+// The same body as the terms were read from.
+type Sent = http.Later<json.Doc>
+
+fn add_package(vendor: Vendor, edit tx: Tx, sent: Sent, terms: Terms) -> Created<Added> {
   check_names(edit tx, terms)
+  check_amounts(sent.read(), terms)
   own = access.own_packages(vendor)
   if row.required(tx.one<Int>("select count(*) from {own}")) >= max_per_vendor {
     fail error.conflict("A vendor may have at most {max_per_vendor} packages.", code: "over_quota")
@@ -83,8 +87,9 @@ fn add_package(vendor: Vendor, edit tx: Tx, terms: Terms) -> Created<Added> {
 }
 
 // Another vendor's package gets 404, as if it didn't exist.
-fn replace_terms(vendor: Vendor, edit tx: Tx, id: Int, terms: Terms) {
+fn replace_terms(vendor: Vendor, edit tx: Tx, id: Int, sent: Sent, terms: Terms) {
   check_names(edit tx, terms)
+  check_amounts(sent.read(), terms)
   tx.must_change(
     "update {access.own_packages(vendor)} set terms = {json.AsText(terms)} where id = {id}"
   )
@@ -92,6 +97,21 @@ fn replace_terms(vendor: Vendor, edit tx: Tx, id: Int, terms: Terms) {
 
 fn withdraw(vendor: Vendor, edit tx: Tx, id: Int) {
   tx.must_change("delete from {access.own_packages(vendor)} where id = {id}")
+}
+
+// A Price reads an amount that's left out as 0, so only the body shows whether the vendor wrote
+// one.
+fn check_amounts(body: json.Doc, terms: Terms) {
+  check_amount(body.at("price"), "price")
+  for at in 0..terms.outside_fees.size {
+    check_amount(body.at("outside_fees").item(at).at("fee"), "outside_fees[{at}].fee")
+  }
+}
+
+fn check_amount(price: json.Node, field: Str) {
+  if price.at("flat_cents").has_value() or price.at("per_guest_cents").has_value() { return }
+  refusal = error.bad_request("must have flat_cents or per_guest_cents, even if it's 0")
+  fail error.with_field(refusal, field)
 }
 
 // Needs and accounts are never deleted, so what passes here stays true.
