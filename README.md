@@ -60,7 +60,8 @@ be retried safely under an `Idempotency-Key` header, except the one that makes a
 | `GET /weddings/:id/combinations` | Couple, planner | Finds the cheapest `limit`, which is 5 unless you ask for 1 to 50 |
 
 **A package's terms.** The first three are required. A rule's `vendor_ids` are the vendors that it
-approves of, besides the package's own.
+approves of, besides the package's own. A need may have one rule in `required_suppliers` and one in
+`exclusive_suppliers`. A second gets 400, with a `field` such as `exclusive_suppliers.catering`.
 
 | Field | Meaning |
 |-|-|

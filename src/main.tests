@@ -314,6 +314,39 @@ test "a price or a fee may be 0, and the terms that are shown for it can be sent
   })
 }
 
+const feast_or_tacos: Str =
+  `[{"need":"catering","vendor_ids":[2]},{"need":"bar"},{"need":"catering","vendor_ids":[3]}]`
+
+test "two supplier rules for one need are refused" {
+  with_server(() => {
+    for name in ["Feast", "Tacos"] { _ = add_account(name, "vendor") }
+    list = each("exclusive_suppliers", "required_suppliers")
+    rules = each(feast_or_tacos, `[{"need":"catering"},{"need":"catering"}]`)
+    expect refusal_of(terms("venue", 1, json.quote(list) + ":" + rules), "{list}.catering")
+      == "{list}.catering: has more than one rule, so list all of its vendors in one rule"
+  })
+}
+
+test "a need may be in both lists of suppliers, and have several outside fees" {
+  with_server(() => {
+    barn = add_account("The Barn", "vendor").client
+    rules = `[{"need":"catering","vendor_ids":[2]},{"need":"bar"}]`
+    fee = `{"need":"catering","fee":{"flat_cents":5}}`
+    good = terms(
+      "venue",
+      1,
+      `"exclusive_suppliers":`
+        + rules
+        + `,"required_suppliers":`
+        + rules
+        + `,"outside_fees":`
+        + "[{fee},{fee}]",
+    )
+    expect barn.post("/packages", good).status() == 201
+    expect barn.put("/packages/1", good).status() == 204
+  })
+}
+
 // Stores terms without checking them, as an older build might have. Returns the package's id.
 fn Account.store_unchecked(self, stored: Str) -> Int {
   with db.Db = test_db.of_scene() {
@@ -552,6 +585,14 @@ test "when nothing is complete, the gaps say why" {
   })
 }
 
+// Terms with two rules for a need have to be refused, and are then stored as they used to be.
+fn Account.enter(self, entered: Terms) -> Int {
+  reply = @client.post("/packages", json.encode(entered))
+  if not model.repeats_a_rule(entered) { return reply.int_at("id") }
+  expect reply.status() == 400
+  @store_unchecked(json.encode(entered))
+}
+
 // The proofs begin once the rows are loaded. This takes every kind of term through the database.
 test "random terms that are entered and shortlisted give the model's totals" {
   set_time_limit(120s)
@@ -564,10 +605,7 @@ test "random terms that are entered and shortlisted give the model's totals" {
       (wanted, shortlist) = (market.wedding(edit rng), market.shortlist(edit rng, 10))
       stored = shortlist.map(package => {
         vendor = vendors[package.vendor_id - market.first_id]
-        Package {
-          ..package,
-          id: vendor.client.post("/packages", json.encode(package.terms)).int_at("id"),
-        }
+        Package { ..package, id: vendor.enter(package.terms) }
       })
 
       id = ann.post("/weddings", json.encode(wanted)).int_at("id")
@@ -692,6 +730,21 @@ test "a gap that a package creates doesn't hide the clashes" {
     expect found.json_at("gaps") == `[{"need":"generator","created_by":5}]`
     expect found.json_at("clashes")
       == "[{barn_bars_truck}," + `{"reason":"one_venue","package_ids":[1,5]}]`
+  })
+}
+
+test "a stored venue with two exclusive rules for a need still loads, and bars both vendors" {
+  with_server(() => {
+    _ = offer_clashing_packages()
+    loft = add_account("Loft", "vendor")
+    stored = terms("venue", 1, `"exclusive_suppliers":` + feast_or_tacos)
+    id = loft.store_unchecked(stored)
+    expect loft.client.get("/packages/{id}").json_at("terms") == stored
+
+    found = search_for("venue catering", [id, dinner_id, truck_id])
+    expect totals(found).is_empty()
+    expect found.json_at("clashes")
+      == `[{"reason":"exclusive_supplier","package_id":6,"need":"catering","barred_package_ids":[2,3]}]`
   })
 }
 

@@ -8,7 +8,7 @@ import server/row
 import server/verbs { Verbs }
 import ./access { PackageRow, Vendor }
 import ./needs
-import ./planning/offer { Package, Terms }
+import ./planning/offer { Package, Suppliers, Terms }
 import ./planning/wedding { Need }
 import ./wire { Added, Paging }
 
@@ -72,8 +72,7 @@ fn show_package(user: MaybeStaff<Text>, id: Int) -> StoredPackage {
 type Sent = http.Later<json.Doc>
 
 fn add_package(vendor: Vendor, edit tx: Tx, sent: Sent, terms: Terms) -> Created<Added> {
-  check_names(edit tx, terms)
-  check_amounts(sent.read(), terms)
+  check_terms(edit tx, sent, terms)
   own = access.own_packages(vendor)
   if row.required(tx.one<Int>("select count(*) from {own}")) >= max_per_vendor {
     fail error.conflict("A vendor may have at most {max_per_vendor} packages.", code: "over_quota")
@@ -88,8 +87,7 @@ fn add_package(vendor: Vendor, edit tx: Tx, sent: Sent, terms: Terms) -> Created
 
 // Another vendor's package gets 404, as if it didn't exist.
 fn replace_terms(vendor: Vendor, edit tx: Tx, id: Int, sent: Sent, terms: Terms) {
-  check_names(edit tx, terms)
-  check_amounts(sent.read(), terms)
+  check_terms(edit tx, sent, terms)
   tx.must_change(
     "update {access.own_packages(vendor)} set terms = {json.AsText(terms)} where id = {id}"
   )
@@ -97,6 +95,25 @@ fn replace_terms(vendor: Vendor, edit tx: Tx, id: Int, sent: Sent, terms: Terms)
 
 fn withdraw(vendor: Vendor, edit tx: Tx, id: Int) {
   tx.must_change("delete from {access.own_packages(vendor)} where id = {id}")
+}
+
+// These aren't rules of the type Terms, since packages that were stored without them have to load.
+fn check_terms(edit tx: Tx, sent: Sent, terms: Terms) {
+  check_names(edit tx, terms)
+  check_amounts(sent.read(), terms)
+  check_one_rule_each(terms.required_suppliers, "required_suppliers")
+  check_one_rule_each(terms.exclusive_suppliers, "exclusive_suppliers")
+}
+
+// Every rule applies, so two for a need would mean both where the vendor meant either.
+fn check_one_rule_each(rules: [Suppliers], field: Str) {
+  for at, rule in rules {
+    if rules[..at].any(earlier => earlier.need == rule.need) {
+      // A message can't hold a caller's text, but it begins with the field.
+      refusal = error.bad_request("has more than one rule, so list all of its vendors in one rule")
+      fail error.with_field(refusal, "{field}.{rule.need}")
+    }
+  }
 }
 
 // A Price reads an amount that's left out as 0, so only the body shows whether the vendor wrote

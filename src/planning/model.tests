@@ -3,7 +3,7 @@
 import time { Date }
 import ./availability { Misfit }
 import ./clashes { Clash, Exclusion, Venues }
-import ./offer { Package, Price }
+import ./offer { Package, Price, Terms }
 import ./wedding { Need, Wedding }
 
 pub data Answer { package_ids: List<Int>, total_cents: Int }
@@ -141,6 +141,12 @@ pub fn clashes_shown(wedding: Wedding, shortlist: [Package]) -> List<Clash> {
   venues = usable.filter(package => package.terms.includes.has("venue")).map(package => package.id)
   if venues.size > 1 { shown.push(:one_venue(Venues { package_ids: venues })) }
   shown
+}
+
+pub fn repeats_a_rule(terms: Terms) -> Bool {
+  [terms.required_suppliers, terms.exclusive_suppliers].any(rules => {
+    Set.of(rules.map(rule => rule.need)).size < rules.size
+  })
 }
 
 // Every reason why the package doesn't take the wedding.
