@@ -110,6 +110,11 @@ check is proved to pass just those that keep all of these rules:
 - `left_out` has just the packages that don't take the wedding, each with a reason that's true.
 - `gaps` has just the needs, of the couple's or of a remaining package's, that no remaining package
   would do for.
+- `clashes` is empty if there's a combination, or if one of the couple's needs has no supplier.
+  Otherwise it has every clash among the remaining packages and no other, and each entry has just the
+  right ids, in ascending order.
+- If there's no combination, gap or clash, then the remaining packages, taken all together, cover
+  every need and break no rule. That the search then finds a combination is only tested.
 
 These proofs begin with the rows that the database returned, and end before the reply is written as
 JSON. They trust the library's calendar. A search that found nothing would pass them.
@@ -130,6 +135,10 @@ don't look inside the SQL, or show that signing in finds the right account and r
   - on 3,000 random shortlists of up to 10 packages, by trying every subset
   - on 1,000 of up to 40 packages for up to 14 needs
   - on the totals for five of 200 packages for 20 needs, each made of five separate markets
+- That an empty result always has a gap or a clash, and that the clashes are in order with none
+  listed twice. On 5,000 random shortlists, they have to be those of a slow planner.
+- That a price or a fee with no amount is refused, as are two supplier rules for one need, and that
+  such terms still load if they're already stored.
 - That the estimate by which the search drops a branch is never too high. On 2,000 shortlists of 9
   packages, it's compared with every way to complete the branch.
 - That no reply to a vendor gives away a competitor's prices, and none to a vendor or another couple

@@ -58,6 +58,13 @@ spec fn has_no_double_booking(packages: [Package]) -> Bool {
   }
 }
 
+// They're complete and nothing in them conflicts, though they may be padded.
+pub spec fn fit_together(wedding: Wedding, packages: [Package]) -> Bool {
+  leaves_no_gap(wedding, packages)
+    and keeps_exclusive_rules(packages)
+    and packages.count(package => package.terms.includes.has("venue")) <= 1
+}
+
 // It's for this wedding, and has only packages from this shortlist, on the same terms.
 pub spec fn Combination.is_from(self, wedding: Wedding, shortlist: [Package]) -> Bool {
   @wedding == wedding and every package in @packages {

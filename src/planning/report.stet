@@ -63,6 +63,15 @@ pub spec fn Report.answers(self, wedding: Wedding, shortlist: [Package], count: 
     and is_cheapest_first(@combinations)
     and lists_misfits(@left_out, wedding, shortlist)
     and lists_gaps(@gaps, wedding, taking(wedding, shortlist))
+    and @lists_clashes_when_due(wedding, taking(wedding, shortlist))
+}
+
+spec fn Report.lists_clashes_when_due(self, wedding: Wedding, usable: [Package]) -> Bool {
+  if @combinations.is_empty() and every need in wedding.needs { is_supplied(need, usable) } {
+    clashes.lists_clashes(@clashes, usable)
+  } else {
+    @clashes.is_empty()
+  }
 }
 
 // Every Combination keeps the rules in combination.stet, so the quote's packages do.
@@ -134,6 +143,19 @@ spec fn can_be_met(rule: Suppliers, package: Package, usable: [Package]) -> Bool
     supplier.terms.includes.has(rule.need)
       and (supplier.vendor_id == package.vendor_id or rule.vendor_ids.has(supplier.vendor_id))
   }
+}
+
+// A couple is never left without a reason. If they're told of no combination, gap or clash, then
+// all of the packages that take their wedding fit together, and it's the search that's at fault.
+pub proof fn there_is_no_other_reason(
+  report: Report,
+  wedding: Wedding,
+  shortlist: [Package],
+  count: Int,
+) {
+  require report.answers(wedding, shortlist, count)
+  require report.combinations.is_empty() and report.gaps.is_empty() and report.clashes.is_empty()
+  claim combination.fit_together(wedding, taking(wedding, shortlist))
 }
 
 // ## The gaps
