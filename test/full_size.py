@@ -88,6 +88,36 @@ def a_hundred_packages_in_each_combination():
     assert [each["total_cents"] for each in found] == [10_000] + [10_001] * 49
 
 
+def every_clash_at_once():
+    """Each of 200 venues has 20 exclusive rules, and no one venue has all that's needed."""
+    approved = [vendor.id for vendor in vendors[:100]]
+    terms = [
+        {
+            "name": "Hall",
+            "includes": ["venue", *NEEDS[:98], NEEDS[98 + at % 2]],
+            "price": {"flat_cents": 1},
+            "exclusive_suppliers": [{"need": need, "vendor_ids": approved} for need in NEEDS[19::-1]],
+        }
+        for at in range(200)
+    ]
+    path = plan(NEEDS, terms)
+    ids = [package["id"] for package in couple.ok("GET", f"{path}/shortlist")["packages"]]
+    began = time.monotonic()
+    report = couple.ok("GET", f"{path}/combinations")
+    print(f"every clash at once: {time.monotonic() - began:.2f} s")
+    assert report["combinations"] == report["gaps"] == []
+    assert report["clashes"] == [
+        {
+            "reason": "exclusive_supplier",
+            "package_id": host,
+            "need": need,
+            "barred_package_ids": [other for other in ids[100:] if other != host],
+        }
+        for host in ids
+        for need in NEEDS[:20]
+    ] + [{"reason": "one_venue", "package_ids": ids}]
+
+
 def a_search_that_cannot_finish():
     """It's refused, and meanwhile the server answers others."""
     rng = random.Random(2)
@@ -114,6 +144,7 @@ with service.running() as planner:
     a_busy_market()
     a_hundred_packages_in_each_combination()
     every_field_at_its_limit()
+    every_clash_at_once()
 
 # A core has limits of its own, which searches otherwise only reach if they happen to share one.
 with service.running(STET_CORES="1") as planner:
