@@ -9,18 +9,24 @@ None.
 3. The itemized charges add up to the total, to the cent. No minimum spend or fee is left out, and
    nothing is charged that isn't owed.
 4. Every package that we're offered takes our date and our number of guests.
-5. We're shown the cheapest combinations on our shortlist, and none that's padded with a package
-   that we could do without.
+5. We're shown the cheapest combinations of our bookings and our shortlist, and none that's padded
+   with an unbooked package that we could do without.
 6. A vendor never sees a competitor's prices.
 7. No other couple sees or changes our wedding.
 8. An account has one token that works, so replacing it shuts out whoever had the last.
 9. If we get no combination, we're told at least one gap or clash, and each is true.
 10. A package's price is 0 only if its vendor wrote 0. Terms that were stored before an amount was
     required are the one exception.
+11. What we've booked is in every combination, on the terms that we booked, whatever its vendor does
+    later.
+12. Our bookings never clash with each other, and always take our date and guest count, even when
+    requests arrive together.
+13. What's committed and what's still to book add up to the total, to the cent, and neither is
+    negative.
 
 ## Other rules
-- A combination is padded if some of its packages would be complete without the rest. Leaving those
-  out never costs more.
+- A combination is padded if some of its packages, with all that are booked, would be complete without
+  the rest. Leaving those out never costs more.
 - Of combinations with equal totals, the same ones are shown each time, in no meaningful order.
 - Prices include tax and service, all in one currency.
 - A `price`, or an outside fee's `fee`, has to name an amount, which may be 0. Otherwise it gets 400.
@@ -50,9 +56,19 @@ None.
   gap, as when all of its suppliers are left out.
 - A package that's left out has one reason: its guests, season, weekdays or closed dates, in that order.
 - Limits on guests and dates include their ends. A wedding's date may be in the past.
-- Nothing is booked or held, and results follow the vendors' current terms. A package that's withdrawn
-  leaves every shortlist.
-- A couple sees a package only on one of their own shortlists.
+- Results follow the vendors' current terms for any package that isn't booked. A package that's
+  withdrawn leaves every shortlist.
+- A booking keeps the terms that its package has when it's recorded. To take newer ones, a planner
+  cancels it and books it again.
+- Booking a package that doesn't exist gets `not_on_shortlist`. For a wedding that doesn't exist, it
+  gets 404.
+- A vendor's booked and unbooked packages share one minimum spend and one set of outside fees. So a
+  package that only uses up a committed top-up adds nothing to `still_to_book_cents`.
+- A combination's packages are in order of id, booked or not.
+- A need stays in `still_needed` while a booked package requires it from an approved vendor, even if
+  another vendor's booked package includes it.
+- A new date is refused while anything is booked, even one that all of the kept terms would take.
+- A couple sees a package only on one of their own shortlists, or among their own bookings.
 - A search that takes over 8 seconds gets 422, and never the best so far. The slow shortlists that
   README.md describes may stay slow.
 - An account's fifth search at the same time, on one copy of the server, gets 429.
