@@ -1,7 +1,7 @@
 // What a vendor offers: a package, with its inclusions, its price and its conditions.
 import json { Json }
 import ./availability { Availability }
-import ./wedding { Guests, Need, Needs }
+import ./wedding { Guests, Need, Needs, venue }
 
 pub type Name = Text
   where not it.is_blank() and it.char_count() <= 200, "must be 1 to 200 characters"
@@ -83,6 +83,11 @@ pub fn Package.bars_from(self, need: Need, supplier: Package) -> Bool {
   supplier.includes(need) and @terms.exclusive_suppliers.any(rule => {
     rule.need == need and not @approves(rule.vendor_ids, supplier.vendor_id)
   })
+}
+
+// Whether one wedding can't have both.
+pub fn Package.clashes_with(self, other: Package) -> Bool {
+  @bars(other) or other.bars(self) or (@includes(venue) and other.includes(venue))
 }
 
 // Whether `supplier` brings on `rule`, which is one of this package's outside fees.

@@ -60,12 +60,8 @@ pub fn Problem.of(wedding: Wedding, shortlist: [Package]) -> Problem {
     for supplier in demand.suppliers { met_by[supplier].push(at) }
   }
 
-  clashes = packages.map(package => positions(packages, other => clash(package, other)))
+  clashes = packages.map(package => positions(packages, other => package.clashes_with(other)))
   Problem { packages, demands, wanted, created_by, met_by, clashes }
-}
-
-fn clash(one: Package, other: Package) -> Bool {
-  one.bars(other) or other.bars(one) or (one.includes(venue) and other.includes(venue))
 }
 
 fn positions(packages: [Package], test: fn(Package) -> Bool) -> List<Size> {

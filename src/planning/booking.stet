@@ -1,0 +1,18 @@
+// What a wedding may book. Throughout, `booked` has its bookings, on the terms that they keep.
+import ./offer { Package }
+import ./wedding { Wedding }
+
+pub const max_per_wedding = 100
+
+pub type Refusal = already_booked | not_on_shortlist | unavailable | clash | over_quota
+
+// Returns the package to book, or fails with the first refusal that applies. `listed` is that
+// package on its current terms, if it's on the shortlist.
+pub fn admit(wedding: Wedding, booked: [Package], package_id: Int, listed: Package?) -> Package {
+  if booked.any(each => each.id == package_id) { fail Refusal.already_booked }
+  package = listed else fail Refusal.not_on_shortlist
+  if package.terms.availability.misfit(wedding) is not none { fail Refusal.unavailable }
+  if booked.any(each => each.clashes_with(package)) { fail Refusal.clash }
+  if booked.size >= max_per_wedding { fail Refusal.over_quota }
+  package
+}
