@@ -162,6 +162,13 @@ pub fn visible_weddings(reader: CoupleOrPlanner) -> sql.Rows<Weddings> {
   Weddings.readable(reader.user.caller.owner())
 }
 
+fn visible_as_parents(reader: CoupleOrPlanner) -> sql.Parents<Weddings> {
+  match reader.user.staff {
+    some(planner) => Weddings.whole().for_staff(planner).as_parents()
+    none => Weddings.writable(reader.user.caller.owner()).as_parents()
+  }
+}
+
 // ## Shortlists
 
 pub type ShortlistEntries {}
@@ -182,13 +189,29 @@ pub fn shortlist_to_edit(planner: Planner, wedding_id: Int) -> sql.Writable<Shor
 
 // The only way for anyone but a planner to read a package that isn't their own.
 pub fn shortlisted_packages(reader: CoupleOrPlanner, wedding_id: Int) -> sql.Rows<PackageRow> {
-  weddings = match reader.user.staff {
-    some(planner) => Weddings.whole().for_staff(planner).as_parents()
-    none => Weddings.writable(reader.user.caller.owner()).as_parents()
-  }
-
-  entries = ShortlistEntries.under(weddings).readable()
+  entries = ShortlistEntries.under(visible_as_parents(reader)).readable()
   PackageRow.whole().any_owner_read<PackageRow>(
     "id in (select entry.package_id from {entries} entry where entry.wedding_id = {wedding_id})"
   )
+}
+
+// ## Bookings
+
+// A booking is the couple's, along with its copy of the terms. Its vendor has no way to it.
+pub type Bookings {}
+
+Bookings is tables.OfParent {
+  Parent = Weddings
+  name = "booking"
+  parent_column = "wedding_id"
+  fixed = ["package_id", "vendor_id", "terms"]
+}
+
+pub fn bookings_to_edit(planner: Planner, wedding_id: Int) -> sql.Writable<Bookings> {
+  weddings = Weddings.whole().for_staff(planner)
+  Bookings.under(weddings.as_parents()).writable().under_parent(wedding_id)
+}
+
+pub fn visible_bookings(reader: CoupleOrPlanner, wedding_id: Int) -> sql.Rows<Bookings> {
+  Bookings.under(visible_as_parents(reader)).readable().where("wedding_id = {wedding_id}")
 }

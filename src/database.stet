@@ -70,5 +70,18 @@ pub Migrations is db.Schema {
         alter table account add check (id <> 1 or token_hash is null)
         """,
     ).ignorable(),
+    // A booking outlasts its package, so package_id isn't a foreign key. An older build mustn't
+    // start, since it would let a couple move their date away from their bookings.
+    db.step(
+      "create_booking",
+      """
+        create table booking (
+          wedding_id bigint not null references wedding on delete cascade,
+          package_id bigint not null,
+          vendor_id bigint not null,
+          terms jsonb not null,
+          primary key (wedding_id, package_id))
+        """,
+    ).block_rollback(),
   ]
 }

@@ -11,6 +11,7 @@ import server/http
 import server/owned
 import ./access { Role }
 import ./accounts
+import ./bookings
 import ./combinations
 import ./database
 import ./needs
@@ -34,6 +35,7 @@ fn add_routes(edit router: http.Router<Text>) {
   packages.add_routes(edit router)
   weddings.add_routes(edit router)
   shortlists.add_routes(edit router)
+  bookings.add_routes(edit router)
   combinations.add_routes(edit router)
   router.health("/healthz", () => true)
 }

@@ -748,6 +748,175 @@ test "a stored venue with two exclusive rules for a need still loads, and bars b
   })
 }
 
+// ## Bookings
+
+// Six packages, for a wedding of 100 guests that needs a venue, tables and catering.
+table Offered | id: Int {
+  barn        | 1
+  meadow      | 2
+  dinner      | 3
+  truck       | 4
+  tables      | 5
+  power       | 6
+}
+
+fn per_guest(name: Str, cents: Int) -> Text {
+  json.encode(Terms {
+    name,
+    includes: Set.of(["catering"]),
+    price: Price { per_guest_cents: cents },
+  })
+}
+
+fn set_up_bookings() -> Market {
+  (feast, tacos) = (add_account("Feast", "vendor"), add_account("Tacos", "vendor"))
+  (barn, meadow) = (add_account("The Barn", "vendor"), add_account("The Meadow", "vendor"))
+  (rentals, ann) = (add_account("Rentals", "vendor"), add_account("Ann", "couple"))
+  fee = `{"need":"catering","vendor_ids":[2],"fee":{"flat_cents":50000}}`
+  shortlist = [
+    barn.offer("venue tables", 500_000, barn_rules),
+    meadow.offer("venue", 200_000, `"extra_needs":["generator"],"outside_fees":` + "[{fee}]"),
+    feast.client.post("/packages", per_guest("Dinner", 6500)).int_at("id"),
+    tacos.client.post("/packages", per_guest("Truck", 2800)).int_at("id"),
+    rentals.offer("tables", 90_000, `"minimum_spend_cents":200000`),
+    rentals.offer("generator", 70_000),
+  ]
+  expect feast.id == 2 and shortlist == Offered.all.map(package => package.id)
+  expect ann.plan("venue tables catering") == 1 and set_shortlist(1, shortlist) == 204
+  Market { ann, path: "/weddings/1", barn, meadow }
+}
+
+fn post_booking(wedding_id: Int, package_id: Int, by: TestClient = planner()) -> Reply {
+  by.post("/weddings/{wedding_id}/bookings", json.object().put("package_id", package_id).finish())
+}
+
+// A 409's code, or else the status.
+fn outcome(reply: Reply) -> Text {
+  if reply.status() == 409 { reply.text_at("code") } else { "{reply.status()}" }
+}
+
+fn book(package: Offered, wedding_id: Int = 1, by: TestClient = planner()) -> Text {
+  outcome(post_booking(wedding_id, package.id, by))
+}
+
+fn cancel(package: Offered, wedding_id: Int = 1, by: TestClient = planner()) -> Int {
+  by.delete("/weddings/{wedding_id}/bookings/{package.id}").status()
+}
+
+fn offered_at(reply: Reply, list: Str) -> List<Offered> {
+  List.filled_by(
+    Size(reply.int_at("{list}.size")),
+    at => Offered.all[reply.int_at("{list}.{at}.id") - 1],
+  )
+}
+
+fn Market.bookings(self) -> Reply { @ann.client.get("{@path}/bookings") }
+
+fn Market.booked(self) -> List<Offered> { offered_at(@bookings(), "packages") }
+
+test "a planner books packages that don't clash, and cancels them" {
+  with_server(() => {
+    market = set_up_bookings()
+    expect book(:power) == "201" and book(:barn) == "201"
+    expect book(:truck) == "clash" and book(:meadow) == "clash" and book(:barn) == "already_booked"
+    expect outcome(post_booking(1, 99)) == "not_on_shortlist"
+    expect book(:dinner, wedding_id: 99) == "404" and cancel(:barn, wedding_id: 99) == 404
+    expect market.booked() == [:barn, :power]
+
+    expect cancel(:barn) == 204 and market.booked() == [:power]
+    expect cancel(:barn) == 404
+    expect book(:meadow) == "201"
+  })
+}
+
+// The Barn raises its price, drops its exclusive rule and closes the date.
+fn Market.change_barn(self) {
+  later =
+    terms("venue tables", 600_000, `"availability":{"max_guests":120,"closed_on":["2027-06-12"]}`)
+  expect @barn.client.put("/packages/1", later).status() == 204
+}
+
+test "a booking keeps its terms, while the shortlist follows the vendor's" {
+  with_server(() => {
+    market = set_up_bookings()
+    shortlist = "{market.path}/shortlist"
+    signed = planner().get(shortlist).json_at("packages.0")
+    expect book(:barn) == "201"
+
+    market.change_barn()
+    expect planner().get(shortlist).int_at("packages.0.terms.price.flat_cents") == 600_000
+    expect market.bookings().json_at("packages") == "[{signed}]"
+    expect book(:truck) == "clash"
+
+    expect market.barn.client.delete("/packages/1").status() == 204
+    expect market.bookings().json_at("packages") == "[{signed}]"
+    expect book(:barn) == "already_booked"
+    expect cancel(:barn) == 204 and book(:barn) == "not_on_shortlist"
+  })
+}
+
+test "a booking is for one wedding, and is deleted with it" {
+  with_server(() => {
+    market = set_up_bookings()
+    other = market.ann.plan("venue")
+    expect book(:barn) == "201" and book(:barn, other) == "not_on_shortlist"
+    expect set_shortlist(other, [Offered.barn.id, Offered.meadow.id]) == 204
+    expect book(:barn, other) == "201" and cancel(:barn, other) == 204
+    expect book(:meadow, other) == "201" and market.booked() == [:barn]
+
+    expect market.ann.client.delete(market.path).status() == 204
+    expect test_db.rows("select package_id from booking").size == 1
+    expect offered_at(planner().get("/weddings/{other}/bookings"), "packages") == [:meadow]
+  })
+}
+
+test "only a planner books or cancels, and only they and the couple see the bookings" {
+  with_server(() => {
+    market = set_up_bookings()
+    expect book(:barn) == "201"
+    for other in [market.ann, market.barn] {
+      expect book(:dinner, by: other.client) == "403" and cancel(:barn, by: other.client) == 403
+    }
+
+    path = "{market.path}/bookings"
+    expect market.booked() == [:barn] and planner().get(path).body == market.bookings().body
+    expect add_account("Bo", "couple").client.get(path).status() == 404
+    expect market.barn.client.get(path).status() == 403
+  })
+}
+
+test "of two bookings that arrive together and can't both stand, one is refused" {
+  with_server(() => {
+    market = set_up_bookings()
+    (rival, code) =
+      each((Offered.meadow, "clash"), (Offered.truck, "clash"), (Offered.barn, "already_booked"))
+    both = [Offered.barn, rival]
+    outcomes = tasks.map_index(2, at => book(both[at]))
+    expect outcomes.sorted() == ["201", code]
+    expect market.booked() == [both[if outcomes[0] == "201" { 0 } else { 1 }]]
+  })
+}
+
+test "bookings that arrive together can't take a wedding past its quota" {
+  with_server(() => {
+    (bakery, ann) = (add_account("Bakery", "vendor"), add_account("Ann", "couple"))
+    (id, cakes) = (ann.plan("cake"), List.filled_by(102, _ => bakery.offer("cake", 1)))
+    expect set_shortlist(id, cakes) == 204
+    for cake in cakes[..99] { expect post_booking(id, cake).status() == 201 }
+    outcomes = tasks.map_index(3, at => outcome(post_booking(id, cakes[99 + at])))
+    expect outcomes.sorted() == ["201", "over_quota", "over_quota"]
+  })
+}
+
+test "a booking that's retried gets 201 again, even if a reply is lost" {
+  with_server(() => {
+    market = set_up_bookings()
+    retrying = planner().with_header("idempotency-key", "k")
+    _ = simulate(only: [:lost_reply], () => post_booking(1, Offered.barn.id, retrying))
+    expect book(:barn, by: retrying) == "201" and market.booked() == [:barn]
+  })
+}
+
 // ## Keeping prices and weddings private
 
 test "nothing that a vendor is sent depends on a competitor's prices" {
@@ -766,7 +935,9 @@ test "nothing that a vendor is sent depends on a competitor's prices" {
         () => barn.client.post("/packages", dear),
       )
       .int_at("id")
-    expect set_shortlist(ann.plan("venue"), [loft_hire, barn_hire]) == 204
+    id = ann.plan("venue")
+    expect set_shortlist(id, [loft_hire, barn_hire]) == 204
+    expect post_booking(id, barn_hire).status() == 201
 
     // The Loft probes with amounts between the two, in terms that name the Barn.
     probe = terms(
@@ -801,6 +972,32 @@ test "nothing that others are sent depends on a couple's date, guests or needs" 
     // Bo probes with the same day as one of Ann's two.
     expect bo.client.put("/weddings/{bos}", wedding("venue")).status() == 204
     for other in [bo, barn] { _ = other.client.put("/weddings/{anns}", wedding("venue")) }
+  })
+}
+
+test "nothing that a vendor or another couple is sent depends on what's booked" {
+  set_time_limit(5m)
+  two_worlds.run(with_server, worlds => {
+    (ann, bo) = (add_account("Ann", "couple"), add_account("Bo", "couple"))
+    barn = add_account("Barn", "vendor")
+    (hire, bar) =
+      (barn.offer("venue", 5000, `"availability":{"max_guests":120}`), barn.offer("bar", 900))
+    (anns, bos) = (ann.plan("venue"), bo.plan("venue"))
+    for id in [anns, bos] { expect set_shortlist(id, [hire, bar]) == 204 }
+    _ = worlds.secretly_either(
+      owner: planner(),
+      outsiders: [bo.client, barn.client],
+      () => post_booking(anns, hire),
+      () => post_booking(anns, bar),
+    )
+
+    expect bo.client.put("/weddings/{bos}", wedding("venue", 80, "2028-02-29")).status() == 204
+    for other in [bo, barn] {
+      _ = other.client.put("/weddings/{anns}", wedding("venue", 121))
+    }
+
+    expect barn.client.put("/packages/{hire}", terms("venue", 6000)).status() == 204
+    expect barn.client.delete("/packages/{hire}").status() == 204
   })
 }
 
@@ -844,7 +1041,7 @@ fn full_terms(name: Str, cents: Int) -> Text {
   })
 }
 
-// A couple, and a vendor who's on their shortlist beside a competitor.
+// A couple, and a vendor who's on their shortlist beside a competitor that they've booked.
 fn set_up_customer(name: Str) -> Customer {
   couple = add_account("{name} couple", "couple")
   number = access_test.names.find(name) else panic("that's one of the test's names")
@@ -858,6 +1055,9 @@ fn set_up_customer(name: Str) -> Customer {
     id = couple.plan("venue")
     expect couple.client.put("/weddings/{id}", wedding("venue", 80)).status() == 204
     expect set_shortlist(id, ids) == 204
+    expect post_booking(id, ids[0]).status() == 201
+    expect planner().delete("/weddings/{id}/bookings/{ids[0]}").status() == 204
+    expect post_booking(id, ids[2]).status() == 201
   }
 
   for (client, path) in [(couple.client, "/weddings"), (vendor.client, "/packages")] {
@@ -867,7 +1067,13 @@ fn set_up_customer(name: Str) -> Customer {
   Customer {
     people: [couple.client, vendor.client],
     staff: [planner()],
-    staff_only: ["/accounts/*", "POST /needs", "PUT /weddings/:id/shortlist"],
+    staff_only: [
+      "/accounts/*",
+      "POST /needs",
+      "PUT /weddings/:id/shortlist",
+      "POST /weddings/:id/bookings",
+      "DELETE /weddings/:id/bookings/:package_id",
+    ],
     refused: [(vendor.client, "/weddings/*")],
     never_sees: [
       (

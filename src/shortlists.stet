@@ -7,6 +7,7 @@ import server/http
 import server/verbs { Verbs }
 import ./access { CoupleOrPlanner, Planner }
 import ./packages { StoredPackage }
+import ./planning/offer { Package }
 import ./weddings
 import ./wire
 
@@ -47,4 +48,15 @@ fn show_shortlist(reader: CoupleOrPlanner, edit tx: Tx, id: Int) -> Shortlist {
 pub fn packages_on(reader: CoupleOrPlanner, edit tx: Tx, wedding_id: Int) -> List<StoredPackage> {
   rows = packages.with_vendor_names(access.shortlisted_packages(reader, wedding_id))
   tx.all<StoredPackage>("select * from {rows} listed order by id")
+}
+
+// Returns none unless the package is on the wedding's shortlist.
+pub fn find_package(planner: Planner, edit tx: Tx, wedding_id: Int, package_id: Int) -> Package? {
+  rows = packages.with_vendor_names(access.all_packages(planner))
+  entries = access.shortlist_to_edit(planner, wedding_id)
+  listed = try tx.one<StoredPackage>("""
+    select * from {rows} listed
+    where id = {package_id} and id in (select entry.package_id from {entries} entry)
+    """)
+  listed.package()
 }

@@ -1,0 +1,81 @@
+// A planner records what a couple has booked. A booking has its own copy of the package's terms, so
+// nothing that the vendor does later changes it.
+import error
+import json { Json }
+import sql
+import server/db { Tx }
+import server/http { Created }
+import server/verbs { Verbs }
+import ./access { Bookings, CoupleOrPlanner, Planner }
+import ./packages { StoredPackage }
+import ./planning/booking { Refusal }
+import ./planning/offer { Terms }
+import ./shortlists
+import ./weddings { StoredWedding }
+import ./wire
+
+pub fn add_routes(edit router: http.Router<Text>) {
+  router.with(wire.many_packages, group => {
+    group.change("POST /weddings/:id/bookings", book)
+    group.query("GET /weddings/:id/bookings", show_bookings)
+  })
+
+  router.change("DELETE /weddings/:id/bookings/:package_id", cancel)
+}
+
+data Booking is Json { package_id: Int }
+
+// The transaction is serializable, so the wedding and its other bookings can't change under it.
+fn book(planner: Planner, edit tx: Tx, id: Int, new: Booking) -> Created<Booking> {
+  stored = error.found(tx.find<StoredWedding>(access.all_weddings(planner), id))
+  bookings = access.bookings_to_edit(planner, id)
+  booked = packages_in(edit tx, bookings.read_only()).map(kept => kept.package())
+  listed = shortlists.find_package(planner, edit tx, id, new.package_id)
+  package = booking.admit(stored.wedding.value, booked, new.package_id, listed) catch refusal {
+    fail conflict_for(refusal)
+  }
+
+  tx.execute("""
+    insert into {bookings} (package_id, vendor_id, terms)
+    values ({package.id}, {package.vendor_id}, {json.AsText<Terms>(package.terms)})
+    """)
+  Created(new)
+}
+
+fn conflict_for(refusal: Refusal) -> error.Error {
+  match refusal {
+    :already_booked => error.conflict("That package is already booked.", code: "already_booked")
+    :not_on_shortlist =>
+      error.conflict("That package isn't on the shortlist.", code: "not_on_shortlist")
+    :unavailable =>
+      error.conflict("That package doesn't take the date or the guest count.", code: "unavailable")
+    :clash => error.conflict("That package clashes with one that's booked.", code: "clash")
+    :over_quota => error.conflict(
+      "A wedding may have at most {booking.max_per_wedding} bookings.",
+      code: "over_quota",
+    )
+  }
+}
+
+fn cancel(planner: Planner, edit tx: Tx, id: Int, package_id: Int) {
+  tx.must_change(
+    "delete from {access.bookings_to_edit(planner, id)} where package_id = {package_id}"
+  )
+}
+
+data Booked is Json { packages: List<StoredPackage> }
+
+fn show_bookings(reader: CoupleOrPlanner, edit tx: Tx, id: Int) -> Booked {
+  _ = weddings.show_wedding(reader, edit tx, id)
+  Booked { packages: packages_of(reader, edit tx, id) }
+}
+
+pub fn packages_of(reader: CoupleOrPlanner, edit tx: Tx, wedding_id: Int) -> List<StoredPackage> {
+  packages_in(edit tx, access.visible_bookings(reader, wedding_id))
+}
+
+// The booked packages on their kept terms, in order of id.
+fn packages_in(edit tx: Tx, bookings: sql.Rows<Bookings>) -> List<StoredPackage> {
+  rows = packages.with_vendor_names("select package_id as id, vendor_id, terms from {bookings}")
+  tx.all<StoredPackage>("select * from {rows} kept order by id")
+}
