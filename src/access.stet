@@ -215,3 +215,7 @@ pub fn bookings_to_edit(planner: Planner, wedding_id: Int) -> sql.Writable<Booki
 pub fn visible_bookings(reader: CoupleOrPlanner, wedding_id: Int) -> sql.Rows<Bookings> {
   Bookings.under(visible_as_parents(reader)).readable().where("wedding_id = {wedding_id}")
 }
+
+pub fn own_bookings(couple: Couple, wedding_id: Int) -> sql.Rows<Bookings> {
+  Bookings.under(own_weddings(couple).as_parents()).readable().where("wedding_id = {wedding_id}")
+}

@@ -75,7 +75,7 @@ pub fn packages_of(reader: CoupleOrPlanner, edit tx: Tx, wedding_id: Int) -> Lis
 }
 
 // The booked packages on their kept terms, in order of id.
-fn packages_in(edit tx: Tx, bookings: sql.Rows<Bookings>) -> List<StoredPackage> {
+pub fn packages_in(edit tx: Tx, bookings: sql.Rows<Bookings>) -> List<StoredPackage> {
   rows = packages.with_vendor_names("select package_id as id, vendor_id, terms from {bookings}")
   tx.all<StoredPackage>("select * from {rows} kept order by id")
 }

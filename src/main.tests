@@ -917,6 +917,61 @@ test "a booking that's retried gets 201 again, even if a reply is lost" {
   })
 }
 
+// ## Changing a wedding that has bookings
+
+fn Market.change(self, guests: Int = 100, date: Str = "2027-06-12") -> Text {
+  outcome(@ann.client.put(@path, wedding("venue tables catering", guests, date)))
+}
+
+test "bookings fix the date, and keep the guest count within their kept terms" {
+  with_server(() => {
+    market = set_up_bookings()
+    expect book(:barn) == "201" and book(:dinner) == "201"
+    limits = each(`{"max_guests":500}`, `{"max_guests":50,"closed_on":["2027-06-12"]}`)
+    later = terms("venue tables", 1, `"availability":` + limits)
+    expect market.barn.client.put("/packages/1", later).status() == 204
+
+    before = market.ann.client.get(market.path).body
+    expect market.change(guests: 121) == "booked" and market.change(date: "2027-06-19") == "booked"
+    expect market.ann.client.get(market.path).body == before
+    expect add_account("Bo", "couple").client.put(market.path, wedding("cake", 121)).status() == 404
+
+    expect market.change(guests: 120) == "204"
+    expect market.ann.client.put(market.path, wedding("cake")).status() == 204
+
+    expect cancel(:barn) == 204 and market.change(guests: 121) == "204"
+    expect market.change(date: "2027-06-19") == "booked"
+    expect cancel(:dinner) == 204 and market.change(date: "2027-06-19") == "204"
+  })
+}
+
+test "the guest count can't fall below a booking's least, and other weddings are free" {
+  with_server(() => {
+    market = set_up_bookings()
+    large = terms("venue", 1, `"availability":{"min_guests":80}`)
+    expect market.barn.client.put("/packages/1", large).status() == 204 and book(:barn) == "201"
+    expect market.change(guests: 79) == "booked" and market.change(guests: 80) == "204"
+
+    other = "/weddings/{market.ann.plan("venue")}"
+    expect market.ann.client.put(other, wedding("venue", 79, "2028-02-29")).status() == 204
+  })
+}
+
+test "of a booking and a change that it doesn't take, arriving together, one is refused" {
+  with_server(() => {
+    market = set_up_bookings()
+    limited = terms("venue", 1, `"availability":{"max_guests":120,"closed_on":["2027-06-19"]}`)
+    expect market.barn.client.put("/packages/1", limited).status() == 204
+
+    (guests, date) = each((121, "2027-06-12"), (100, "2027-06-19"))
+    booker = each(0, 1)
+    outcomes =
+      tasks.map_index(2, at => if at == booker { book(:barn) } else { market.change(guests, date) })
+    expect outcomes.sorted()
+      == if market.booked() == [:barn] { ["201", "booked"] } else { ["204", "unavailable"] }
+  })
+}
+
 // ## Keeping prices and weddings private
 
 test "nothing that a vendor is sent depends on a competitor's prices" {

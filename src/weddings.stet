@@ -8,7 +8,9 @@ import server/http { Created }
 import server/row
 import server/verbs { Verbs }
 import ./access { Couple, CoupleOrPlanner }
+import ./bookings
 import ./needs
+import ./planning/booking
 import ./planning/wedding { Wedding }
 import ./wire { Added, Paging }
 
@@ -18,7 +20,7 @@ pub fn add_routes(edit router: http.Router<Text>) {
   router.change("POST /weddings", add_wedding)
   router.read("GET /weddings", list_weddings)
   router.query("GET /weddings/:id", show_wedding)
-  router.change("PUT /weddings/:id", replace_wedding)
+  router.with(wire.many_packages, group => group.change("PUT /weddings/:id", replace_wedding))
   router.change("DELETE /weddings/:id", delete_wedding)
 }
 
@@ -48,6 +50,12 @@ fn add_wedding(couple: Couple, edit tx: Tx, new: Wedding) -> Created<Added> {
 
 fn replace_wedding(couple: Couple, edit tx: Tx, id: Int, new: Wedding) {
   needs.check_known(edit tx, new.needs)
+  stored = error.found(tx.find<StoredWedding>(access.own_weddings(couple), id))
+  booked = bookings.packages_in(edit tx, access.own_bookings(couple, id))
+  if not booking.allows_change(stored.wedding.value, booked.map(kept => kept.package()), new) {
+    fail error.conflict("What's booked doesn't allow that date or guest count.", code: "booked")
+  }
+
   tx.must_change("""
     update {access.own_weddings(couple)}
     set date = {new.date}, guests = {new.guests}, needs = {new.needs}::text[] where id = {id}

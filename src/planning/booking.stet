@@ -16,3 +16,10 @@ pub fn admit(wedding: Wedding, booked: [Package], package_id: Int, listed: Packa
   if booked.size >= max_per_wedding { fail Refusal.over_quota }
   package
 }
+
+// Whether the couple may replace their wedding with `changed`.
+pub fn allows_change(wedding: Wedding, booked: [Package], changed: Wedding) -> Bool {
+  booked.all(
+    package => changed.date == wedding.date and package.terms.availability.misfit(changed) is none
+  )
+}
