@@ -8,8 +8,10 @@ import server/http { Created }
 import server/verbs { Verbs }
 import ./access { Bookings, CoupleOrPlanner, Planner }
 import ./packages { StoredPackage }
+import ./planning/bill { Bill, Charge }
 import ./planning/booking { Refusal }
 import ./planning/offer { Terms }
+import ./planning/wedding { Need }
 import ./shortlists
 import ./weddings { StoredWedding }
 import ./wire
@@ -63,11 +65,24 @@ fn cancel(planner: Planner, edit tx: Tx, id: Int, package_id: Int) {
   )
 }
 
-data Booked is Json { packages: List<StoredPackage> }
+data Standing is Json {
+  packages: List<StoredPackage>,
+  charges: List<Charge>,
+  committed_cents: Int,
+  still_needed: List<Need>,
+}
 
-fn show_bookings(reader: CoupleOrPlanner, edit tx: Tx, id: Int) -> Booked {
-  _ = weddings.show_wedding(reader, edit tx, id)
-  Booked { packages: packages_of(reader, edit tx, id) }
+fn show_bookings(reader: CoupleOrPlanner, edit tx: Tx, id: Int) -> Standing {
+  stored = weddings.show_wedding(reader, edit tx, id)
+  kept = packages_of(reader, edit tx, id)
+  booked = kept.map(each => each.package())
+  committed = Bill.of(booked, stored.wedding.value.guests)
+  Standing {
+    packages: kept,
+    charges: committed.charges,
+    committed_cents: committed.total_cents,
+    still_needed: booking.still_needed(stored.wedding.value, booked),
+  }
 }
 
 pub fn packages_of(reader: CoupleOrPlanner, edit tx: Tx, wedding_id: Int) -> List<StoredPackage> {

@@ -972,6 +972,80 @@ test "of a booking and a change that it doesn't take, arriving together, one is 
   })
 }
 
+// ## Planning around bookings
+
+fn Market.expect_standing(self, committed_cents: Int, still_needed: Str) {
+  reply = @bookings()
+  expect reply.int_at("committed_cents") == committed_cents
+  expect reply.json_at("still_needed") == json.encode(still_needed.words().list())
+}
+
+test "with nothing booked, everything is still to book" {
+  with_server(() => {
+    market = set_up_bookings()
+    expect market.bookings().body
+      == `{"packages":[],"charges":[],"committed_cents":0,"still_needed":["catering","tables","venue"]}`
+  })
+}
+
+test "a booked venue stays in the plan, whatever its vendor does, until it's cancelled" {
+  with_server(() => {
+    market = set_up_bookings()
+    expect book(:barn) == "201"
+    market.expect_standing(500_000, "catering")
+    standing = market.bookings().body
+
+    market.change_barn()
+    expect market.bookings().body == standing
+
+    other = add_account("Bo", "couple").plan("venue tables catering")
+    expect set_shortlist(other, Offered.all.map(package => package.id)) == 204
+    expect planner().get("/weddings/{other}/combinations").json_at("left_out")
+      == `[{"package_id":1,"reason":"closed_that_day"}]`
+    expect book(:barn, other) == "unavailable"
+
+    expect market.barn.client.delete("/packages/1").status() == 204
+    kill()
+    start([])
+    expect market.bookings().body == standing
+
+    expect cancel(:barn) == 204
+    expect totals(market.search()) == [730_000, 1_050_000]
+    expect cancel(:barn) == 404
+  })
+}
+
+test "a booking commits the couple to its minimum spend" {
+  with_server(() => {
+    market = set_up_bookings()
+    expect book(:tables) == "201"
+    market.expect_standing(200_000, "catering venue")
+    expect market.bookings().json_at("charges.1")
+      == `{"kind":"minimum_spend_top_up","vendor_id":6,"package_id":5,"cents":110000}`
+  })
+}
+
+test "bookings that are complete leave nothing to book, and follow the guest count" {
+  with_server(() => {
+    market = set_up_bookings()
+    expect book(:barn) == "201" and book(:dinner) == "201"
+    for (guests, cents) in [(100, 1_150_000), (120, 1_280_000)] {
+      expect market.change(guests) == "204"
+      market.expect_standing(cents, "")
+    }
+  })
+}
+
+test "bookings bring their outside fees and their extra needs" {
+  with_server(() => {
+    market = set_up_bookings()
+    expect book(:meadow) == "201" and book(:truck) == "201"
+    market.expect_standing(530_000, "generator tables")
+    expect market.bookings().json_at("charges.2")
+      == `{"kind":"outside_fee","vendor_id":5,"package_id":2,"cents":50000,"outside_vendor_id":3,"need":"catering"}`
+  })
+}
+
 // ## Keeping prices and weddings private
 
 test "nothing that a vendor is sent depends on a competitor's prices" {

@@ -1,6 +1,8 @@
-// What a wedding may book. Throughout, `booked` has its bookings, on the terms that they keep.
+// What a wedding may book, and what follows from that. Throughout, `booked` has its bookings, on
+// the terms that they keep.
 import ./offer { Package }
-import ./wedding { Wedding }
+import ./report
+import ./wedding { Need, Wedding }
 
 pub const max_per_wedding = 100
 
@@ -22,4 +24,9 @@ pub fn allows_change(wedding: Wedding, booked: [Package], changed: Wedding) -> B
   booked.all(
     package => changed.date == wedding.date and package.terms.availability.misfit(changed) is none
   )
+}
+
+// The needs that would be gaps if nothing more were booked, once each and in order of name.
+pub fn still_needed(wedding: Wedding, booked: [Package]) -> List<Need> {
+  Set.of(report.gaps(wedding, booked).map(gap => gap.need)).keys().sorted()
 }

@@ -27,3 +27,24 @@ test "an exclusive rule bars a booking, whichever of the two came first" {
   approved = sample(each(11, 20), "catering")
   expect book(approved, [barn]) == approved.id and book(barn, [approved]) == 10
 }
+
+test "what's still needed has the couple's needs and the bookings', once each, by name" {
+  band = sample(10, "music", 0, `"extra_needs":["tent","generator","tent"]`)
+  tent = sample(20, "tent", 0, `"extra_needs":["generator"],"required_suppliers":[{"need":"bar"}]`)
+  wedding = wedding_for(["venue", "music", "generator", "venue"])
+  expect still_needed(wedding, []) == ["generator", "music", "venue"]
+  expect still_needed(wedding, [band]) == ["generator", "tent", "venue"]
+  expect still_needed(wedding, [band, tent]) == ["bar", "generator", "venue"]
+}
+
+test "a required supplier is needed until an approved one is booked, and an exclusive one isn't" {
+  hall = sample(
+    10,
+    "venue",
+    0,
+    `"required_suppliers":[{"need":"bar","vendor_ids":[2]}],` + only_vendor_2,
+  )
+  wedding = wedding_for(["venue", "bar"])
+  expect still_needed(wedding, [hall, sample(30, "bar")]) == ["bar"]
+  expect still_needed(wedding, [hall, sample(each(11, 20), "bar")]).is_empty()
+}

@@ -160,7 +160,7 @@ pub proof fn there_is_no_other_reason(
 
 // ## The gaps
 
-fn gaps(wedding: Wedding, usable: [Package]) -> List<Gap> {
+pub fn gaps(wedding: Wedding, usable: [Package]) -> List<Gap> {
   claim lists_gaps(result, wedding, usable)
 
   var found = List<Gap>()
