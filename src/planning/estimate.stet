@@ -52,48 +52,49 @@ data Room { own: Int, pooled: Int }
 
 fn Room.cents(self) -> Int { max(@own, @pooled) }
 
-data Booking { spent: Int = 0, minimum: Int = 0, is_booked: Bool = false }
+// What the chosen packages buy from one vendor.
+data Tab { spent: Int = 0, minimum: Int = 0, is_chosen: Bool = false }
 
 // Returns each package's room, and a credit that has to come off the sum of the shares.
 // `is_of_use` marks the open packages that meet an unmet demand.
 fn Rates.rooms(self, chosen: [Size], is_of_use: [Bool]) -> (List<Room>, Int) {
-  var bookings = List.filled(@packages_by_vendor.size, Booking {})
+  var tabs = List.filled(@packages_by_vendor.size, Tab {})
   var fees = List.filled(@rates.size, 0)
   for package in chosen {
     rate = @rates[package]
-    edit booking = bookings[rate.vendor]
+    edit tab = tabs[rate.vendor]
 
     // A fee that two of a vendor's packages have is charged once, so only the first one's count.
-    if not booking.is_booked {
+    if not tab.is_chosen {
       for (other, cents) in rate.fees_with { fees[other] += cents }
     }
 
-    booking.spent += rate.price
-    booking.minimum = max(booking.minimum, rate.minimum)
-    booking.is_booked = true
+    tab.spent += rate.price
+    tab.minimum = max(tab.minimum, rate.minimum)
+    tab.is_chosen = true
   }
 
   // The unspent part of a minimum is on the bill already, so it comes off each of that vendor's
   // prices. If that adds up to more than is unspent, it's tighter to credit it just once.
   var credit = 0
-  for vendor, edit booking in bookings {
-    unspent = booking.minimum - booking.spent
+  for vendor, edit tab in tabs {
+    unspent = tab.minimum - tab.spent
     if unspent <= 0 { continue }
     of_use = @packages_by_vendor[vendor].filter(package => is_of_use[package])
     if of_use.sum(package => min(@rates[package].price, unspent)) > unspent {
       credit += unspent
-      booking.minimum = 0
+      tab.minimum = 0
     }
   }
 
   rooms = List.filled_by(@rates.size, package => {
     rate = @rates[package]
-    booking = bookings[rate.vendor]
-    paid = max(booking.spent, booking.minimum)
-    own = max(booking.spent + rate.price - paid, 0)
+    tab = tabs[rate.vendor]
+    paid = max(tab.spent, tab.minimum)
+    own = max(tab.spent + rate.price - paid, 0)
 
-    // The fees for a vendor who's already booked may be on the bill by now.
-    new_fees = if booking.is_booked { 0 } else { fees[package] }
+    // The fees for a vendor who's already chosen may be on the bill by now.
+    new_fees = if tab.is_chosen { 0 } else { fees[package] }
     Room { own, pooled: max(own, rate.minimum - paid) + new_fees }
   })
 

@@ -4,7 +4,7 @@ import ./model
 import ./samples { sample, wedding_for }
 import ./wedding { Needs }
 
-// The estimate once the shortlist's first `chosen` packages are booked.
+// The estimate once the shortlist's first `chosen` packages are chosen.
 fn least_cents(take needs: Needs, shortlist: [Package], chosen: Size = 0) -> Int? {
   problem = Problem.of(wedding_for(needs), shortlist)
   var branch = Branch.root(problem)
@@ -61,7 +61,7 @@ fn cheapest_completion(problem: Problem, branch: Branch, guests: Int) -> Int? {
   totals.min()
 }
 
-// Books or closes random packages one at a time, and checks the estimate at each step. Returns how
+// Adds or closes random packages one at a time, and checks the estimate at each step. Returns how
 // many were exact, where one more cent would have been too high.
 fn check_estimates(seed: u64) -> Int {
   var rng = random.new(seed)
@@ -78,9 +78,9 @@ fn check_estimates(seed: u64) -> Int {
     expect (estimate is none) == (cheapest is none)
     (some(found), some(lowest)) = (estimate, cheapest) else break
 
-    booked = model.total(branch.chosen.map(at => problem.packages[at]), wedding.guests)
-    expect booked + found.least_cents() <= lowest
-    if found.least_cents() > 0 and booked + found.least_cents() == lowest { exact += 1 }
+    so_far = model.total(branch.chosen.map(at => problem.packages[at]), wedding.guests)
+    expect so_far + found.least_cents() <= lowest
+    if found.least_cents() > 0 and so_far + found.least_cents() == lowest { exact += 1 }
 
     if replace(edit branch.is_open[package], false) and rng.below(3) > 0 {
       branch = branch.adding(problem, package)
