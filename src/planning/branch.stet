@@ -4,12 +4,19 @@ import ./problem { Problem }
 // The combinations that have all of `chosen`, and otherwise only packages that are still open.
 pub data Branch { chosen: List<Size>, is_open: List<Bool>, unmet: List<Size> }
 
+// The booked packages are chosen from the start.
 pub fn Branch.root(problem: Problem) -> Branch {
-  Branch {
+  var root = Branch {
     chosen: [],
     is_open: List.filled(problem.packages.size, true),
     unmet: Set.of(problem.wanted).keys(),
   }
+
+  for at, package in problem.packages {
+    if package.is_booked { root = root.adding(problem, at) }
+  }
+
+  root
 }
 
 pub fn Branch.adding(self, problem: Problem, package: Size) -> Branch {
@@ -33,7 +40,8 @@ pub fn Branch.open_suppliers(self, problem: Problem, demand: Size) -> List<Size>
 // ## Padding
 
 // Whether some of the chosen packages would be spare however the search completed the branch. Once
-// it's complete, that's whether some of them would be complete without the rest.
+// it's complete, that's whether some of them would be complete without the rest. A booked package
+// is never spare.
 pub fn Branch.is_padded(self, problem: Problem) -> Bool {
   var supplier_counts = List.filled(problem.demands.size, 0)
   for package in @chosen {
@@ -41,10 +49,13 @@ pub fn Branch.is_padded(self, problem: Problem) -> Bool {
   }
 
   must_stay_met = @lasting_demands(problem, supplier_counts)
-  @chosen.any(package => @can_do_without(problem, package, supplier_counts, must_stay_met))
+  @chosen.any(package => {
+    not problem.packages[package].is_booked
+      and @can_do_without(problem, package, supplier_counts, must_stay_met)
+  })
 }
 
-// Marks the couple's demands, the unmet ones, and those of any package that may yet be added.
+// Marks the wanted demands, the unmet ones, and those of any package that may yet be added.
 fn Branch.lasting_demands(self, problem: Problem, supplier_counts: [Int]) -> List<Bool> {
   var is_lasting = problem.demands.map(demand => demand.is_wanted), to_meet = copy @unmet
   for demand in @unmet { is_lasting[demand] = true }

@@ -3,6 +3,7 @@
 import random { Rng }
 import time { Date }
 import ./availability { Availability, Weekday }
+import ./model
 import ./offer { OutsideFee, Package, Price, Suppliers, Terms }
 import ./wedding { Need, Wedding }
 
@@ -33,6 +34,22 @@ pub fn Market.shortlist(self, edit rng: Rng, size: Int) -> List<Package> {
     vendor_name: "Vendor",
     terms: Frozen.of(@terms(edit rng)),
   })
+}
+
+// Tries to book a random package `tries` times, and passes over any that can't be booked.
+pub fn with_bookings(
+  edit rng: Rng,
+  wedding: Wedding,
+  take shortlist: List<Package>,
+  tries: Int,
+) -> List<Package> {
+  for _ in 0..min(tries, shortlist.size) {
+    at = rng.below(shortlist.size)
+    together = shortlist.filter(package => package.is_booked) + [shortlist[at]]
+    if not model.has_conflict(wedding, together) { shortlist[at].is_booked = true }
+  }
+
+  shortlist
 }
 
 fn Market.terms(self, edit rng: Rng) -> Terms {

@@ -8,10 +8,13 @@ import ./wedding { Need, Wedding }
 
 pub data Answer { package_ids: List<Int>, total_cents: Int }
 
-// Every complete combination that has no smaller one inside it, with the cheapest first.
+// Every complete combination that has all of the bookings and no smaller such one inside it, with
+// the cheapest first.
 pub fn every_answer(wedding: Wedding, shortlist: [Package]) -> List<Answer> {
   var complete = List<Int>(), answers = List<Answer>()
+  booked = booked_subset(shortlist)
   for subset in 0..(1 << shortlist.size) {
+    if (subset & booked) != booked { continue }
     chosen = picked(shortlist, subset)
     if not can_be_booked(wedding, chosen) { continue }
     if not complete.any(smaller => (smaller & subset) == smaller) {
@@ -29,7 +32,7 @@ pub fn every_answer(wedding: Wedding, shortlist: [Package]) -> List<Answer> {
 pub fn answers_up_to(wedding: Wedding, shortlist: [Package], most_cents: Int) -> List<Answer> {
   require shortlist.size <= 60
 
-  var to_try: List<Int> = [0], tried = Set<Int>(), complete = List<Int>()
+  var to_try: List<Int> = [booked_subset(shortlist)], tried = Set<Int>(), complete = List<Int>()
   while to_try.pop() is some(subset) {
     if not tried.add(subset) { continue }
     chosen = picked(shortlist, subset)
@@ -50,6 +53,15 @@ pub fn answers_up_to(wedding: Wedding, shortlist: [Package], most_cents: Int) ->
     .filter(subset => not complete.any(other => other != subset and (other & subset) == other))
     .map(subset => Answer.of(wedding, picked(shortlist, subset)))
     .sorted_by(answer => answer.total_cents)
+}
+
+fn booked_subset(shortlist: [Package]) -> Int {
+  var subset = 0
+  for at, package in shortlist {
+    if package.is_booked { subset += 1 << at }
+  }
+
+  subset
 }
 
 fn Answer.of(wedding: Wedding, chosen: [Package]) -> Answer {

@@ -57,7 +57,14 @@ pub fn Terms.named_vendors(self) -> List<Int> {
 }
 
 // The terms are shared, since the search copies packages at each step.
-pub data Package { id: Int, vendor_id: Int, vendor_name: Text, terms: Frozen<Terms> }
+pub data Package {
+  id: Int,
+  vendor_id: Int,
+  vendor_name: Text,
+  terms: Frozen<Terms>,
+  // Whether the wedding that's being planned has booked it.
+  is_booked: Bool = false,
+}
 
 pub fn Package.includes(self, need: Need) -> Bool { @terms.includes.has(need) }
 

@@ -3,7 +3,7 @@
 import ./offer { Package }
 import ./wedding { Need, Wedding, venue }
 
-// Something that has to come from one of `suppliers`, if the couple wants it or one of `creators`
+// Something that has to come from one of `suppliers`, if it's wanted or one of `creators`
 // is chosen.
 pub data Demand {
   suppliers: List<Size>,
@@ -17,7 +17,7 @@ pub data Problem {
   // The shortlist's packages that take the wedding's date and guests.
   packages: List<Package>,
   demands: List<Demand>,
-  // The demands that the couple makes, and those that each package makes.
+  // The demands that the couple and their bookings make, and those that each package makes.
   wanted: List<Size>,
   created_by: List<List<Size>>,
   // For each package, the demands that it meets.
@@ -39,13 +39,14 @@ pub fn Problem.of(wedding: Wedding, shortlist: [Package]) -> Problem {
   }
 
   var numbers = DemandNumbers {}, created_by = List<List<Size>>()
-  wanted = wedding.needs.map(need => numbers.of(suppliers_of.get(need) else []))
+  var wanted = wedding.needs.map(need => numbers.of(suppliers_of.get(need) else []))
   for package in packages {
     extra = package.terms.extra_needs.map(need => numbers.of(suppliers_of.get(need) else []))
     required = package.terms.required_suppliers.map(rule => {
       numbers.of(positions(packages, supplier => package.accepts(rule, supplier)))
     })
 
+    if package.is_booked { wanted += extra + required }
     created_by.push(extra + required)
   }
 

@@ -21,3 +21,5 @@ pub fn sample(id: Int, includes: Str, flat_cents: Int = 0, conditions: Str = "")
   terms = json.decode_strict<Terms>("\{{members.filter(member => member != "").join(",")}}")
   Package { id, vendor_id: id / 10, vendor_name: "Vendor {id / 10}", terms: Frozen.of(terms) }
 }
+
+pub fn booked(take package: Package) -> Package { Package { ..package, is_booked: true } }

@@ -16,7 +16,8 @@ import ./wedding { Guests, Wedding }
 pub type Count = Int where 1 <= it <= 50
 
 // Returns the `count` cheapest combinations that aren't padded, or all if there are fewer, with the
-// cheapest first. The shortlist mustn't have a package twice.
+// cheapest first. Each has all of the booked packages, which have to take the wedding and mustn't
+// clash. The shortlist mustn't have a package twice.
 pub fn cheapest(wedding: Wedding, shortlist: [Package], count: Count) -> List<Combination> {
   claim result.size <= count
   claim every found in result { found.is_from(wedding, shortlist) }

@@ -1,7 +1,7 @@
 import random
-import ./markets { Market, up_to }
+import ./markets { Market, up_to, with_bookings }
 import ./model { Answer }
-import ./samples { sample, wedding_for }
+import ./samples { booked, sample, wedding_for }
 import ./wedding { Need, Needs }
 
 fn answers(wedding: Wedding, shortlist: [Package], count: Count) -> List<Answer> {
@@ -55,6 +55,18 @@ test "two packages may meet each other's needs, but aren't added to a complete c
   expect ids(["music", "cake"], pair[..] + rest) == [[30], [10, 20, 40], [10, 20, 50]]
 }
 
+test "a booking that the couple could do without stays, and so does what it needs" {
+  band = booked(sample(10, "music", 1, `"extra_needs":["generator"]`))
+  rest = [sample(20, "generator", 1), sample(30, "music cake", 1), sample(40, "cake generator", 5)]
+  expect ids(["cake"], [band][..] + rest) == [[10, 20, 30], [10, 40]]
+  expect ids(["cake"], [band, rest[1]]).is_empty()
+}
+
+test "bookings that are complete are the only combination, however dear" {
+  cakes = [booked(sample(10, "cake", 900)), sample(20, "cake"), booked(sample(30, "cake", 800))]
+  expect ids(["cake"], cakes) == [[10, 30]]
+}
+
 // ## Against the model
 
 // Of answers that tie, any may be found.
@@ -88,6 +100,25 @@ test "the search finds what trying every subset finds" {
   expect with_a_choice > 1000
 }
 
+test "around bookings too, the search finds what trying every subset finds" {
+  set_time_limit(120s)
+  var with_a_choice = 0
+  for seed in 0..6000 {
+    var rng = random.new(u64(seed))
+    wedding = Market {}.wedding(edit rng)
+    offered = Market {}.shortlist(edit rng, 8 + rng.below(4))
+    shortlist = with_bookings(edit rng, wedding, offered, 1 + seed % 4)
+    every_answer = model.every_answer(wedding, shortlist)
+    if every_answer.size > 1 and shortlist.any(package => package.is_booked) { with_a_choice += 1 }
+
+    for count in [1, 3, 50] {
+      expect_cheapest_of(every_answer, answers(wedding, shortlist, count), count)
+    }
+  }
+
+  expect with_a_choice > 1000
+}
+
 // The model's answers, as far as the dearest that was found. If too few were, it has them all.
 fn rivals_of(
   found: [Answer],
@@ -100,7 +131,7 @@ fn rivals_of(
 }
 
 // Returns whether there were as many combinations as it asked for.
-fn check_long_shortlist(seed: u64) -> Bool {
+fn check_long_shortlist(seed: u64, bookings: Int) -> Bool {
   var rng = random.new(seed)
   market = Market {
     needs: List.filled_by(8 + rng.below(7), trade),
@@ -109,18 +140,20 @@ fn check_long_shortlist(seed: u64) -> Bool {
   }
 
   wedding = market.wedding(edit rng)
-  shortlist = market.shortlist(edit rng, 20 + rng.below(21))
+  offered = market.shortlist(edit rng, 20 + rng.below(21))
+  shortlist = with_bookings(edit rng, wedding, offered, bookings)
   count = [1, 5, 50][rng.below(3)]
   found = answers(wedding, shortlist, count)
   expect_cheapest_of(rivals_of(found, wedding, shortlist, count), found, count)
   found.size == count
 }
 
-test "nothing cheaper is missed among 40 packages for 14 needs" {
+test "nothing cheaper is missed among 40 packages for 14 needs, with or without bookings" {
   set_time_limit(120s)
+  (bookings, shortlists) = each((0, 1000), (3, 2000))
   var with_enough = 0
-  for seed in 0..1000 {
-    if check_long_shortlist(u64(seed)) { with_enough += 1 }
+  for seed in 0..shortlists {
+    if check_long_shortlist(u64(seed), bookings) { with_enough += 1 }
   }
 
   expect with_enough > 500
