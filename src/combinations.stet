@@ -1,5 +1,5 @@
 // The cheapest complete combinations for a wedding. They're worked out for each request, so they
-// always follow the vendors' current terms.
+// always follow the vendors' current terms for whatever isn't booked.
 import cores
 import error
 import tasks
@@ -8,6 +8,8 @@ import server/http
 import server/slots
 import server/verbs { Verbs }
 import ./access { CoupleOrPlanner }
+import ./bookings
+import ./planning/booking
 import ./planning/offer { Package }
 import ./planning/report { Report }
 import ./planning/search { Count }
@@ -32,25 +34,41 @@ pub fn add_routes(edit router: http.Router<Text>) {
 data Wanted is http.Query { limit: Count = 5 }
 
 fn list_combinations(reader: CoupleOrPlanner, id: Int, wanted: Wanted) -> Report {
-  // The reply is about the wedding in the path and its shortlist, as they were read for this
-  // caller.
+  // The reply is about the wedding in the path, its bookings and its shortlist, as they were read
+  // for this caller.
   claim if succeeds {
     any weddings.show_wedding(_, _, wedding_id) returned stored {
       any shortlists.packages_on(_, _, shortlist_id) returned listed {
-        wedding_id == id
-          and shortlist_id == id
-          and result.answers(stored.wedding.value, listed.map(each => each.package()), wanted.limit)
+        any bookings.packages_of(_, _, bookings_id) returned kept {
+          wedding_id == id
+            and shortlist_id == id
+            and bookings_id == id
+            and result.answers(
+              stored.wedding.value,
+              booking.candidates(
+                kept.map(each => each.package()),
+                listed.map(each => each.package()),
+              ),
+              wanted.limit,
+            )
+        }
       }
     }
   }
 
   slots.try_run(searches_at_once, reader.user.caller.id, () => {
     // The snapshot ends before the search begins, so that it doesn't hold a connection.
-    (stored, shortlist) = db.snapshot(tx => {
-      (weddings.show_wedding(reader, edit tx, id), shortlists.packages_on(reader, edit tx, id))
+    (stored, kept, listed) = db.snapshot(tx => {
+      (
+        weddings.show_wedding(reader, edit tx, id),
+        bookings.packages_of(reader, edit tx, id),
+        shortlists.packages_on(reader, edit tx, id),
+      )
     })
 
-    report_in_time(stored.wedding.value, shortlist.map(listed => listed.package()), wanted.limit)
+    candidates =
+      booking.candidates(kept.map(each => each.package()), listed.map(each => each.package()))
+    report_in_time(stored.wedding.value, candidates, wanted.limit)
   }) else fail error.new(429, "Wait for your other searches to finish.", code: "too_many_searches")
 }
 

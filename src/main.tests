@@ -980,11 +980,18 @@ fn Market.expect_standing(self, committed_cents: Int, still_needed: Str) {
   expect reply.json_at("still_needed") == json.encode(still_needed.words().list())
 }
 
+fn still_to_book(found: Reply) -> List<Int> {
+  List.filled_by(totals(found).size, at => found.int_at("combinations.{at}.still_to_book_cents"))
+}
+
 test "with nothing booked, everything is still to book" {
   with_server(() => {
     market = set_up_bookings()
     expect market.bookings().body
       == `{"packages":[],"charges":[],"committed_cents":0,"still_needed":["catering","tables","venue"]}`
+    found = market.search()
+    expect totals(found) == [730_000, 1_050_000, 1_150_000]
+      and still_to_book(found) == totals(found)
   })
 }
 
@@ -993,10 +1000,15 @@ test "a booked venue stays in the plan, whatever its vendor does, until it's can
     market = set_up_bookings()
     expect book(:barn) == "201"
     market.expect_standing(500_000, "catering")
-    standing = market.bookings().body
+    (standing, found) = (market.bookings(), market.search())
+    expect totals(found) == [1_150_000] and still_to_book(found) == [650_000]
+    expect offered_at(found, "combinations.0.packages") == [:barn, :dinner]
+    expect [0, 1].map(at => found.json_at("combinations.0.packages.{at}.booked"))
+      == ["true", "false"]
+    expect found.json_at("left_out") == "[]"
 
     market.change_barn()
-    expect market.bookings().body == standing
+    expect market.bookings().body == standing.body and market.search().body == found.body
 
     other = add_account("Bo", "couple").plan("venue tables catering")
     expect set_shortlist(other, Offered.all.map(package => package.id)) == 204
@@ -1007,7 +1019,7 @@ test "a booked venue stays in the plan, whatever its vendor does, until it's can
     expect market.barn.client.delete("/packages/1").status() == 204
     kill()
     start([])
-    expect market.bookings().body == standing
+    expect market.bookings().body == standing.body and market.search().body == found.body
 
     expect cancel(:barn) == 204
     expect totals(market.search()) == [730_000, 1_050_000]
@@ -1022,6 +1034,12 @@ test "a booking commits the couple to its minimum spend" {
     market.expect_standing(200_000, "catering venue")
     expect market.bookings().json_at("charges.1")
       == `{"kind":"minimum_spend_top_up","vendor_id":6,"package_id":5,"cents":110000}`
+
+    found = market.search()
+    expect totals(found) == [730_000, 1_050_000, 1_350_000]
+    expect still_to_book(found) == [530_000, 850_000, 1_150_000]
+    expect offered_at(found, "combinations.2.packages") == [:barn, :dinner, :tables]
+    expect found.json_at("combinations.2.paid_twice") == `[{"need":"tables","package_ids":[1,5]}]`
   })
 }
 
@@ -1032,6 +1050,7 @@ test "bookings that are complete leave nothing to book, and follow the guest cou
     for (guests, cents) in [(100, 1_150_000), (120, 1_280_000)] {
       expect market.change(guests) == "204"
       market.expect_standing(cents, "")
+      expect totals(market.search()) == [cents] and still_to_book(market.search()) == [0]
     }
   })
 }
@@ -1043,6 +1062,22 @@ test "bookings bring their outside fees and their extra needs" {
     market.expect_standing(530_000, "generator tables")
     expect market.bookings().json_at("charges.2")
       == `{"kind":"outside_fee","vendor_id":5,"package_id":2,"cents":50000,"outside_vendor_id":3,"need":"catering"}`
+
+    found = market.search()
+    expect totals(found) == [730_000] and still_to_book(found) == [200_000]
+    expect offered_at(found, "combinations.0.packages") == [:meadow, :truck, :tables, :power]
+  })
+}
+
+test "a booking that has left the shortlist still fills a gap, and still clashes" {
+  with_server(() => {
+    market = set_up_bookings()
+    expect book(:truck) == "201" and set_shortlist(1, [Offered.barn.id, Offered.tables.id]) == 204
+    expect market.search().body
+      == `{"combinations":[],"left_out":[],"gaps":[],"clashes":[`
+        + `{"reason":"exclusive_supplier","package_id":1,"need":"catering","barred_package_ids":[4]}]}`
+    expect book(:barn) == "clash" and book(:meadow) == "not_on_shortlist"
+    expect book(:truck) == "already_booked"
   })
 }
 

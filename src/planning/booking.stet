@@ -26,6 +26,14 @@ pub fn allows_change(wedding: Wedding, booked: [Package], changed: Wedding) -> B
   )
 }
 
+// What combinations are made from, in order of id. A booking takes the place of its package on the
+// shortlist, or is added if that has left.
+pub fn candidates(booked: [Package], shortlist: [Package]) -> List<Package> {
+  kept = booked.map(package => Package { ..copy package, is_booked: true })
+  others = shortlist.filter(listed => booked.all(package => package.id != listed.id))
+  (kept + others).sorted_by(package => package.id)
+}
+
 // The needs that would be gaps if nothing more were booked, once each and in order of name.
 pub fn still_needed(wedding: Wedding, booked: [Package]) -> List<Need> {
   Set.of(report.gaps(wedding, booked).map(gap => gap.need)).keys().sorted()

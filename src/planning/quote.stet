@@ -7,6 +7,8 @@ import ./wedding { Need, Wedding }
 
 pub type Quote {
   pub readonly total_cents: Int,
+  // The total, less the bill for the booked packages alone.
+  pub readonly still_to_book_cents: Int,
   pub readonly packages: List<QuotedPackage>,
   pub readonly charges: List<Charge>,
   pub readonly paid_twice: List<Overlap>,
@@ -22,6 +24,7 @@ pub data QuotedPackage {
   vendor_id: Int,
   vendor_name: Text,
   includes: List<Need>,
+  booked: Bool,
 }
 
 // A need that two or more of the packages include.
@@ -37,8 +40,11 @@ pub fn Quote.of(combination: Combination) -> Quote {
   claim result.describes(combination.wedding, combination.packages)
 
   bill = Bill.of(combination.packages, combination.wedding.guests)
+  booked = combination.packages.filter(package => package.is_booked)
+  committed = Bill.of(booked, combination.wedding.guests)
   Quote {
     total_cents: bill.total_cents,
+    still_to_book_cents: bill.total_cents - committed.total_cents,
     packages: combination.packages.map(QuotedPackage.of),
     charges: bill.charges,
     paid_twice: overlaps(combination.packages),
@@ -63,6 +69,7 @@ spec fn QuotedPackage.stands_for(self, package: Package) -> Bool {
     and @vendor_id == package.vendor_id
     and @vendor_name == package.vendor_name
     and @includes == package.terms.includes.keys()
+    and @booked == package.is_booked
 }
 
 spec fn ids_including(need: Need, packages: [Package]) -> [Int] {
@@ -139,6 +146,7 @@ fn QuotedPackage.of(package: Package) -> QuotedPackage {
     vendor_id: package.vendor_id,
     vendor_name: package.vendor_name,
     includes: package.terms.includes.keys(),
+    booked: package.is_booked,
   }
 }
 

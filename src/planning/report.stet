@@ -1,5 +1,5 @@
 // What a couple is told about their shortlist: its cheapest combinations, and what stands in the
-// way of others.
+// way of others. Here the shortlist has their booked packages too.
 import json { Json }
 import ./availability { Misfit }
 import ./clashes { Clash }
