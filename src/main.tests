@@ -1,7 +1,7 @@
 // These tests run the real server beside an empty database, on a simulated network and clock.
 import json
 import keys { FakeKeys }
-import random
+import random { Rng }
 import tasks
 import server/access_test { Customer }
 import server/db { Schema }
@@ -14,6 +14,7 @@ import ./planning/markets
 import ./planning/model
 import ./planning/offer { OutsideFee, Package, Price, Suppliers, Terms }
 import ./planning/samples
+import ./planning/wedding { Wedding }
 
 with scenarios
 
@@ -1078,6 +1079,132 @@ test "a booking that has left the shortlist still fills a gap, and still clashes
         + `{"reason":"exclusive_supplier","package_id":1,"need":"catering","barred_package_ids":[4]}]}`
     expect book(:barn) == "clash" and book(:meadow) == "not_on_shortlist"
     expect book(:truck) == "already_booked"
+  })
+}
+
+// ## Bookings against the model
+
+const random_market = markets.Market { first_id: 2 }
+
+// What the server should know of wedding 1. Each method sends a random request, and keeps this up
+// to date.
+data Engagement {
+  couple: TestClient,
+  vendors: List<Account>,
+  wedding: Wedding,
+  shortlist: List<Package> = [],
+  booked: List<Package> = [],
+}
+
+fn Engagement.vendor_of(self, package: Package) -> Account {
+  @vendors[package.vendor_id - random_market.first_id]
+}
+
+// Takes a package off the shortlist, perhaps by withdrawing it, and fills that up with new ones.
+fn Engagement.revise_shortlist(edit self, edit rng: Rng) {
+  if not @shortlist.is_empty() {
+    gone = @shortlist.remove(rng.below(@shortlist.size))
+    if rng.below(2) == 0 {
+      expect @vendor_of(gone).client.delete("/packages/{gone.id}").status() == 204
+    }
+  }
+
+  for package in random_market.shortlist(edit rng, 8 - @shortlist.size) {
+    @shortlist.push(Package { ..package, id: @vendor_of(package).enter(package.terms) })
+  }
+
+  expect set_shortlist(1, @shortlist.map(package => package.id)) == 204
+}
+
+fn Engagement.change_terms(edit self, edit rng: Rng) {
+  (at, new) = (rng.below(@shortlist.size), random_market.terms(edit rng))
+  reply = @vendor_of(@shortlist[at]).client.put("/packages/{@shortlist[at].id}", json.encode(new))
+  expect reply.status() == if model.repeats_a_rule(new) { 400 } else { 204 }
+  if reply.status() == 204 { @shortlist[at].terms = Frozen.of(new) }
+}
+
+fn Engagement.change_wedding(edit self, edit rng: Rng) -> Text {
+  var new = random_market.wedding(edit rng)
+  if rng.below(3) > 0 { new.date = @wedding.date }
+  is_refused =
+    not @booked.is_empty() and (new.date != @wedding.date or model.has_conflict(new, @booked))
+  answer = outcome(@couple.put("/weddings/1", json.encode(new)))
+  expect answer == if is_refused { "booked" } else { "204" }
+  if not is_refused { @wedding = new }
+  answer
+}
+
+fn Engagement.book(edit self, edit rng: Rng) -> Text {
+  known = @shortlist + @booked
+  id = known[rng.below(known.size)].id - rng.below(2)
+  answer = outcome(post_booking(1, id))
+  expect answer == (model.refusal(@wedding, @booked, @shortlist, id) else "201")
+  if answer == "201" {
+    @booked += @shortlist
+      .filter(package => package.id == id)
+      .map(package => samples.booked(package))
+    @booked.sort_by(package => package.id)
+  }
+
+  answer
+}
+
+fn Engagement.cancel(edit self, edit rng: Rng) {
+  if @booked.is_empty() { return }
+  gone = @booked.remove(rng.below(@booked.size))
+  expect planner().delete("/weddings/1/bookings/{gone.id}").status() == 204
+}
+
+// Returns whether there was a combination.
+fn Engagement.check_replies(self) -> Bool {
+  ids = @booked.map(package => package.id)
+  committed = model.total(@booked, @wedding.guests)
+  standing = @couple.get("/weddings/1/bookings")
+  expect standing.int_at("committed_cents") == committed
+  expect standing.json_at("still_needed") == json.encode(model.still_needed(@wedding, @booked))
+  expect standing.int_at("packages.size") == @booked.size
+  for at, package in @booked {
+    expect standing.json_at("packages.{at}.terms") == json.encode(package.terms)
+  }
+
+  unbooked = @shortlist.filter(package => not ids.has(package.id))
+  together = (@booked + unbooked).sorted_by(package => package.id)
+  cheapest = model.every_answer(@wedding, together).first_items(5).map(answer => answer.total_cents)
+  found = @couple.get("/weddings/1/combinations")
+  expect totals(found) == cheapest
+  expect still_to_book(found) == cheapest.map(total => total - committed)
+  expect found.json_at("clashes") == json.encode(model.clashes_shown(@wedding, together))
+  expect found.int_at("left_out.size")
+    == unbooked.count(package => not model.misfits(@wedding, package).is_empty())
+  not cheapest.is_empty()
+}
+
+test "as everyone changes their minds, the bookings and the results stay the model's" {
+  set_time_limit(120s)
+  with_server(() => {
+    var rng = random.new(1), answers = List<Text>(), built_around = 0
+    vendors = List.filled_by(random_market.vendors, at => add_account("Vendor {at}", "vendor"))
+    couple = add_account("Ann", "couple").client
+    var engagement = Engagement { couple, vendors, wedding: random_market.wedding(edit rng) }
+    expect couple.post("/weddings", json.encode(engagement.wedding)).int_at("id") == 1
+    engagement.revise_shortlist(edit rng)
+
+    for _ in 0..600 {
+      match rng.below(9) {
+        0 => engagement.revise_shortlist(edit rng)
+        1 => engagement.cancel(edit rng)
+        2 | 3 => engagement.change_terms(edit rng)
+        4 | 5 => answers.push(engagement.change_wedding(edit rng))
+        else => answers.push(engagement.book(edit rng))
+      }
+
+      if engagement.check_replies() and not engagement.booked.is_empty() { built_around += 1 }
+    }
+
+    expect built_around > 100
+    for answer in "201 already_booked not_on_shortlist unavailable clash 204 booked".words() {
+      expect answers.count(each => each == answer) > 5
+    }
   })
 }
 

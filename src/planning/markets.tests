@@ -52,7 +52,7 @@ pub fn with_bookings(
   shortlist
 }
 
-fn Market.terms(self, edit rng: Rng) -> Terms {
+pub fn Market.terms(self, edit rng: Rng) -> Terms {
   Terms {
     name: "Package",
     includes: Set.of(up_to(edit rng, 2, same => @need(edit same)) + [@need(edit rng)]),

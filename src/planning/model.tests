@@ -155,6 +155,32 @@ pub fn clashes_shown(wedding: Wedding, shortlist: [Package]) -> List<Clash> {
   shown
 }
 
+// The code that refuses a booking, for a wedding that's under its quota.
+pub fn refusal(wedding: Wedding, booked: [Package], shortlist: [Package], id: Int) -> Text? {
+  if booked.any(package => package.id == id) { return "already_booked" }
+  listed = shortlist.filter(package => package.id == id)
+  if listed.is_empty() { return "not_on_shortlist" }
+  if not misfits(wedding, listed[0]).is_empty() { return "unavailable" }
+  if has_conflict(wedding, booked + listed) { "clash" } else { none }
+}
+
+pub fn still_needed(wedding: Wedding, booked: [Package]) -> List<Need> {
+  wanted = wedding.needs + booked.flat_map(package => package.terms.extra_needs)
+  var needs = wanted.filter(need => vendors_of(need, booked).is_empty())
+  for package in booked {
+    for rule in package.terms.required_suppliers {
+      approved = rule.vendor_ids + [package.vendor_id]
+      if not vendors_of(rule.need, booked).any(vendor => approved.has(vendor)) {
+        needs.push(rule.need)
+      }
+    }
+  }
+
+  needs.sort()
+  needs.dedup()
+  needs
+}
+
 pub fn repeats_a_rule(terms: Terms) -> Bool {
   [terms.required_suppliers, terms.exclusive_suppliers].any(rules => {
     Set.of(rules.map(rule => rule.need)).size < rules.size

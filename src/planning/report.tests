@@ -1,6 +1,6 @@
 // The whole report, against what the model makes of the same random shortlists.
 import random
-import ./markets { Market }
+import ./markets { Market, with_bookings }
 import ./model { Answer }
 
 fn ids_with(need: Need, packages: [Package]) -> List<Int> {
@@ -8,6 +8,11 @@ fn ids_with(need: Need, packages: [Package]) -> List<Int> {
 }
 
 fn check_quote(shown: Quote, wedding: Wedding, chosen: [Package]) {
+  committed = model.total(chosen.filter(package => package.is_booked), wedding.guests)
+  expect committed + shown.still_to_book_cents == shown.total_cents
+  expect shown.still_to_book_cents >= 0
+  expect shown.packages.map(package => package.booked) == chosen.map(package => package.is_booked)
+
   for need in Market {}.needs {
     suppliers = ids_with(need, chosen)
     listed = shown.paid_twice.filter(overlap => overlap.need == need)
@@ -51,11 +56,13 @@ fn check_gaps(listed: [Gap], every_answer: [Answer]) {
 
 test "a report shows the model's answers, and all that it says beside them is true" {
   set_time_limit(120s)
+  bookings = each(0, 2)
   var reports = List<Report>()
   for seed in 0..2000 {
     var rng = random.new(u64(seed))
     wedding = Market {}.wedding(edit rng)
-    shortlist = Market {}.shortlist(edit rng, rng.below(10))
+    offered = Market {}.shortlist(edit rng, rng.below(10))
+    shortlist = with_bookings(edit rng, wedding, offered, bookings)
     count = 1 + rng.below(5)
     report = Report.of(wedding, shortlist, count)
 
@@ -94,11 +101,13 @@ fn pairs_in(clash: Clash) -> List<(Int, Int)> {
 test "a couple who gets no combination is told why, and the clashes are the model's" {
   set_time_limit(120s)
   market = Market { most_exclusive_rules: 5 }
+  bookings = each(0, 2)
   var reports = List<Report>()
   for seed in 0..5000 {
     var rng = random.new(u64(seed))
     wedding = market.wedding(edit rng)
-    shortlist = market.shortlist(edit rng, rng.below(9))
+    offered = market.shortlist(edit rng, rng.below(9))
+    shortlist = with_bookings(edit rng, wedding, offered, bookings)
     var shuffled = copy shortlist
     rng.shuffle(edit shuffled)
     report = Report.of(wedding, shuffled, 1)
