@@ -18,7 +18,9 @@ data Rate {
   vendor: Size,
   price: Int,
   minimum: Int,
-  // The packages that this one has outside fees with, whichever of the two charges them.
+  is_booked: Bool,
+  // The packages that this one has outside fees with, whichever of the two charges them. Each
+  // amount leaves out what its vendor's booked packages already count.
   fees_with: List<(Size, Int)> = [],
 }
 
@@ -30,7 +32,13 @@ pub fn Rates.of(packages: [Package], guests: Guests) -> Rates {
     packages_by_vendor[vendor].push(at)
 
     price = package.terms.price.cents_for(guests)
-    rates.push(Rate { vendor, price, minimum: package.terms.minimum_spend_cents })
+    rates.push(Rate {
+      vendor,
+      price,
+      minimum: package.terms.minimum_spend_cents,
+      is_booked: package.is_booked,
+    })
+
     for earlier in 0..at {
       cents = bill.outside_fees([packages[earlier], copy package], guests).sum(fee => fee.cents)
       if cents == 0 { continue }
@@ -39,7 +47,20 @@ pub fn Rates.of(packages: [Package], guests: Guests) -> Rates {
     }
   }
 
+  for own in packages_by_vendor { discount_booked_fees(edit rates, own) }
   Rates { rates, packages_by_vendor }
+}
+
+// Lowers the fees of one vendor's packages, so that those of all that are booked and of any one
+// other add up to just the highest of them.
+fn discount_booked_fees(edit rates: [Rate], own: [Size]) {
+  var counted = List.filled(rates.size, 0)
+  for package in own.sorted_by(each => not rates[each].is_booked) {
+    edit rate = rates[package]
+    rate.fees_with = rate.fees_with.map(((other, cents)) => (other, max(cents - counted[other], 0)))
+    if not rate.is_booked { continue }
+    for (other, cents) in rate.fees_with { counted[other] += cents }
+  }
 }
 
 // ## What a package would add
@@ -53,7 +74,7 @@ data Room { own: Int, pooled: Int }
 fn Room.cents(self) -> Int { max(@own, @pooled) }
 
 // What the chosen packages buy from one vendor.
-data Tab { spent: Int = 0, minimum: Int = 0, is_chosen: Bool = false }
+data Tab { spent: Int = 0, minimum: Int = 0, is_chosen: Bool = false, has_unbooked: Bool = false }
 
 // Returns each package's room, and a credit that has to come off the sum of the shares.
 // `is_of_use` marks the open packages that meet an unmet demand.
@@ -64,9 +85,11 @@ fn Rates.rooms(self, chosen: [Size], is_of_use: [Bool]) -> (List<Room>, Int) {
     rate = @rates[package]
     edit tab = tabs[rate.vendor]
 
-    // A fee that two of a vendor's packages have is charged once, so only the first one's count.
-    if not tab.is_chosen {
+    // A fee that two of a vendor's packages have is charged once, so only those of its booked ones,
+    // which are chosen first, and of the next one count.
+    if not tab.has_unbooked {
       for (other, cents) in rate.fees_with { fees[other] += cents }
+      tab.has_unbooked = not rate.is_booked
     }
 
     tab.spent += rate.price

@@ -1,7 +1,7 @@
 import random { Rng }
-import ./markets { Market }
+import ./markets { Market, with_bookings }
 import ./model
-import ./samples { sample, wedding_for }
+import ./samples { booked, sample, wedding_for }
 import ./wedding { Needs }
 
 // The estimate once the shortlist's first `chosen` packages are chosen.
@@ -38,6 +38,16 @@ test "a fee that two chosen packages share is counted once" {
   expect least_cents(["venue", "bar", "catering"], shortlist, chosen: 2) == 150
 }
 
+test "a fee that a vendor's booked packages share is counted once, at its highest rate" {
+  (first, second) = each(("", fee), (fee, fee), (fee, ""))
+  shortlist = [
+    booked(sample(10, "bar", 0, first)),
+    booked(sample(11, "venue", 0, second)),
+    sample(20, "catering", 100),
+  ]
+  expect least_cents(["catering"], shortlist) == 150
+}
+
 test "a fee that's on the bill already isn't counted again" {
   shortlist = [sample(10, "venue", 0, fee), sample(20, "catering"), sample(21, "catering bar", 100)]
   expect least_cents(["venue", "bar", "catering"], shortlist, chosen: 2) == 100
@@ -63,11 +73,12 @@ fn cheapest_completion(problem: Problem, branch: Branch, guests: Int) -> Int? {
 
 // Adds or closes random packages one at a time, and checks the estimate at each step. Returns how
 // many were exact, where one more cent would have been too high.
-fn check_estimates(seed: u64) -> Int {
+fn check_estimates(seed: u64, bookings: Int) -> Int {
   var rng = random.new(seed)
   market = Market { vendors: 2 + rng.below(4), prices: 8 << rng.below(6) }
   wedding = market.wedding(edit rng)
-  problem = Problem.of(wedding, market.shortlist(edit rng, 9))
+  offered = market.shortlist(edit rng, 9)
+  problem = Problem.of(wedding, with_bookings(edit rng, wedding, offered, bookings))
   rates = Rates.of(problem.packages, wedding.guests)
 
   var branch = Branch.root(problem), exact = 0
@@ -93,8 +104,9 @@ fn check_estimates(seed: u64) -> Int {
 test "no estimate is more than the cheapest way to complete its branch" {
   set_time_limit(120s)
   var exact = 0
-  for seed in 0..2000 { exact += check_estimates(u64(seed)) }
+  (bookings, shortlists) = each((0, 2000), (3, 6000))
+  for seed in 0..shortlists { exact += check_estimates(u64(seed), bookings) }
   expect exact > 1000
 }
 
-test "nor is it on other shortlists" (seed: u64) { _ = check_estimates(seed) }
+test "nor is it on other shortlists" (seed: u64) { _ = check_estimates(seed, bookings: each(0, 3)) }

@@ -1,3 +1,4 @@
+import json
 import random
 import ./markets { Market, up_to, with_bookings }
 import ./model { Answer }
@@ -225,6 +226,17 @@ test "a generator that the cheapest trade needs doesn't hold up the search" {
 
   found = answers(wedding, shortlist + [sample(600, "generator", 900)], 5)
   expect found.map(answer => answer.total_cents) == [78_900, 78_901, 78_901, 78_901, 78_901]
+}
+
+// The hall charges for each of eighteen trades, which have ten choices each.
+test "booking a venue's bar doesn't hide the venue's fees from the search" {
+  fees =
+    List.filled_by(18, at => `{"fee":{"flat_cents":500},"need":` + json.quote(trade(at + 1)) + "}")
+  hall = sample(11, "venue", 0, `"outside_fees":[` + fees.join(",") + "]")
+  own = [booked(sample(10, "bar")), Package { ..hall, is_booked: each(false, true) }]
+  others = List.filled_by(180, at => sample(20 + at * 10, trade(1 + at % 18), 1000 + at / 18))
+  found = answers(wedding_for(List.filled_by(19, trade)), own[..] + others, 5)
+  expect found.map(answer => answer.total_cents) == [27_000, 27_001, 27_001, 27_001, 27_001]
 }
 
 // The 50 lowest sums of one total from each list.
