@@ -1,5 +1,5 @@
 #!/usr/bin/env python3
-"""Sends the built program the largest and the hardest shortlists that its limits allow."""
+"""Sends the built program the largest and the hardest plans that its limits allow."""
 import concurrent.futures
 import datetime
 import random
@@ -56,12 +56,14 @@ def a_busy_market():
         assert covered >= {*needs[:20], *(extra["need"] for extra in each["extra_needs"])}
 
 
-def every_field_at_its_limit():
+def largest_terms(excused):
+    """Its supplier rules approve of the first 100 vendors, and its fees excuse those given."""
     first = datetime.date(2030, 1, 1)
     approved = [vendor.id for vendor in vendors[:100]]
     dearest = {"flat_cents": MOST_CENTS, "per_guest_cents": MOST_CENTS}
     rules = [{"need": need, "vendor_ids": approved} for need in NEEDS[:20]]
-    terms = {
+    excused_ids = [vendor.id for vendor in excused]
+    return {
         "name": "\N{WEDDING}" * 200,
         "includes": NEEDS,
         "price": dearest,
@@ -70,13 +72,53 @@ def every_field_at_its_limit():
         "extra_needs": NEEDS,
         "required_suppliers": rules,
         "exclusive_suppliers": rules,
-        "outside_fees": [{**rule, "fee": dearest} for rule in rules],
+        "outside_fees": [{**rule, "vendor_ids": excused_ids, "fee": dearest} for rule in rules],
     }
-    path = plan(NEEDS, [terms] * 200, MOST_GUESTS)
+
+
+def every_field_at_its_limit():
+    path = plan(NEEDS, [largest_terms(vendors[:100])] * 200, MOST_GUESTS)
     assert len(couple.ok("GET", f"{path}/shortlist")["packages"]) == 200
     assert len(planner.ok("GET", f"/packages?includes={NEEDS[99]}")["items"]) == 100
     found = search("every field at its limit", path)
     assert found[49]["total_cents"] == MOST_CENTS * (1 + MOST_GUESTS)
+
+
+def book_a_hundred(terms):
+    """Books the terms from each of the first 100 vendors. Returns the wedding's path."""
+    path = plan(NEEDS, [terms] * 200, MOST_GUESTS)
+    for package in couple.ok("GET", f"{path}/shortlist")["packages"][:100]:
+        planner.ok("POST", f"{path}/bookings", {"package_id": package["id"]})
+    return path
+
+
+def a_hundred_bookings_beside_a_full_shortlist():
+    """Every field is at its limit, and any of 200 other packages would meet the last need."""
+    terms = largest_terms(vendors[:100])
+    path = book_a_hundred({**terms, "includes": NEEDS[:99]})
+    others = [vendor.ok("POST", "/packages", terms)["id"] for vendor in vendors[:100] * 2]
+    planner.ok("PUT", f"{path}/shortlist", {"package_ids": others})
+    status, refusal = planner.call("POST", f"{path}/bookings", {"package_id": others[0]})
+    assert (status, refusal["code"]) == (409, "over_quota")
+
+    couple.ok("PUT", path, {"date": "2027-06-12", "guests": MOST_GUESTS - 1, "needs": NEEDS})
+    price = MOST_CENTS * MOST_GUESTS
+    standing = couple.ok("GET", f"{path}/bookings")
+    assert standing["committed_cents"] == 100 * price and standing["still_needed"] == NEEDS[99:]
+
+    began = time.monotonic()
+    found = couple.ok("GET", f"{path}/combinations")["combinations"]
+    print(f"a hundred bookings: {time.monotonic() - began:.2f} s")
+    assert [(each["total_cents"], each["still_to_book_cents"]) for each in found] == [
+        (101 * price, price)
+    ] * 5
+
+
+def every_booking_charges_for_every_other():
+    standing = couple.ok("GET", f"{book_a_hundred(largest_terms(vendors[100:]))}/bookings")
+    fees = 100 * 99 * 20
+    assert len(standing["charges"]) == 200 + fees
+    assert standing["committed_cents"] == (100 + fees) * MOST_CENTS * (1 + MOST_GUESTS)
 
 
 def a_hundred_packages_in_each_combination():
@@ -145,6 +187,8 @@ with service.running() as planner:
     a_hundred_packages_in_each_combination()
     every_field_at_its_limit()
     every_clash_at_once()
+    a_hundred_bookings_beside_a_full_shortlist()
+    every_booking_charges_for_every_other()
 
 # A core has limits of its own, which searches otherwise only reach if they happen to share one.
 with service.running(STET_CORES="1") as planner:
