@@ -73,6 +73,19 @@ data Standing is Json {
 }
 
 fn show_bookings(reader: CoupleOrPlanner, edit tx: Tx, id: Int) -> Standing {
+  claim if succeeds {
+    any weddings.show_wedding(_, _, wedding_id) returned stored {
+      wedding_id == id
+        and bill.is_true_bill(
+          result.charges,
+          result.packages.map(each => each.package()),
+          stored.wedding.value.guests,
+        )
+        and result.committed_cents == result.charges.sum(charge => charge.cents)
+        and result.committed_cents >= 0
+    }
+  }
+
   stored = weddings.show_wedding(reader, edit tx, id)
   kept = packages_of(reader, edit tx, id)
   booked = kept.map(each => each.package())

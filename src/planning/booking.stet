@@ -1,5 +1,6 @@
 // What a wedding may book, and what follows from that. Throughout, `booked` has its bookings, on
 // the terms that they keep.
+import ./combination { can_all_be_booked }
 import ./offer { Package }
 import ./report
 import ./wedding { Need, Wedding }
@@ -11,6 +12,14 @@ pub type Refusal = already_booked | not_on_shortlist | unavailable | clash | ove
 // Returns the package to book, or fails with the first refusal that applies. `listed` is that
 // package on its current terms, if it's on the shortlist.
 pub fn admit(wedding: Wedding, booked: [Package], package_id: Int, listed: Package?) -> Package {
+  require if listed is some(package) { package.id == package_id }
+  claim if succeeds { listed is some(package) and identical(result, package) }
+
+  // Bookings that are sound stay so, and no other booking is refused.
+  claim if can_all_be_booked(wedding, booked) and listed is some(package) {
+    succeeds == (booked.size < 100 and can_all_be_booked(wedding, booked + [package]))
+  }
+
   if booked.any(each => each.id == package_id) { fail Refusal.already_booked }
   package = listed else fail Refusal.not_on_shortlist
   if package.terms.availability.misfit(wedding) is not none { fail Refusal.unavailable }
@@ -21,6 +30,12 @@ pub fn admit(wedding: Wedding, booked: [Package], package_id: Int, listed: Packa
 
 // Whether the couple may replace their wedding with `changed`.
 pub fn allows_change(wedding: Wedding, booked: [Package], changed: Wedding) -> Bool {
+  claim if can_all_be_booked(wedding, booked) {
+    result
+      == (booked.is_empty()
+        or (changed.date == wedding.date and can_all_be_booked(changed, booked)))
+  }
+
   booked.all(
     package => changed.date == wedding.date and package.terms.availability.misfit(changed) is none
   )
@@ -36,5 +51,12 @@ pub fn candidates(booked: [Package], shortlist: [Package]) -> List<Package> {
 
 // The needs that would be gaps if nothing more were booked, once each and in order of name.
 pub fn still_needed(wedding: Wedding, booked: [Package]) -> List<Need> {
+  claim every need: Need { result.has(need) == is_unmet(need, wedding, booked) }
+
   Set.of(report.gaps(wedding, booked).map(gap => gap.need)).keys().sorted()
+}
+
+spec fn is_unmet(need: Need, wedding: Wedding, booked: [Package]) -> Bool {
+  (wedding.needs.has(need) and not report.is_supplied(need, booked))
+    or any package in booked { report.is_stuck_on(need, package, booked) }
 }

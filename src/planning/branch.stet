@@ -20,7 +20,7 @@ pub fn Branch.root(problem: Problem) -> Branch {
 }
 
 pub fn Branch.adding(self, problem: Problem, package: Size) -> Branch {
-  chosen = @chosen + [package]
+  chosen = copy @chosen + [package]
   var is_open = copy @is_open
   is_open[package] = false
   for other in problem.clashes[package] { is_open[other] = false }

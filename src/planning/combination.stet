@@ -58,6 +58,13 @@ spec fn has_no_double_booking(packages: [Package]) -> Bool {
   }
 }
 
+// They take the wedding and nothing in them conflicts, though they may leave gaps.
+pub spec fn can_all_be_booked(wedding: Wedding, packages: [Package]) -> Bool {
+  all_take(wedding, packages)
+    and keeps_exclusive_rules(packages)
+    and has_no_double_booking(packages)
+}
+
 // They're complete and nothing in them conflicts, though they may be padded.
 pub spec fn fit_together(wedding: Wedding, packages: [Package]) -> Bool {
   leaves_no_gap(wedding, packages)

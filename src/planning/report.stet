@@ -123,7 +123,7 @@ spec fn Gap.is_real(self, wedding: Wedding, usable: [Package]) -> Bool {
   }
 }
 
-spec fn is_stuck_on(need: Need, package: Package, usable: [Package]) -> Bool {
+pub spec fn is_stuck_on(need: Need, package: Package, usable: [Package]) -> Bool {
   (package.terms.extra_needs.has(need) and not is_supplied(need, usable))
     or any rule in package.terms.required_suppliers {
       rule.need == need and not can_be_met(rule, package, usable)
@@ -134,7 +134,7 @@ spec fn has_gap(listed: [Gap], need: Need, created_by: Int?) -> Bool {
   any gap in listed { gap.need == need and gap.created_by == created_by }
 }
 
-spec fn is_supplied(need: Need, usable: [Package]) -> Bool {
+pub spec fn is_supplied(need: Need, usable: [Package]) -> Bool {
   any supplier in usable { supplier.terms.includes.has(need) }
 }
 
