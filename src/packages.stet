@@ -32,6 +32,7 @@ pub data StoredPackage is Json, Row {
 pub fn StoredPackage.package(self) -> Package {
   claim result.id == @id and result.terms == @terms.value
   claim result.vendor_id == @vendor_id and result.vendor_name == @vendor_name
+  claim not result.is_booked
 
   Package {
     id: @id,

@@ -44,9 +44,32 @@ pub fn allows_change(wedding: Wedding, booked: [Package], changed: Wedding) -> B
 // What combinations are made from, in order of id. A booking takes the place of its package on the
 // shortlist, or is added if that has left.
 pub fn candidates(booked: [Package], shortlist: [Package]) -> List<Package> {
+  claim every package in booked {
+    any kept in result { is_booking_of(kept, package) }
+  }
+
+  claim every listed in shortlist {
+    if is_unbooked(listed, booked) {
+      any other in result { identical(other, listed) }
+    }
+  }
+
+  claim every candidate in result {
+    (any package in booked { is_booking_of(candidate, package) })
+      or any listed in shortlist { identical(candidate, listed) and is_unbooked(listed, booked) }
+  }
+
   kept = booked.map(package => Package { ..copy package, is_booked: true })
   others = shortlist.filter(listed => booked.all(package => package.id != listed.id))
   (kept + others).sorted_by(package => package.id)
+}
+
+spec fn is_booking_of(kept: Package, package: Package) -> Bool {
+  identical(kept, Package { ..package, is_booked: true })
+}
+
+spec fn is_unbooked(listed: Package, booked: [Package]) -> Bool {
+  every package in booked { package.id != listed.id }
 }
 
 // The needs that would be gaps if nothing more were booked, once each and in order of name.

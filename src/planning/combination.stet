@@ -79,6 +79,15 @@ pub spec fn Combination.is_from(self, wedding: Wedding, shortlist: [Package]) ->
   }
 }
 
+// It has each package of the shortlist that's booked, on the same terms.
+pub spec fn Combination.keeps_bookings(self, shortlist: [Package]) -> Bool {
+  every listed in shortlist {
+    if listed.is_booked and listed.terms.availability.takes(@wedding) {
+      any package in @packages { identical(listed, package) }
+    }
+  }
+}
+
 // ## The check
 
 pub fn Combination.of(wedding: Wedding, take packages: List<Package>) -> Combination? {

@@ -1,6 +1,6 @@
 // A combination as the couple is shown it.
 import json { Json }
-import ./bill { Bill, Charge }
+import ./bill { Bill, Charge, more_never_costs_less }
 import ./combination { Combination }
 import ./offer { Package, Suppliers }
 import ./wedding { Need, Wedding }
@@ -15,6 +15,7 @@ pub type Quote {
   pub readonly extra_needs: List<ExtraNeed>,
 }
   claim @total_cents == @charges.sum(charge => charge.cents)
+  claim 0 <= @still_to_book_cents <= @total_cents
 
 pub Quote is Json
 
@@ -42,6 +43,9 @@ pub fn Quote.of(combination: Combination) -> Quote {
   bill = Bill.of(combination.packages, combination.wedding.guests)
   booked = combination.packages.filter(package => package.is_booked)
   committed = Bill.of(booked, combination.wedding.guests)
+  proof more_never_costs_less(
+    committed.charges, bill.charges, combination.packages, combination.wedding.guests,
+  )
   Quote {
     total_cents: bill.total_cents,
     still_to_book_cents: bill.total_cents - committed.total_cents,
@@ -59,8 +63,21 @@ pub spec fn Quote.describes(self, wedding: Wedding, packages: [Package]) -> Bool
   @packages.size == packages.size
     and (every at, shown in @packages { shown.stands_for(packages[at]) })
     and bill.is_true_bill(@charges, packages, wedding.guests)
+    and is_committed(@total_cents - @still_to_book_cents, wedding, packages)
     and lists_overlaps(@paid_twice, packages)
     and lists_extra_needs(@extra_needs, wedding, packages)
+}
+
+// It's the bill for the booked packages alone.
+spec fn is_committed(cents: Int, wedding: Wedding, packages: [Package]) -> Bool {
+  any committed: Bill {
+    committed.total_cents == cents
+      and bill.is_true_bill(
+        committed.charges,
+        packages.filter(package => package.is_booked),
+        wedding.guests,
+      )
+  }
 }
 
 spec fn QuotedPackage.stands_for(self, package: Package) -> Bool {

@@ -77,7 +77,9 @@ spec fn Report.lists_clashes_when_due(self, wedding: Wedding, usable: [Package])
 // Every Combination keeps the rules in combination.stet, so the quote's packages do.
 spec fn is_quote_for(shown: Quote, wedding: Wedding, shortlist: [Package]) -> Bool {
   any found: Combination {
-    found.is_from(wedding, shortlist) and shown.describes(wedding, found.packages)
+    found.is_from(wedding, shortlist)
+      and found.keeps_bookings(shortlist)
+      and shown.describes(wedding, found.packages)
   }
 }
 

@@ -21,6 +21,7 @@ pub type Count = Int where 1 <= it <= 50
 pub fn cheapest(wedding: Wedding, shortlist: [Package], count: Count) -> List<Combination> {
   claim result.size <= count
   claim every found in result { found.is_from(wedding, shortlist) }
+  claim every found in result { found.keeps_bookings(shortlist) }
 
   problem = Problem.of(wedding, shortlist)
   var search = Search {
@@ -30,13 +31,21 @@ pub fn cheapest(wedding: Wedding, shortlist: [Package], count: Count) -> List<Co
   }
 
   search.explore(problem, Branch.root(problem))
-  search.best.map(found => {
-    Combination.of(wedding, found.chosen.sorted().map(at => problem.packages[at]))
-      else panic("the search found a combination that breaks a rule")
-  })
+  search.best.map(found => found.checked(wedding, problem.packages))
 }
 
 data Found { chosen: List<Size>, total_cents: Int }
+
+fn Found.checked(self, wedding: Wedding, packages: [Package]) -> Combination {
+  claim result.is_from(wedding, packages) and result.keeps_bookings(packages)
+
+  for at, package in packages {
+    if package.is_booked and not @chosen.has(at) { panic("the search left out a booking") }
+  }
+
+  Combination.of(wedding, @chosen.sorted().map(at => packages[at]))
+    else panic("the search found a combination that breaks a rule")
+}
 
 type Search {
   guests: Guests,
