@@ -366,7 +366,6 @@ pub proof fn more_never_costs_less(
   fees_stay_due(part, whole, booked, packages, guests)
   fees_add_up(part, whole)
   prove part.sum(charge => charge.cents) == spends_in(part) + fees_in(part)
-  prove whole.sum(charge => charge.cents) == spends_in(whole) + fees_in(whole)
 }
 
 spec fn spends_in(charges: [Charge]) -> Int {
