@@ -1,7 +1,9 @@
 # Notes
 
 ## Open questions
-None.
+- May this shortlist stay slow too? Of 200 packages for 19 needs, the venue has outside fees on eight
+  needs, and most vendors sell several packages. It gets 422, as it did before there were bookings. A
+  better estimate could change which tied combinations a wedding with no bookings is shown.
 
 ## Rules that must always hold
 1. A combination leaves no gap. It covers all that we asked for, and all that its own packages need.
@@ -69,8 +71,8 @@ None.
   another vendor's booked package includes it.
 - A new date is refused while anything is booked, even one that all of the kept terms would take.
 - A couple sees a package only on one of their own shortlists, or among their own bookings.
-- A search that takes over 8 seconds gets 422, and never the best so far. The slow shortlists that
-  README.md describes may stay slow.
+- A search that takes over 8 seconds gets 422, and never the best so far. The shortlists with high
+  minimum spends that README.md describes may stay slow.
 - An account's fifth search at the same time, on one copy of the server, gets 429.
 - Ids may count up, though that shows how many packages and weddings there are.
 - Asking for a new token for the first planner gets 409.

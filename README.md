@@ -3,7 +3,8 @@
 A wedding planner's HTTP service, on Postgres. Vendors enter packages, a couple lists what their
 wedding needs, and the planner shortlists some packages. The service then finds the cheapest complete
 combinations for the date and guest count. Each has its true total, with minimum spends and fees for
-outside vendors, and shows what's paid for twice and what extra needs its packages create.
+outside vendors, and shows what's paid for twice and what extra needs its packages create. As the
+couple books packages, the planner records them, and the rest is planned around those.
 
 ## Running it
 Build it with `stet build`, which writes tmp/main. Then give it a Postgres database, version 14 or
@@ -58,6 +59,9 @@ be retried safely under an `Idempotency-Key` header, except the one that makes a
 | `PUT /weddings/:id/shortlist` | Planner | Replaces its `package_ids` |
 | `GET /weddings/:id/shortlist` | Couple, planner | Shows those packages' terms |
 | `GET /weddings/:id/combinations` | Couple, planner | Finds the cheapest `limit`, which is 5 unless you ask for 1 to 50 |
+| `POST /weddings/:id/bookings` | Planner | Books a `package_id` from the shortlist, and sends that back |
+| `DELETE /weddings/:id/bookings/:package_id` | Planner | Cancels a booking |
+| `GET /weddings/:id/bookings` | Couple, planner | Shows what's booked, what it costs and what's still needed |
 
 **A package's terms.** The first three are required. A rule's `vendor_ids` are the vendors that it
 approves of, besides the package's own. A need may have one rule in `required_suppliers` and one in
@@ -75,9 +79,10 @@ approves of, besides the package's own. A need may have one rule in `required_su
 | `exclusive_suppliers` | `[{need, vendor_ids}]`. Nobody else may supply the need |
 | `outside_fees` | `[{need, vendor_ids, fee}]`. The `fee`, which is like a `price`, is charged for each other vendor who supplies the need |
 
-**The results.** Each of the `combinations` has `total_cents`, `packages`, `charges`, `paid_twice` and
-`extra_needs`. Beside them, `left_out` has the packages that don't take the date or the guest count,
-and `gaps` has the needs that nothing on the shortlist can cover.
+**The results.** Each of the `combinations` has `total_cents`, `still_to_book_cents`, `packages`,
+`charges`, `paid_twice` and `extra_needs`, and each of its packages says whether it's `booked`. Beside
+them, `left_out` has the packages that don't take the date or the guest count, and `gaps` has the
+needs that nothing on the shortlist can cover.
 
 **Why nothing fits.** If there's no combination, there's always a gap or a clash. `clashes` is empty if
 there's a combination, or if one of the couple's own needs is a gap. Otherwise it lists every clash
@@ -89,6 +94,36 @@ settling one may not be enough, or may not be needed. Lists of ids are ascending
 | `exclusive_supplier` | `package_id`, `need`, `barred_package_ids` | Once for each package and need where its exclusive rule bars another package, in order of `package_id` and then `need` |
 | `one_venue` | `package_ids` | Last, if two or more packages include `venue`. It names them all |
 
+## Bookings
+**Record a booking before the vendor closes the date.** A package that no longer takes the date can't
+be booked. Once it's booked, this wedding keeps all of its terms as they were, even if the vendor
+changes or withdraws it, or it leaves the shortlist. The shortlist still shows current terms. A booking
+doesn't hold the date against other weddings, and vendors don't see it.
+
+A booking that's refused gets 409, with the first `code` that applies:
+
+| `code` | Why |
+|-|-|
+| `already_booked` | This wedding has booked it |
+| `not_on_shortlist` | It isn't on this wedding's shortlist |
+| `unavailable` | It doesn't take the date or the guest count |
+| `clash` | It and a booked package both include `venue`, or either one's exclusive rule bars the other |
+| `over_quota` | The wedding has 100 bookings |
+
+Every combination has every booked package, even one that the couple could do without, and its
+`still_to_book_cents` is its total less `committed_cents`. `gaps` and `clashes` count booked packages
+as being on the shortlist, and they're never in `left_out`. `GET /weddings/:id/bookings` gives:
+
+| Field | Meaning |
+|-|-|
+| `packages` | The booked packages on their kept terms, in order of id |
+| `charges`, `committed_cents` | The bill for those alone, with minimum spends and the outside fees among them |
+| `still_needed` | The couple's needs, and the bookings' extra needs and required suppliers, that the bookings don't yet meet, in order of name |
+
+While anything is booked, a new date gets 409 with the code `booked`, as does a guest count that any
+of the kept terms don't take. A build from before bookings would allow those, so it won't start on a
+database that this one has used.
+
 ## What's proved, and what's tested
 **Checked on every search.** Each combination that the search finds is checked before it's shown. The
 check is proved to pass just those that keep all of these rules:
@@ -97,9 +132,14 @@ check is proved to pass just those that keep all of these rules:
 - Each of its packages takes the date and the guest count.
 - It has at most one venue, and no package twice.
 
+A second check sees that it has every booked package that takes the date and the guest count.
+
 **Proved** of each reply from `GET /weddings/:id/combinations`:
-- Each combination passed that check for the wedding in the path, and has only packages from its
-  shortlist. There are at most `limit` of them, and none costs less than the one before it.
+- Each combination passed those checks for the wedding in the path, and has only that wedding's
+  bookings, on their kept terms, and other packages from its shortlist. Just the bookings are marked
+  `booked`. There are at most `limit` combinations, and none costs less than the one before it.
+- What's still to book is the total less the bill for the combination's booked packages alone, and
+  neither is negative.
 - The charges add up to the total, to the cent, and none is negative.
 - Each charge is the amount that one of the packages' terms asks for.
 - Outside fees apart, each vendor gets exactly its packages' prices or its highest minimum spend,
@@ -116,8 +156,20 @@ check is proved to pass just those that keep all of these rules:
 - If there's no combination, gap or clash, then the remaining packages, taken all together, cover
   every need and break no rule. That the search then finds a combination is only tested.
 
+**Proved** of `GET /weddings/:id/bookings`: the charges are the true bill for the packages shown, by the
+same rules, and add up to `committed_cents`. The function that gives `still_needed` returns just the
+needs that those packages leave unmet.
+
 These proofs begin with the rows that the database returned, and end before the reply is written as
 JSON. They trust the library's calendar. A search that found nothing would pass them.
+
+**Proved** of the two decisions that keep bookings sound, which means that none clashes with another,
+none is there twice, and each takes the date and the guest count:
+- A shortlisted package is admitted just when the bookings would stay sound, and there are under 100.
+- A wedding that has bookings may change just when its date is the same and they'd stay sound.
+
+That the routes give those decisions the right rows and obey them, even when requests arrive together,
+is only tested. That a booking is in every combination, and never in `left_out`, depends on that.
 
 **Proved** of every route, about who reads prices:
 - Only a couple's or a planner's request reads a shortlist. That a couple reads only their own is
@@ -132,19 +184,24 @@ don't look inside the SQL, or show that signing in finds the right account and r
 **Only tested:**
 - That the combinations shown are the cheapest, that none is missing, and that none is padded or
   shown twice. Slow planners that share no code with the search have to agree with it:
-  - on 3,000 random shortlists of up to 10 packages, by trying every subset
-  - on 1,000 of up to 40 packages for up to 14 needs
+  - on 3,000 random shortlists of up to 10 packages, and 6,000 of up to 11 with bookings, by trying
+    every subset
+  - on 1,000 of up to 40 packages for up to 14 needs, and 2,000 with bookings
   - on the totals for five of 200 packages for 20 needs, each made of five separate markets
 - That an empty result always has a gap or a clash, and that the clashes are in order with none
   listed twice. On 5,000 random shortlists, they have to be those of a slow planner.
+- That a booking's terms stay as they were, which refusal a booking gets, and the order of a wedding's
+  bookings and of `still_needed`. Through 600 random bookings, cancellations and changes to the terms,
+  the shortlist and the wedding, the server's replies have to be those of a slow planner.
 - That a price or a fee with no amount is refused, as are two supplier rules for one need, and that
   such terms still load if they're already stored.
 - That the estimate by which the search drops a branch is never too high. On 2,000 shortlists of 9
   packages, it's compared with every way to complete the branch.
 - That no reply to a vendor gives away a competitor's prices, and none to a vendor or another couple
-  gives away a wedding's date, guests or needs. Two tests run the server with two different secrets,
-  and outsiders have to get the same replies from every route. Another tries each route with other
-  people's ids. None looks at how long a reply takes, and ids show how many rows there are.
+  gives away a wedding's date, guests, needs or bookings. Three tests run the server with two
+  different secrets, and outsiders have to get the same replies from every route. Another tries each
+  route with other people's ids. None looks at how long a reply takes, and ids show how many rows
+  there are.
 - Storing and loading the terms, retries, requests at the same time, and that a replaced token stops
   working.
 - Speed. The search has to finish, with the right totals, on 300 shortlists where a few cheap needs
@@ -153,5 +210,9 @@ don't look inside the SQL, or show that signing in finds the right account and r
 ## How long a search takes
 Shortlists of 200 packages for 20 needs usually take under a second, and a few seconds if most of the
 packages have several conditions. Some still run out of their 8 seconds, as when six vendors each
-sell all of 18 needs separately, at close prices and under high minimum spends. A lower `limit` or a
-shorter shortlist is quicker.
+sell all of 18 needs separately, at close prices and under high minimum spends, or when a venue has
+outside fees on eight needs and most vendors sell several packages. A lower `limit` or a shorter
+shortlist is quicker.
+
+Results that are too large for a request's memory get 507. If 100 booked vendors each charge 20 fees
+for all of the others, a combination has 198,200 charges, so one fits and five don't.
