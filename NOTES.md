@@ -1,16 +1,18 @@
 # Notes
 
 ## Open questions
-- May this shortlist stay slow too? Of 200 packages for 19 needs, the venue has outside fees on eight
-  needs, and most vendors sell several packages. It gets 422, as it did before there were bookings. A
-  better estimate could change which tied combinations a wedding with no bookings is shown.
+- What should a trial get if a booking doesn't take its guest count? The ticket doesn't say. It gets 409
+  `booked`, as the real change would. Leaving the booking out would break rule 11, and keeping it would
+  break rule 4. So to see 121 guests without a barn that's booked for at most 120, a planner has to
+  cancel it.
 
 ## Rules that must always hold
 1. A combination leaves no gap. It covers all that we asked for, and all that its own packages need.
 2. A venue's exclusive supplier rule is never broken.
 3. The itemized charges add up to the total, to the cent. No minimum spend or fee is left out, and
    nothing is charged that isn't owed.
-4. Every package that we're offered takes our date and our number of guests.
+4. Every package that we're offered takes our date and our number of guests, or in a trial, the number
+   that we're trying.
 5. We're shown the cheapest combinations of our bookings and our shortlist, and none that's padded
    with an unbooked package that we could do without.
 6. A vendor never sees a competitor's prices.
@@ -24,7 +26,10 @@
 12. Our bookings never clash with each other, and always take our date and guest count, even when
     requests arrive together.
 13. What's committed and what's still to book add up to the total, to the cent, and neither is
-    negative.
+    negative. In a trial, all three are for the count that we're trying.
+14. Trying a guest count never changes our wedding.
+15. A trial's totals are just what we'd be shown if we did change to that count, to the cent. If our
+    bookings wouldn't allow the change, the trial is refused too.
 
 ## Other rules
 - A combination is padded if some of its packages, with all that are booked, would be complete without
@@ -70,9 +75,10 @@
 - A need stays in `still_needed` while a booked package requires it from an approved vendor, even if
   another vendor's booked package includes it.
 - A new date is refused while anything is booked, even one that all of the kept terms would take.
+- A trial's `guests` gets 400 if it's empty or given twice. Other routes ignore `guests` in a query.
 - A couple sees a package only on one of their own shortlists, or among their own bookings.
-- A search that takes over 8 seconds gets 422, and never the best so far. The shortlists with high
-  minimum spends that README.md describes may stay slow.
+- A search that takes over 8 seconds gets 422, and never the best so far. The shortlists that
+  README.md describes, with high minimum spends or a venue's fees on eight needs, may stay slow.
 - An account's fifth search at the same time, on one copy of the server, gets 429.
 - Ids may count up, though that shows how many packages and weddings there are.
 - Asking for a new token for the first planner gets 409.
