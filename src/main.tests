@@ -569,6 +569,7 @@ test "results follow a change to the wedding or to a package" {
     market = set_up_market()
     expect market.ann.client.put(market.path, wedding("venue tables catering", 121)).status() == 204
     expect totals(market.search()) == [1_170_000, 1_406_500]
+    expect market.search().int_at("guests") == 121
     expect market.search().json_at("left_out") == `[{"package_id":1,"reason":"too_many_guests"}]`
 
     expect market.barn.client.put("/packages/1", terms("venue tables catering", 7)).status() == 204
@@ -582,7 +583,7 @@ test "when nothing is complete, the gaps say why" {
     expect market.ann.client.put(market.path, wedding("venue cake")).status() == 204
     expect set_shortlist(1, [2, 3]) == 204
     expect market.search().body
-      == `{"combinations":[],"left_out":[],"gaps":[{"need":"cake"},{"need":"generator","created_by":2}],"clashes":[]}`
+      == `{"guests":100,"combinations":[],"left_out":[],"gaps":[{"need":"cake"},{"need":"generator","created_by":2}],"clashes":[]}`
   })
 }
 
@@ -688,7 +689,9 @@ test "if the only venue bars the only caterer, the couple is told" {
   with_server(() => {
     _ = offer_clashing_packages()
     expect search_for("venue catering", [barn_id, truck_id]).body
-      == `{"combinations":[],"left_out":[],"gaps":[],"clashes":[` + barn_bars_truck + "]}"
+      == `{"guests":100,"combinations":[],"left_out":[],"gaps":[],"clashes":[`
+        + barn_bars_truck
+        + "]}"
   })
 }
 
@@ -711,7 +714,7 @@ test "no clash is listed if one of the couple's needs has no supplier" {
   with_server(() => {
     _ = offer_clashing_packages()
     expect search_for("venue catering cake", [barn_id, truck_id]).body
-      == `{"combinations":[],"left_out":[],"gaps":[{"need":"cake"}],"clashes":[]}`
+      == `{"guests":100,"combinations":[],"left_out":[],"gaps":[{"need":"cake"}],"clashes":[]}`
   })
 }
 
@@ -719,7 +722,7 @@ test "two venues clash, and a rule that bars nobody isn't listed" {
   with_server(() => {
     _ = offer_clashing_packages()
     expect search_for("venue tables chairs", [barn_id, hall_id]).body
-      == `{"combinations":[],"left_out":[],"gaps":[],"clashes":[{"reason":"one_venue","package_ids":[1,4]}]}`
+      == `{"guests":100,"combinations":[],"left_out":[],"gaps":[],"clashes":[{"reason":"one_venue","package_ids":[1,4]}]}`
   })
 }
 
@@ -1075,7 +1078,7 @@ test "a booking that has left the shortlist still fills a gap, and still clashes
     market = set_up_bookings()
     expect book(:truck) == "201" and set_shortlist(1, [Offered.barn.id, Offered.tables.id]) == 204
     expect market.search().body
-      == `{"combinations":[],"left_out":[],"gaps":[],"clashes":[`
+      == `{"guests":100,"combinations":[],"left_out":[],"gaps":[],"clashes":[`
         + `{"reason":"exclusive_supplier","package_id":1,"need":"catering","barred_package_ids":[4]}]}`
     expect book(:barn) == "clash" and book(:meadow) == "not_on_shortlist"
     expect book(:truck) == "already_booked"

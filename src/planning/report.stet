@@ -7,9 +7,11 @@ import ./combination { Combination }
 import ./offer { Package, Suppliers }
 import ./quote { Quote }
 import ./search { Count }
-import ./wedding { Need, Wedding }
+import ./wedding { Guests, Need, Wedding }
 
 pub data Report {
+  // The count that the rest was worked out for.
+  guests: Guests,
   combinations: List<Quote>,
   left_out: List<LeftOut>,
   gaps: List<Gap>,
@@ -47,6 +49,7 @@ pub fn Report.of(wedding: Wedding, shortlist: [Package], count: Count) -> Report
   // A need of the couple's own that has no supplier is reason enough.
   needs_reason = combinations.is_empty() and found_gaps.all(gap => gap.created_by is not none)
   Report {
+    guests: wedding.guests,
     combinations,
     left_out,
     gaps: found_gaps,
@@ -58,7 +61,8 @@ pub fn Report.of(wedding: Wedding, shortlist: [Package], count: Count) -> Report
 
 // This doesn't say that the combinations are the cheapest, or that any is found. search.tests does.
 pub spec fn Report.answers(self, wedding: Wedding, shortlist: [Package], count: Int) -> Bool {
-  (every shown in @combinations { is_quote_for(shown, wedding, shortlist) })
+  @guests == wedding.guests
+    and (every shown in @combinations { is_quote_for(shown, wedding, shortlist) })
     and @combinations.size <= count
     and is_cheapest_first(@combinations)
     and lists_misfits(@left_out, wedding, shortlist)
