@@ -10,8 +10,8 @@ import ./access { Bookings, CoupleOrPlanner, Planner }
 import ./packages { StoredPackage }
 import ./planning/bill { Bill, Charge }
 import ./planning/booking { Refusal }
-import ./planning/offer { Terms }
-import ./planning/wedding { Need }
+import ./planning/offer { Package, Terms }
+import ./planning/wedding { Need, Wedding }
 import ./shortlists
 import ./weddings { StoredWedding }
 import ./wire
@@ -63,6 +63,13 @@ fn cancel(planner: Planner, edit tx: Tx, id: Int, package_id: Int) {
   tx.must_change(
     "delete from {access.bookings_to_edit(planner, id)} where package_id = {package_id}"
   )
+}
+
+// Refuses a change to the wedding, or a trial of one, that its bookings don't allow.
+pub fn check_change(wedding: Wedding, booked: [Package], changed: Wedding) {
+  if not booking.allows_change(wedding, booked, changed) {
+    fail error.conflict("What's booked doesn't allow that date or guest count.", code: "booked")
+  }
 }
 
 data Standing is Json {

@@ -13,7 +13,7 @@ import ./planning/booking
 import ./planning/offer { Package }
 import ./planning/report { Report }
 import ./planning/search { Count }
-import ./planning/wedding { Wedding }
+import ./planning/wedding { Guests, Wedding }
 import ./shortlists
 import ./weddings
 import ./wire
@@ -31,11 +31,13 @@ pub fn add_routes(edit router: http.Router<Text>) {
   )
 }
 
-data Wanted is http.Query { limit: Count = 5 }
+// With `guests`, the request is a trial of that count in place of the wedding's own.
+data Wanted { limit: Count = 5, guests: Guests? = none }
+Wanted is http.Query { null_is_none = false }  // So `?guests=` gets 400.
 
 fn list_combinations(reader: CoupleOrPlanner, id: Int, wanted: Wanted) -> Report {
   // The reply is about the wedding in the path, its bookings and its shortlist, as they were read
-  // for this caller.
+  // for this caller. A trial differs only in its guest count.
   claim if succeeds {
     any weddings.show_wedding(_, _, wedding_id) returned stored {
       any shortlists.packages_on(_, _, shortlist_id) returned listed {
@@ -44,7 +46,10 @@ fn list_combinations(reader: CoupleOrPlanner, id: Int, wanted: Wanted) -> Report
             and shortlist_id == id
             and bookings_id == id
             and result.answers(
-              stored.wedding.value,
+              Wedding {
+                ..stored.wedding.value,
+                guests: wanted.guests else stored.wedding.value.guests,
+              },
               booking.candidates(
                 kept.map(each => each.package()),
                 listed.map(each => each.package()),
@@ -66,9 +71,14 @@ fn list_combinations(reader: CoupleOrPlanner, id: Int, wanted: Wanted) -> Report
       )
     })
 
-    candidates =
-      booking.candidates(kept.map(each => each.package()), listed.map(each => each.package()))
-    report_in_time(stored.wedding.value, candidates, wanted.limit)
+    wedding = stored.wedding.value
+    tried = Wedding { ..wedding, guests: wanted.guests else wedding.guests }
+    booked = kept.map(each => each.package())
+
+    // The search would leave out a booking that doesn't take the count, and plan without it.
+    bookings.check_change(wedding, booked, tried)
+    candidates = booking.candidates(booked, listed.map(each => each.package()))
+    report_in_time(tried, candidates, wanted.limit)
   }) else fail error.new(429, "Wait for your other searches to finish.", code: "too_many_searches")
 }
 

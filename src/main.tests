@@ -1085,6 +1085,154 @@ test "a booking that has left the shortlist still fills a gap, and still clashes
   })
 }
 
+// ## Trying another guest count
+
+// The packages that are set up for bookings, but Meadow's fee is by the guest, and Truck has a
+// minimum spend.
+fn set_up_trials() -> Market {
+  market = set_up_bookings()
+  fee = `{"need":"catering","vendor_ids":[2],"fee":{"per_guest_cents":500}}`
+  meadow = terms("venue", 200_000, `"extra_needs":["generator"],"outside_fees":` + "[{fee}]")
+  expect market.meadow.client.put("/packages/{Offered.meadow.id}", meadow).status() == 204
+
+  truck = `{"name":"Truck","includes":["catering"],"price":{"per_guest_cents":2800},"minimum_spend_cents":250000}`
+  expect sign_in("Tacos", 3).client.put("/packages/{Offered.truck.id}", truck).status() == 204
+  market
+}
+
+const barn_is_too_small: Str = `[{"package_id":1,"reason":"too_many_guests"}]`
+
+test "trying the wedding's own count gives its own results" {
+  with_server(() => {
+    market = set_up_trials()
+    found = market.search()
+    expect totals(found) == [730_000, 1_050_000, 1_150_000] and found.int_at("guests") == 100
+    expect market.search("?guests=100").body == found.body
+  })
+}
+
+test "a couple or a planner tries a guest count, and the wedding stays as it was" {
+  with_server(() => {
+    market = set_up_trials()
+    before = market.search()
+    tried = market.search("?guests=120")
+    expect totals(tried) == [796_000, 1_180_000, 1_280_000] and tried.int_at("guests") == 120
+    expect tried.json_at("combinations.0.charges.5")
+      == `{"kind":"outside_fee","vendor_id":5,"package_id":2,"cents":60000,"outside_vendor_id":3,"need":"catering"}`
+    expect planner().get("{market.path}/combinations?guests=120").body == tried.body
+
+    expect market.ann.client.get(market.path).int_at("guests") == 100
+    expect market.search().body == before.body
+  })
+}
+
+test "a trial gets the reply that the real change would" {
+  with_server(() => {
+    market = set_up_trials()
+    (within_barn, past_barn) = (market.search("?guests=120"), market.search("?guests=121"))
+    expect totals(past_barn) == [799_300, 1_186_500]
+    expect past_barn.json_at("left_out") == barn_is_too_small
+
+    expect market.change(guests: 121) == "204" and market.search().body == past_barn.body
+    expect market.search("?guests=120").body == within_barn.body
+    expect within_barn.json_at("left_out") == "[]"
+  })
+}
+
+test "a trial's order and top-ups follow its count, and it takes a limit" {
+  with_server(() => {
+    market = set_up_trials()
+    tried = market.search("?guests=30")
+    expect totals(tried) == [595_000, 665_000, 695_000]
+    expect offered_at(tried, "combinations.0.packages") == [:meadow, :dinner, :tables, :power]
+    expect offered_at(tried, "combinations.1.packages") == [:meadow, :truck, :tables, :power]
+    expect tried.json_at("combinations.1.charges.4")
+      == `{"kind":"minimum_spend_top_up","vendor_id":3,"package_id":4,"cents":166000}`
+    expect market.search("?guests=30&limit=1").json_at("combinations")
+      == "[{tried.json_at("combinations.0")}]"
+  })
+}
+
+test "a trial's gaps and clashes follow its count" {
+  with_server(() => {
+    market = set_up_trials()
+    expect set_shortlist(1, [Offered.barn.id, Offered.dinner.id]) == 204
+    expect market.search("?guests=121").body
+      == `{"guests":121,"combinations":[],"left_out":`
+        + barn_is_too_small
+        + `,"gaps":[{"need":"venue"},{"need":"tables"}],"clashes":[]}`
+
+    expect set_shortlist(1, [Offered.barn.id, Offered.truck.id]) == 204
+    expect market.search().int_at("clashes.size") == 1
+    expect market.search("?guests=121").json_at("clashes") == "[]"
+  })
+}
+
+test "a trial is built around the bookings, and prices them for its count too" {
+  with_server(() => {
+    market = set_up_trials()
+    expect book(:meadow) == "201"
+    tried = market.search("?guests=110")
+    expect totals(tried) == [763_000, 1_115_000] and still_to_book(tried) == [563_000, 915_000]
+
+    expect book(:truck) == "201"
+    later = market.search("?guests=110")
+    expect totals(later) == [763_000] and still_to_book(later) == [200_000]
+    market.expect_standing(530_000, "generator tables")
+  })
+}
+
+test "a count that a booking's kept terms don't take can't be tried" {
+  with_server(() => {
+    market = set_up_trials()
+    signed = terms("venue tables", 500_000, `"availability":{"min_guests":80,"max_guests":120}`)
+    expect market.barn.client.put("/packages/1", signed).status() == 204 and book(:barn) == "201"
+    limits = each(`{"max_guests":500}`, `{"max_guests":50}`)
+    later = terms("venue tables", 1, `"availability":` + limits)
+    expect market.barn.client.put("/packages/1", later).status() == 204
+
+    for guests in [79, 121] {
+      expect outcome(market.search("?guests={guests}")) == "booked"
+    }
+
+    expect totals(market.search("?guests=80")) == [750_000, 1_020_000]
+    expect totals(market.search("?guests=120")) == [836_000, 1_280_000]
+    bo = add_account("Bo", "couple").client
+    expect bo.get("{market.path}/combinations?guests=121").status() == 404
+
+    expect cancel(:barn) == 204 and market.search("?guests=121").status() == 200
+  })
+}
+
+test "a trial's count is a whole number from 1 to 10,000" {
+  with_server(() => {
+    market = set_up_trials()
+    for guests in [1, 10_000] {
+      tried = market.search("?guests={guests}")
+      expect tried.status() == 200 and tried.int_at("guests") == guests
+    }
+
+    for bad in ["0", "10001", "-5", "1.5", "many", "", "99999999999999999999", "90&guests=110"] {
+      refusal = market.search("?guests={bad}")
+      expect refusal.status() == 400 and refusal.text_at("field") == "guests"
+    }
+  })
+}
+
+test "another couple or a vendor can't try a count, and no other route takes one" {
+  with_server(() => {
+    market = set_up_trials()
+    trial = "{market.path}/combinations?guests=120"
+    expect add_account("Bo", "couple").client.get(trial).status() == 404
+    expect market.barn.client.get(trial).status() == 403
+
+    expect book(:dinner) == "201"
+    for path in ["", "/shortlist", "/bookings"].map(rest => market.path + rest) {
+      expect planner().get("{path}?guests=120").body == planner().get(path).body
+    }
+  })
+}
+
 // ## Bookings against the model
 
 const random_market = markets.Market { first_id: 2 }

@@ -10,7 +10,6 @@ import server/verbs { Verbs }
 import ./access { Couple, CoupleOrPlanner }
 import ./bookings
 import ./needs
-import ./planning/booking
 import ./planning/wedding { Wedding }
 import ./wire { Added, Paging }
 
@@ -52,9 +51,7 @@ fn replace_wedding(couple: Couple, edit tx: Tx, id: Int, new: Wedding) {
   needs.check_known(edit tx, new.needs)
   stored = error.found(tx.find<StoredWedding>(access.own_weddings(couple), id))
   booked = bookings.packages_in(edit tx, access.own_bookings(couple, id))
-  if not booking.allows_change(stored.wedding.value, booked.map(kept => kept.package()), new) {
-    fail error.conflict("What's booked doesn't allow that date or guest count.", code: "booked")
-  }
+  bookings.check_change(stored.wedding.value, booked.map(kept => kept.package()), new)
 
   tx.must_change("""
     update {access.own_weddings(couple)}
