@@ -1204,6 +1204,30 @@ test "a count that a booking's kept terms don't take can't be tried" {
   })
 }
 
+test "trials at the same time don't show in each other's results, or in the wedding's own" {
+  with_server(() => {
+    market = set_up_trials()
+    queries = ["?guests=30", "", "?guests=121", ""]
+    alone = queries.map(query => market.search(query).body)
+    expect tasks.map_index(4, at => market.search(queries[at]).body) == alone
+  })
+}
+
+test "a trial that arrives with a booking is made without it, or else refused" {
+  with_server(() => {
+    market = set_up_trials()
+    without = market.search("?guests=121")
+    booker = each(0, 1)
+    replies = tasks.map_index(2, at => {
+      if at == booker { post_booking(1, Offered.barn.id) } else { market.search("?guests=121") }
+    })
+
+    expect replies[booker].status() == 201
+    trial = replies[1 - booker]
+    expect trial.body == without.body or outcome(trial) == "booked"
+  })
+}
+
 test "a trial's count is a whole number from 1 to 10,000" {
   with_server(() => {
     market = set_up_trials()
@@ -1247,6 +1271,15 @@ data Engagement {
   booked: List<Package> = [],
 }
 
+fn Engagement.begin(edit rng: Rng) -> Engagement {
+  vendors = List.filled_by(random_market.vendors, at => add_account("Vendor {at}", "vendor"))
+  couple = add_account("Ann", "couple").client
+  var engagement = Engagement { couple, vendors, wedding: random_market.wedding(edit rng) }
+  expect couple.post("/weddings", json.encode(engagement.wedding)).int_at("id") == 1
+  engagement.revise_shortlist(edit rng)
+  engagement
+}
+
 fn Engagement.vendor_of(self, package: Package) -> Account {
   @vendors[package.vendor_id - random_market.first_id]
 }
@@ -1268,7 +1301,16 @@ fn Engagement.revise_shortlist(edit self, edit rng: Rng) {
 }
 
 fn Engagement.change_terms(edit self, edit rng: Rng) {
-  (at, new) = (rng.below(@shortlist.size), random_market.terms(edit rng))
+  @set_terms(rng.below(@shortlist.size), random_market.terms(edit rng))
+}
+
+// Few of the random terms limit their guests.
+fn Engagement.limit_guests(edit self, edit rng: Rng) {
+  availability = Availability { min_guests: 1 + rng.below(3), max_guests: 3 + rng.below(3) }
+  @set_terms(rng.below(@shortlist.size), Terms { ..random_market.terms(edit rng), availability })
+}
+
+fn Engagement.set_terms(edit self, at: Int, new: Terms) {
   reply = @vendor_of(@shortlist[at]).client.put("/packages/{@shortlist[at].id}", json.encode(new))
   expect reply.status() == if model.repeats_a_rule(new) { 400 } else { 204 }
   if reply.status() == 204 { @shortlist[at].terms = Frozen.of(new) }
@@ -1308,38 +1350,57 @@ fn Engagement.cancel(edit self, edit rng: Rng) {
 
 // Returns whether there was a combination.
 fn Engagement.check_replies(self) -> Bool {
-  ids = @booked.map(package => package.id)
-  committed = model.total(@booked, @wedding.guests)
   standing = @couple.get("/weddings/1/bookings")
-  expect standing.int_at("committed_cents") == committed
+  expect standing.int_at("committed_cents") == model.total(@booked, @wedding.guests)
   expect standing.json_at("still_needed") == json.encode(model.still_needed(@wedding, @booked))
   expect standing.int_at("packages.size") == @booked.size
   for at, package in @booked {
     expect standing.json_at("packages.{at}.terms") == json.encode(package.terms)
   }
 
+  found = @couple.get("/weddings/1/combinations")
+  @check_results(found, @wedding)
+  not totals(found).is_empty()
+}
+
+fn Engagement.check_results(self, found: Reply, planned: Wedding) {
+  ids = @booked.map(package => package.id)
+  committed = model.total(@booked, planned.guests)
   unbooked = @shortlist.filter(package => not ids.has(package.id))
   together = (@booked + unbooked).sorted_by(package => package.id)
-  cheapest = model.every_answer(@wedding, together).first_items(5).map(answer => answer.total_cents)
-  found = @couple.get("/weddings/1/combinations")
+  cheapest = model.every_answer(planned, together).first_items(5).map(answer => answer.total_cents)
+  expect found.int_at("guests") == planned.guests
   expect totals(found) == cheapest
   expect still_to_book(found) == cheapest.map(total => total - committed)
-  expect found.json_at("clashes") == json.encode(model.clashes_shown(@wedding, together))
+  expect found.json_at("clashes") == json.encode(model.clashes_shown(planned, together))
   expect found.int_at("left_out.size")
-    == unbooked.count(package => not model.misfits(@wedding, package).is_empty())
-  not cheapest.is_empty()
+    == unbooked.count(package => not model.misfits(planned, package).is_empty())
+}
+
+// Tries a count, and then compares that with really changing to it and back.
+fn Engagement.try_guests(self, edit rng: Rng) -> Reply {
+  tried = Wedding { ..@wedding, guests: 1 + rng.below(5) }
+  before = @couple.get("/weddings/1").body
+  trial = @couple.get("/weddings/1/combinations?guests={tried.guests}")
+  expect @couple.get("/weddings/1").body == before
+
+  change = @couple.put("/weddings/1", json.encode(tried))
+  if model.has_conflict(tried, @booked) {
+    expect outcome(trial) == "booked" and change.body == trial.body
+  } else {
+    @check_results(trial, tried)
+    expect change.status() == 204 and @couple.get("/weddings/1/combinations").body == trial.body
+    expect @couple.put("/weddings/1", json.encode(@wedding)).status() == 204
+  }
+
+  trial
 }
 
 test "as everyone changes their minds, the bookings and the results stay the model's" {
   set_time_limit(120s)
   with_server(() => {
     var rng = random.new(1), answers = List<Text>(), built_around = 0
-    vendors = List.filled_by(random_market.vendors, at => add_account("Vendor {at}", "vendor"))
-    couple = add_account("Ann", "couple").client
-    var engagement = Engagement { couple, vendors, wedding: random_market.wedding(edit rng) }
-    expect couple.post("/weddings", json.encode(engagement.wedding)).int_at("id") == 1
-    engagement.revise_shortlist(edit rng)
-
+    var engagement = Engagement.begin(edit rng)
     for _ in 0..600 {
       match rng.below(9) {
         0 => engagement.revise_shortlist(edit rng)
@@ -1356,6 +1417,36 @@ test "as everyone changes their minds, the bookings and the results stay the mod
     for answer in "201 already_booked not_on_shortlist unavailable clash 204 booked".words() {
       expect answers.count(each => each == answer) > 5
     }
+  })
+}
+
+test "a random trial gets the model's results, and the same reply as the real change" {
+  set_time_limit(120s)
+  with_server(() => {
+    var rng = random.new(1), refused = 0, built_around = 0, with_left_out = 0
+    var engagement = Engagement.begin(edit rng)
+    for _ in 0..200 {
+      match rng.below(8) {
+        0 => engagement.revise_shortlist(edit rng)
+        1 => engagement.cancel(edit rng)
+        2 => _ = engagement.change_wedding(edit rng)
+        3 | 4 => engagement.limit_guests(edit rng)
+        else => _ = engagement.book(edit rng)
+      }
+
+      trial = engagement.try_guests(edit rng)
+      if trial.status() == 409 {
+        refused += 1
+        continue
+      }
+
+      if trial.contains(`"booked":true`) { built_around += 1 }
+      if trial.contains("too_few_guests") or trial.contains("too_many_guests") {
+        with_left_out += 1
+      }
+    }
+
+    expect refused > 20 and built_around > 20 and with_left_out > 20
   })
 }
 
