@@ -67,6 +67,8 @@ fn cancel(planner: Planner, edit tx: Tx, id: Int, package_id: Int) {
 
 // Refuses a change to the wedding, or a trial of one, that its bookings don't allow.
 pub fn check_change(wedding: Wedding, booked: [Package], changed: Wedding) {
+  claim succeeds == booking.allows_change(wedding, booked, changed)
+
   if not booking.allows_change(wedding, booked, changed) {
     fail error.conflict("What's booked doesn't allow that date or guest count.", code: "booked")
   }

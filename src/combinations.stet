@@ -24,6 +24,9 @@ const max_search_time = 8s
 const searches_at_once = slots.Limit { name: "searches", max_per_key: 4 }
 
 pub fn add_routes(edit router: http.Router<Text>) {
+  // A search saves nothing, so a trial can't change the wedding.
+  claim before http.Router.adds(_, route, _) { not route.writes }
+
   // Without a time limit of the route's own, only two searches on a core may go past its CPU limit.
   router.with(
     http.Options { ..wire.many_packages, time_limit: 30s },
@@ -61,6 +64,13 @@ fn list_combinations(reader: CoupleOrPlanner, id: Int, wanted: Wanted) -> Report
     }
   }
 
+  // Whatever count is tried, no combination does without a package that's booked.
+  claim if succeeds {
+    any bookings.packages_of(_, _, bookings_id) returned kept {
+      bookings_id == id and result.keeps(kept.map(each => each.package()))
+    }
+  }
+
   slots.try_run(searches_at_once, reader.user.caller.id, () => {
     // The snapshot ends before the search begins, so that it doesn't hold a connection.
     (stored, kept, listed) = db.snapshot(tx => {
@@ -78,7 +88,9 @@ fn list_combinations(reader: CoupleOrPlanner, id: Int, wanted: Wanted) -> Report
     // The search would leave out a booking that doesn't take the count, and plan without it.
     bookings.check_change(wedding, booked, tried)
     candidates = booking.candidates(booked, listed.map(each => each.package()))
-    report_in_time(tried, candidates, wanted.limit)
+    found = report_in_time(tried, candidates, wanted.limit)
+    proof report.bookings_are_kept(found, tried, candidates, wanted.limit, booked)
+    found
   }) else fail error.new(429, "Wait for your other searches to finish.", code: "too_many_searches")
 }
 

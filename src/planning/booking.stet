@@ -36,6 +36,10 @@ pub fn allows_change(wedding: Wedding, booked: [Package], changed: Wedding) -> B
         or (changed.date == wedding.date and can_all_be_booked(changed, booked)))
   }
 
+  claim if result {
+    every package in booked { package.terms.availability.takes(changed) }
+  }
+
   booked.all(
     package => changed.date == wedding.date and package.terms.availability.misfit(changed) is none
   )

@@ -70,6 +70,15 @@ pub spec fn Report.answers(self, wedding: Wedding, shortlist: [Package], count: 
     and @lists_clashes_when_due(wedding, taking(wedding, shortlist))
 }
 
+// Each combination shows every one of these packages as booked.
+pub spec fn Report.keeps(self, booked: [Package]) -> Bool {
+  every shown in @combinations {
+    every package in booked {
+      any listed in shown.packages { listed.id == package.id and listed.booked }
+    }
+  }
+}
+
 spec fn Report.lists_clashes_when_due(self, wedding: Wedding, usable: [Package]) -> Bool {
   if @combinations.is_empty() and every need in wedding.needs { is_supplied(need, usable) } {
     clashes.lists_clashes(@clashes, usable)
@@ -162,6 +171,24 @@ pub proof fn there_is_no_other_reason(
   require report.answers(wedding, shortlist, count)
   require report.combinations.is_empty() and report.gaps.is_empty() and report.clashes.is_empty()
   claim combination.fit_together(wedding, taking(wedding, shortlist))
+}
+
+// A booking is never dropped, so long as it takes the wedding.
+pub proof fn bookings_are_kept(
+  report: Report,
+  wedding: Wedding,
+  shortlist: [Package],
+  count: Int,
+  booked: [Package],
+) {
+  require report.answers(wedding, shortlist, count)
+  require every package in booked {
+    any listed in shortlist {
+      listed.id == package.id and listed.is_booked and listed.terms.availability.takes(wedding)
+    }
+  }
+
+  claim report.keeps(booked)
 }
 
 // ## The gaps
