@@ -23,9 +23,9 @@ def plan(needs, terms, guests=100):
     return path
 
 
-def search(name, path):
+def search(name, path, options=""):
     began = time.monotonic()
-    found = couple.ok("GET", f"{path}/combinations?limit=50")["combinations"]
+    found = couple.ok("GET", f"{path}/combinations?limit=50{options}")["combinations"]
     print(f"{name}: {time.monotonic() - began:.2f} s")
     totals = [each["total_cents"] for each in found]
     assert len(totals) == 50 and totals == sorted(totals)
@@ -83,6 +83,9 @@ def every_field_at_its_limit():
     found = search("every field at its limit", path)
     assert found[49]["total_cents"] == MOST_CENTS * (1 + MOST_GUESTS)
 
+    couple.ok("PUT", path, {"date": "2027-06-12", "guests": 1, "needs": NEEDS})
+    assert search("a trial of the most guests", path, f"&guests={MOST_GUESTS}") == found
+
 
 def book_a_hundred(terms):
     """Books the terms from each of the first 100 vendors. Returns the wedding's path."""
@@ -112,6 +115,10 @@ def a_hundred_bookings_beside_a_full_shortlist():
     assert [(each["total_cents"], each["still_to_book_cents"]) for each in found] == [
         (101 * price, price)
     ] * 5
+
+    tried = couple.ok("GET", f"{path}/combinations?guests={MOST_GUESTS}&limit=1")["combinations"][0]
+    price = MOST_CENTS * (1 + MOST_GUESTS)
+    assert (tried["total_cents"], tried["still_to_book_cents"]) == (101 * price, price)
 
 
 def every_booking_charges_for_every_other():
