@@ -15,7 +15,7 @@ later, and a token for the first planner. It listens on 127.0.0.1:8080, unless y
 
 ## An example
 On an empty database, this finds that the Barn comes to $11,500, and the cheaper-looking Meadow to
-$13,000.
+$13,000. Then it tries 150 guests, which is too many for the Barn, and the Meadow comes to $16,250.
 
 ```sh
 call() { curl -s "127.0.0.1:8080$3" -X "$2" -H "Authorization: Bearer $1" --json "${4:-}"; echo; }
@@ -40,6 +40,7 @@ call $rentals POST /packages '{"name":"Tables and power","includes":["tables","g
 call $ann POST /weddings '{"date":"2027-06-12","guests":100,"needs":["venue","tables","catering"]}'
 call $PLANNER_TOKEN PUT /weddings/1/shortlist '{"package_ids":[1,2,3,4]}'
 call $ann GET /weddings/1/combinations
+call $ann GET '/weddings/1/combinations?guests=150'
 ```
 
 ## Routes
@@ -58,7 +59,7 @@ be retried safely under an `Idempotency-Key` header, except the one that makes a
 | `GET /weddings`, `GET /weddings/:id` | Couple, planner | A couple's own, or all for a planner |
 | `PUT /weddings/:id/shortlist` | Planner | Replaces its `package_ids` |
 | `GET /weddings/:id/shortlist` | Couple, planner | Shows those packages' terms |
-| `GET /weddings/:id/combinations` | Couple, planner | Finds the cheapest `limit`, which is 5 unless you ask for 1 to 50 |
+| `GET /weddings/:id/combinations` | Couple, planner | Finds the cheapest `limit`, which is 5 unless you ask for 1 to 50. With `guests`, it tries that count |
 | `POST /weddings/:id/bookings` | Planner | Books a `package_id` from the shortlist, and sends that back |
 | `DELETE /weddings/:id/bookings/:package_id` | Planner | Cancels a booking |
 | `GET /weddings/:id/bookings` | Couple, planner | Shows what's booked, what it costs and what's still needed |
@@ -81,8 +82,15 @@ approves of, besides the package's own. A need may have one rule in `required_su
 
 **The results.** Each of the `combinations` has `total_cents`, `still_to_book_cents`, `packages`,
 `charges`, `paid_twice` and `extra_needs`, and each of its packages says whether it's `booked`. Beside
-them, `left_out` has the packages that don't take the date or the guest count, and `gaps` has the
-needs that nothing on the shortlist can cover.
+them, `guests` is the count that they were worked out for, `left_out` has the packages that don't take
+the date or that count, and `gaps` has the needs that nothing on the shortlist can cover.
+
+**Trying another guest count.** `GET /weddings/:id/combinations?guests=150` gets the reply that the
+wedding would get if it were changed to 150 guests, and stores nothing. The count is a whole number
+from 1 to 10,000, and anything else gets 400 with the `field` `guests`. Bookings are priced for that
+count too, so a trial's `still_to_book_cents` may not match the `committed_cents` that's shown for the
+real wedding. If a booking's kept terms don't take the count, the trial gets 409 with the code
+`booked`, as the change would.
 
 **Why nothing fits.** If there's no combination, there's always a gap or a clash. `clashes` is empty if
 there's a combination, or if one of the couple's own needs is a gap. Otherwise it lists every clash
@@ -135,6 +143,9 @@ check is proved to pass just those that keep all of these rules:
 A second check sees that it has every booked package that takes the date and the guest count.
 
 **Proved** of each reply from `GET /weddings/:id/combinations`:
+- `guests` is the count that was asked for, or else the wedding's own. All that follows holds for that
+  count, with the wedding's own date and needs.
+- Each combination has every one of the wedding's bookings, whatever count is tried.
 - Each combination passed those checks for the wedding in the path, and has only that wedding's
   bookings, on their kept terms, and other packages from its shortlist. Just the bookings are marked
   `booked`. There are at most `limit` combinations, and none costs less than the one before it.
@@ -156,6 +167,9 @@ A second check sees that it has every booked package that takes the date and the
 - If there's no combination, gap or clash, then the remaining packages, taken all together, cover
   every need and break no rule. That the search then finds a combination is only tested.
 
+That route is also proved to be one that only reads, and the compiler checks that such a route saves
+nothing. So a trial can't change the wedding.
+
 **Proved** of `GET /weddings/:id/bookings`: the charges are the true bill for the packages shown, by the
 same rules, and add up to `committed_cents`. The function that gives `still_needed` returns just the
 needs that those packages leave unmet.
@@ -169,7 +183,8 @@ none is there twice, and each takes the date and the guest count:
 - A wedding that has bookings may change just when its date is the same and they'd stay sound.
 
 That the routes give those decisions the right rows and obey them, even when requests arrive together,
-is only tested. That a booking is in every combination, and never in `left_out`, depends on that.
+is only tested. So is that a trial is refused just when the real change would be, which is what keeps a
+booking out of its `left_out`.
 
 **Proved** of every route, about who reads prices:
 - Only a couple's or a planner's request reads a shortlist. That a couple reads only their own is
@@ -193,6 +208,8 @@ don't look inside the SQL, or show that signing in finds the right account and r
 - That a booking's terms stay as they were, which refusal a booking gets, and the order of a wedding's
   bookings and of `still_needed`. Through 600 random bookings, cancellations and changes to the terms,
   the shortlist and the wedding, the server's replies have to be those of a slow planner.
+- That a trial gets the very reply that the real change would, and that a bad count gets 400. Each of
+  200 random trials is compared with a slow planner, and with changing the wedding to that count.
 - That a price or a fee with no amount is refused, as are two supplier rules for one need, and that
   such terms still load if they're already stored.
 - That the estimate by which the search drops a branch is never too high. On 2,000 shortlists of 9
