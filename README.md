@@ -140,9 +140,9 @@ check is proved to pass just those that keep all of these rules:
 - Each of its packages takes the date and the guest count.
 - It has at most one venue, and no package twice.
 
-A second check sees that it has every booked package that takes the date and the guest count.
+A second check sees that it has every booked package. If either check fails, so does the request.
 
-**Proved** of each reply from `GET /weddings/:id/combinations`:
+**Proved** of each successful reply from `GET /weddings/:id/combinations`:
 - `guests` is the count that was asked for, or else the wedding's own. All that follows holds for that
   count, with the wedding's own date and needs.
 - Each combination has every one of the wedding's bookings, whatever count is tried.
@@ -158,9 +158,10 @@ A second check sees that it has every booked package that takes the date and the
 - Each outside fee that's due is charged once, at its highest rate, and no other is charged.
 - `paid_twice` has just the needs that several of the packages include, and `extra_needs` has just
   those that they create and the couple didn't list. Each names the right packages.
-- `left_out` has just the packages that don't take the wedding, each with a reason that's true.
-- `gaps` has just the needs, of the couple's or of a remaining package's, that no remaining package
-  would do for.
+- `left_out` has just the packages that don't take the date or the guest count, each with a reason
+  that's true. The others are the remaining packages.
+- `gaps` has just the needs that no remaining package can cover. Those may be the couple's, or a
+  remaining package's extra needs and required suppliers.
 - `clashes` is empty if there's a combination, or if one of the couple's needs has no supplier.
   Otherwise it has every clash among the remaining packages and no other, and each entry has just the
   right ids, in ascending order.
@@ -170,21 +171,22 @@ A second check sees that it has every booked package that takes the date and the
 That route is also proved to be one that only reads, and the compiler checks that such a route saves
 nothing. So a trial can't change the wedding.
 
-**Proved** of `GET /weddings/:id/bookings`: the charges are the true bill for the packages shown, by the
-same rules, and add up to `committed_cents`. The function that gives `still_needed` returns just the
-needs that those packages leave unmet.
+**Proved** of each successful reply from `GET /weddings/:id/bookings`: the charges are the true bill for
+the packages shown, by the same rules, and add up to `committed_cents`. Working out which needs some
+packages leave unmet is proved too. That the reply shows this wedding's bookings, with their unmet needs
+as `still_needed`, is only tested.
 
 These proofs begin with the rows that the database returned, and end before the reply is written as
-JSON. They trust the library's calendar. A search that found nothing would pass them.
+JSON. They trust the library's calendar. A search that found nothing, or gave up, would pass them.
 
-**Proved** of the two decisions that keep bookings sound, which means that none clashes with another,
-none is there twice, and each takes the date and the guest count:
-- A shortlisted package is admitted just when the bookings would stay sound, and there are under 100.
+**Proved** of the decisions to book a package and to change a wedding. Bookings are sound if none
+clashes with another, none is there twice, and each takes the date and the guest count.
+- A shortlisted package may be booked just when there are under 100 bookings and they'd stay sound.
 - A wedding that has bookings may change just when its date is the same and they'd stay sound.
 
 That the routes give those decisions the right rows and obey them, even when requests arrive together,
-is only tested. So is that a trial is refused just when the real change would be, which is what keeps a
-booking out of its `left_out`.
+is only tested. It's also only tested that a trial is refused just when the real change would be, and
+that a booking is never in `left_out`.
 
 **Proved** of every route, about who reads prices:
 - Only a couple's or a planner's request reads a shortlist. That a couple reads only their own is
@@ -198,18 +200,18 @@ don't look inside the SQL, or show that signing in finds the right account and r
 
 **Only tested:**
 - That the combinations shown are the cheapest, that none is missing, and that none is padded or
-  shown twice. Slow planners that share no code with the search have to agree with it:
+  shown twice. Slow, simple models that share no code with the search have to agree with it:
   - on 3,000 random shortlists of up to 10 packages, and 6,000 of up to 11 with bookings, by trying
     every subset
   - on 1,000 of up to 40 packages for up to 14 needs, and 2,000 with bookings
   - on the totals for five of 200 packages for 20 needs, each made of five separate markets
 - That an empty result always has a gap or a clash, and that the clashes are in order with none
-  listed twice. On 5,000 random shortlists, they have to be those of a slow planner.
+  listed twice. On 5,000 random shortlists, they have to be those of a slow model.
 - That a booking's terms stay as they were, which refusal a booking gets, and the order of a wedding's
   bookings and of `still_needed`. Through 600 random bookings, cancellations and changes to the terms,
-  the shortlist and the wedding, the server's replies have to be those of a slow planner.
+  the shortlist and the wedding, the server's replies have to be those of a slow model.
 - That a trial gets the very reply that the real change would, and that a bad count gets 400. Each of
-  200 random trials is compared with a slow planner, and with changing the wedding to that count.
+  200 random trials is compared with a slow model, and with changing the wedding to that count.
 - That a price or a fee with no amount is refused, as are two supplier rules for one need, and that
   such terms still load if they're already stored.
 - That the estimate by which the search drops a branch is never too high. On 2,000 shortlists of 9
