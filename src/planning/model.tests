@@ -239,3 +239,38 @@ pub fn total(chosen: [Package], guests: Int) -> Int {
 
   spends.values().sum() + fees.values().sum()
 }
+
+// The 50 lowest sums of one total from each list.
+pub fn cheapest_sums(totals: [Int], others: [Int]) -> List<Int> {
+  lowest(totals.flat_map(cents => others.map(other => cents + other)))
+}
+
+pub fn lowest(totals: [Int]) -> List<Int> { copy totals.sorted().first_items(50) }
+
+// The 50 lowest totals of `hosts`, which are one vendor's, with one package from each of `trades`.
+// Only the hosts may have conditions, and no other vendor may have two packages.
+pub fn totals_by_trade(hosts: [Package], trades: [List<Package>], guests: Int) -> List<Int> {
+  // For each amount that's spent on the vendor's other packages, the lowest costs of the rest.
+  var by_spend = Map<Int, List<Int>>()
+  by_spend[0] = [0]
+  for offers in trades {
+    earlier = replace(edit by_spend, Map())
+    for offer in offers {
+      (inside, outside) = if offer.vendor_id == hosts[0].vendor_id {
+        (cost(offer.terms.price, guests), 0)
+      } else {
+        (0, total(hosts + [offer], guests) - total(hosts, guests))
+      }
+
+      for spend, costs in earlier {
+        edit kept = by_spend.get_or_insert(spend + inside, [])
+        kept = lowest(kept + costs.map(cents => cents + outside))
+      }
+    }
+  }
+
+  lowest(by_spend.entry_list().flat_map(entry => {
+    terms = Terms { name: "Others", includes: Set.of(["others"]), price: Price { flat_cents: entry.key } }
+    cheapest_sums(entry.value, [total(hosts + [Package { ..hosts[0], terms: Frozen.of(terms) }], guests)])
+  }))
+}

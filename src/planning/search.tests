@@ -1,7 +1,7 @@
 import json
-import random
+import random { Rng }
 import ./markets { Market, up_to, with_bookings }
-import ./model { Answer }
+import ./model { Answer, cheapest_sums }
 import ./samples { booked, sample, wedding_for }
 import ./wedding { Need, Needs }
 
@@ -239,12 +239,6 @@ test "booking a venue's bar doesn't hide the venue's fees from the search" {
   expect found.map(answer => answer.total_cents) == [27_000, 27_001, 27_001, 27_001, 27_001]
 }
 
-// The 50 lowest sums of one total from each list.
-fn cheapest_sums(totals: [Int], others: [Int]) -> List<Int> {
-  sums = totals.flat_map(total => others.map(other => total + other))
-  copy sums.sorted().first_items(50)
-}
-
 // A small market with every kind of condition sits among fourteen plain trades. Those are dearer,
 // and their prices are close, so a search that settles them first has 8^14 ways to go wrong.
 test "no conditions among a few needs hold up the search for the rest" {
@@ -313,4 +307,50 @@ test "no minimum spends that the cheapest packages would meet hold up the search
     found = answers(wedding_for(List.filled_by(16, trade)), shortlist, 5)
     expect found[0].total_cents == spends.sum() and found.size == 5
   }
+}
+
+// ## One venue's conditions
+// Each package includes one need, and each of the venue's rivals sells just one.
+
+// The rivals for a trade, whose prices go up from `cents` by a small step or by none.
+fn rivals(edit rng: Rng, number: Int, size: Size, cents: Int) -> List<Package> {
+  step = [0, 1, 2500][rng.below(3)]
+  List.filled_by(size, at => sample((number * 100 + at) * 10, trade(number), cents + at * step))
+}
+
+fn expect_totals(wedding: Wedding, shortlist: [Package], totals: [Int]) {
+  for count in [1, 5, 50] {
+    expect answers(wedding, shortlist, count).map(answer => answer.total_cents)
+      == totals.first_items(count)
+  }
+}
+
+// The hotel sells some of the trades, perhaps at several prices or with no rival. Its minimum may
+// be met already, or out of reach, or anywhere between.
+fn check_minimum_spend(seed: u64, trade_count: Size) {
+  var rng = random.new(seed)
+  per_trade = 199 / trade_count
+  (spread, markups) = ([1, 12][rng.below(2)], rng.below(3))
+  trades = List.filled_by(trade_count, at => {
+    cents = 150_000 - 10_000 * rng.below(spread)
+    tiers = min([0, 1, 1, 1, 3][rng.below(5)], per_trade)
+    own = List.filled_by(tiers, tier => {
+      Package { ..sample(1 + at * 3 + tier, trade(at + 1), cents + tier * 20_000), vendor_id: 0 }
+    })
+
+    if tiers > 1 and rng.below(2) == 0 { return own }
+    markup = [30_000, cents / 5, rng.below(50_000) - 10_000][markups]
+    own + rivals(edit rng, at + 1, per_trade - tiers, cents - markup)
+  })
+
+  minimum = 250_000 + rng.below(trade_count * 150_000)
+  hotel = sample(0, "venue", 300_000, `"minimum_spend_cents":` + "{minimum}")
+  wedding = wedding_for(List.filled_by(trade_count + 1, trade))
+  totals = model.totals_by_trade([hotel], trades, wedding.guests)
+  expect_totals(wedding, [hotel][..] + trades.join([]), totals)
+}
+
+test "no venue's minimum spend holds up the search" {
+  set_time_limit(120s)
+  for seed in 0..100 { check_minimum_spend(u64(seed), 5 + seed % 16) }
 }
