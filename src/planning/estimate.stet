@@ -2,13 +2,15 @@
 //
 // Each unmet demand is given a share of the cost, as large as it can be while no choice of packages
 // costs less than the shares of the demands that it meets. Whatever completes the branch then costs
-// at least the sum of the shares. This is known as dual ascent.
+// at least the sum of the shares. This is known as dual ascent. A minimum spend that's on the bill
+// already may pay for some of them, so as much of it as could be put to use comes off the sum.
 //
 // An estimate that's too low only slows the search. One that's too high hides cheap combinations.
 import ./bill
 import ./branch { Branch }
 import ./offer { Package }
 import ./problem { Problem }
+import ./waste { Purchase, Tables }
 import ./wedding { Guests }
 
 // What the packages cost. Vendors are numbered from 0, as packages are.
@@ -74,11 +76,20 @@ data Room { own: Int, pooled: Int }
 fn Room.cents(self) -> Int { max(@own, @pooled) }
 
 // What the chosen packages buy from one vendor.
-data Tab { spent: Int = 0, minimum: Int = 0, is_chosen: Bool = false, has_unbooked: Bool = false }
+data Tab {
+  spent: Int = 0,
+  minimum: Int = 0,
+  is_chosen: Bool = false,
+  is_credited: Bool = false,
+  has_unbooked: Bool = false,
+}
 
-// Returns each package's room, and a credit that has to come off the sum of the shares.
+// The part of a vendor's minimum that the chosen packages leave unspent.
+data Credit { vendor: Size, cents: Int }
+
+// Returns each package's room, and the credits that have to come off the sum of the shares.
 // `is_of_use` marks the open packages that meet an unmet demand.
-fn Rates.rooms(self, chosen: [Size], is_of_use: [Bool]) -> (List<Room>, Int) {
+fn Rates.rooms(self, chosen: [Size], is_of_use: [Bool]) -> (List<Room>, List<Credit>) {
   var tabs = List.filled(@packages_by_vendor.size, Tab {})
   var fees = List.filled(@rates.size, 0)
   for package in chosen {
@@ -99,29 +110,30 @@ fn Rates.rooms(self, chosen: [Size], is_of_use: [Bool]) -> (List<Room>, Int) {
 
   // The unspent part of a minimum is on the bill already, so it comes off each of that vendor's
   // prices. If that adds up to more than is unspent, it's tighter to credit it just once.
-  var credit = 0
+  var credits = List<Credit>()
   for vendor, edit tab in tabs {
     unspent = tab.minimum - tab.spent
     if unspent <= 0 { continue }
     of_use = @packages_by_vendor[vendor].filter(package => is_of_use[package])
     if of_use.sum(package => min(@rates[package].price, unspent)) > unspent {
-      credit += unspent
-      tab.minimum = 0
+      credits.push(Credit { vendor, cents: unspent })
+      tab.is_credited = true
     }
   }
 
   rooms = List.filled_by(@rates.size, package => {
     rate = @rates[package]
     tab = tabs[rate.vendor]
-    paid = max(tab.spent, tab.minimum)
+    paid = if tab.is_credited { tab.spent } else { max(tab.spent, tab.minimum) }
     own = max(tab.spent + rate.price - paid, 0)
 
     // The fees for a vendor who's already chosen may be on the bill by now.
     new_fees = if tab.is_chosen { 0 } else { fees[package] }
-    Room { own, pooled: max(own, rate.minimum - paid) + new_fees }
+    new_minimum = if rate.minimum > tab.minimum { rate.minimum - paid } else { 0 }
+    Room { own, pooled: max(own, new_minimum) + new_fees }
   })
 
-  (rooms, credit)
+  (rooms, credits)
 }
 
 // ## Shares
@@ -170,6 +182,41 @@ fn Share.grow(edit self, edit rooms: [Room], parts: Int) {
   }
 }
 
+// Meeting the demand from this vendor costs its share, and whatever room that vendor has left,
+// which this takes. Returns none if the vendor can't meet it.
+fn Share.purchase_from(self, vendor: Size, rates: Rates, edit rooms: [Room]) -> Purchase? {
+  suppliers = @suppliers.filter(package => rates.rates[package].vendor == vendor)
+  if suppliers.is_empty() { return none }
+
+  siblings = @siblings.filter(package => rates.rates[package].vendor == vendor)
+  var markup = Share { demand: @demand, suppliers, siblings, is_venue: @is_venue }
+  markup.grow(edit rooms, 1)
+  Purchase { spend: @cents + markup.cents, markup: markup.cents }
+}
+
+// The most of the credits that could go toward the shares. The rest is lost to top-ups and markups.
+fn usable(
+  credits: [Credit],
+  shares: [Share],
+  rates: Rates,
+  rooms: [Room],
+  edit tables: Tables,
+) -> Int {
+  if credits.is_empty() { return 0 }
+
+  // The search tends to meet the dearest demand next, so that goes last, where the tables can do
+  // without it.
+  order = List.filled_by(shares.size, at => at).sorted_by(at => -shares[at].cents).reversed()
+  var rooms_left = copy rooms, cents = 0
+  for credit in credits {
+    purchases =
+      order.filter_map(at => shares[at].purchase_from(credit.vendor, rates, edit rooms_left))
+    cents += credit.cents - tables.least_waste(credit.vendor, credit.cents, purchases)
+  }
+
+  cents
+}
+
 // If the first demands took all that they could, bundles would have no room left for the rest. In
 // several rounds the sum comes out higher, and a large search is tens of times quicker.
 const rounds = 10
@@ -177,7 +224,12 @@ const rounds = 10
 pub type Estimate { shares: List<Share>, rooms: List<Room>, credit: Int }
 
 // Returns none if the branch can't be completed, because a demand has no open supplier.
-pub fn Estimate.of(problem: Problem, rates: Rates, branch: Branch) -> Estimate? {
+pub fn Estimate.of(
+  problem: Problem,
+  rates: Rates,
+  branch: Branch,
+  edit tables: Tables,
+) -> Estimate? {
   require not branch.unmet.is_empty()
 
   var shares = branch.unmet.map(demand => Share.of(problem, rates, branch, demand))
@@ -189,11 +241,12 @@ pub fn Estimate.of(problem: Problem, rates: Rates, branch: Branch) -> Estimate? 
     for package in share.suppliers { is_of_use[package] = true }
   }
 
-  var (rooms, credit) = rates.rooms(branch.chosen, is_of_use)
+  var (rooms, credits) = rates.rooms(branch.chosen, is_of_use)
   for parts in reverse 1..=rounds {
     for edit share in shares { share.grow(edit rooms, parts) }
   }
 
+  credit = usable(credits, shares, rates, rooms, edit tables)
   Estimate { shares, rooms, credit }
 }
 

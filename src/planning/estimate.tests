@@ -10,7 +10,9 @@ fn least_cents(take needs: Needs, shortlist: [Package], chosen: Size = 0) -> Int
   var branch = Branch.root(problem)
   for package in 0..chosen { branch = branch.adding(problem, package) }
 
-  Estimate.of(problem, Rates.of(problem.packages, 100), branch).map(found => found.least_cents())
+  var tables = Tables()
+  Estimate.of(problem, Rates.of(problem.packages, 100), branch, edit tables)
+    .map(found => found.least_cents())
 }
 
 const minimum: Str = `"minimum_spend_cents":1000`
@@ -31,6 +33,18 @@ test "a minimum spend isn't added to the packages that would meet it" {
 test "what's left of a minimum spend doesn't pay for several packages at once" {
   shortlist = [sample(10, "bar", 0, minimum), sample(11, "cake", 800), sample(12, "music", 700)]
   expect least_cents(["bar", "cake", "music"], shortlist, chosen: 1) == 500
+}
+
+test "what's left of a minimum spend is either paid as a top-up, or used on a dearer package" {
+  (cents, least) = each((1100, 100), (1500, 500), (2500, 900))
+  shortlist = [
+    sample(10, "bar", 0, minimum),
+    sample(11, "cake", cents),
+    sample(12, "music", 9000),
+    sample(20, "cake", 900),
+    sample(30, "music"),
+  ]
+  expect least_cents(["bar", "cake", "music"], shortlist, chosen: 1) == least
 }
 
 test "a fee that two chosen packages share is counted once" {
@@ -73,19 +87,19 @@ fn cheapest_completion(problem: Problem, branch: Branch, guests: Int) -> Int? {
 
 // Adds or closes random packages one at a time, and checks the estimate at each step. Returns how
 // many were exact, where one more cent would have been too high.
-fn check_estimates(seed: u64, bookings: Int) -> Int {
+fn check_estimates(seed: u64, bookings: Int, minimums: Int) -> Int {
   var rng = random.new(seed)
-  market = Market { vendors: 2 + rng.below(4), prices: 8 << rng.below(6) }
+  market = Market { vendors: 2 + rng.below(4), prices: 8 << rng.below(6), minimums }
   wedding = market.wedding(edit rng)
   offered = market.shortlist(edit rng, 9)
   problem = Problem.of(wedding, with_bookings(edit rng, wedding, offered, bookings))
   rates = Rates.of(problem.packages, wedding.guests)
 
-  var branch = Branch.root(problem), exact = 0
+  var branch = Branch.root(problem), tables = Tables(), exact = 0
   for package in 0..problem.packages.size {
     if branch.unmet.is_empty() { break }
     cheapest = cheapest_completion(problem, branch, wedding.guests)
-    estimate = Estimate.of(problem, rates, branch)
+    estimate = Estimate.of(problem, rates, branch, edit tables)
     expect (estimate is none) == (cheapest is none)
     (some(found), some(lowest)) = (estimate, cheapest) else break
 
@@ -105,8 +119,11 @@ test "no estimate is more than the cheapest way to complete its branch" {
   set_time_limit(120s)
   var exact = 0
   (bookings, shortlists) = each((0, 2000), (3, 6000))
-  for seed in 0..shortlists { exact += check_estimates(u64(seed), bookings) }
+  minimums = each(3, 8)
+  for seed in 0..shortlists { exact += check_estimates(u64(seed), bookings, minimums) }
   expect exact > 1000
 }
 
-test "nor is it on other shortlists" (seed: u64) { _ = check_estimates(seed, bookings: each(0, 3)) }
+test "nor is it on other shortlists" (seed: u64) {
+  _ = check_estimates(seed, bookings: each(0, 3), minimums: each(3, 8))
+}

@@ -14,6 +14,8 @@ pub data Market {
   needs: List<Need> = few_needs,
   vendors: Int = 5,
   prices: Int = 8,
+  // A minimum spend may be this many times `prices`.
+  minimums: Int = 3,
   first_id: Int = 0,
   most_exclusive_rules: Int = 1,
 }
@@ -58,7 +60,7 @@ pub fn Market.terms(self, edit rng: Rng) -> Terms {
     includes: Set.of(up_to(edit rng, 2, same => @need(edit same)) + [@need(edit rng)]),
     price: @price(edit rng),
     availability: any_availability(edit rng),
-    minimum_spend_cents: rng.below(2) * rng.below(3 * @prices + 1),
+    minimum_spend_cents: rng.below(2) * rng.below(@minimums * @prices + 1),
     extra_needs: up_to(edit rng, rng.below(3), same => @need(edit same)),
     required_suppliers: up_to(
       edit rng,

@@ -270,7 +270,14 @@ pub fn totals_by_trade(hosts: [Package], trades: [List<Package>], guests: Int) -
   }
 
   lowest(by_spend.entry_list().flat_map(entry => {
-    terms = Terms { name: "Others", includes: Set.of(["others"]), price: Price { flat_cents: entry.key } }
-    cheapest_sums(entry.value, [total(hosts + [Package { ..hosts[0], terms: Frozen.of(terms) }], guests)])
+    terms = Terms {
+      name: "Others",
+      includes: Set.of(["others"]),
+      price: Price { flat_cents: entry.key },
+    }
+
+    cheapest_sums(entry.value, [
+      total(hosts + [Package { ..hosts[0], terms: Frozen.of(terms) }], guests),
+    ])
   }))
 }

@@ -11,6 +11,7 @@ import ./combination { Combination }
 import ./estimate { Estimate, Rates }
 import ./offer { Package }
 import ./problem { Problem }
+import ./waste { Tables }
 import ./wedding { Guests, Wedding }
 
 pub type Count = Int where 1 <= it <= 50
@@ -51,6 +52,7 @@ type Search {
   guests: Guests,
   count: Count,
   rates: Rates,
+  tables: Tables = Tables(),
   best: List<Found> = [],
   // The demands that have hidden a cost in some branch. They go first where looking ahead shows no
   // difference, since that cost may take several packages to show.
@@ -85,7 +87,7 @@ data Step { package: Size, least_cents: Int }
 fn Search.next_steps(edit self, problem: Problem, edit branch: Branch) -> List<Step> {
   claim @count == old @count
 
-  estimate = Estimate.of(problem, @rates, branch) else return []
+  estimate = Estimate.of(problem, @rates, branch, edit @tables) else return []
   least_cents = @total_of(problem, branch) + estimate.least_cents()
   if not @has_room_for(least_cents) { return [] }
 
@@ -113,7 +115,7 @@ fn Search.make_urgent(edit self, problem: Problem, demand: Size) {
 
 // Returns none as soon as a step costs no more than `to_beat`, as the first usually does.
 fn Search.steps_over(
-  self,
+  edit self,
   to_beat: Int?,
   problem: Problem,
   edit branch: Branch,
@@ -137,10 +139,11 @@ fn Search.steps_over(
 }
 
 // Returns none if it's clear that the branch has nothing to show.
-fn Search.least_total(self, problem: Problem, branch: Branch) -> Int? {
+fn Search.least_total(edit self, problem: Problem, branch: Branch) -> Int? {
   if branch.is_padded(problem) { return none }
   if branch.unmet.is_empty() { return @total_of(problem, branch) }
-  (try Estimate.of(problem, @rates, branch)).least_cents() + @total_of(problem, branch)
+  (try Estimate.of(problem, @rates, branch, edit @tables)).least_cents()
+    + @total_of(problem, branch)
 }
 
 fn Search.total_of(self, problem: Problem, branch: Branch) -> Int {
