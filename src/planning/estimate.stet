@@ -138,29 +138,43 @@ fn Rates.rooms(self, chosen: [Size], is_of_use: [Bool]) -> (List<Room>, List<Cre
 
 // ## Shares
 
-// `siblings` are the other open packages of the suppliers' vendors.
+// `siblings` are the other open packages of the suppliers' vendors, if their `pooled` matters.
 data Share {
   demand: Size,
   suppliers: List<Size>,
-  siblings: List<Size>,
+  siblings: List<Size> = [],
   is_venue: Bool,
   cents: Int = 0,
 }
 
-fn Share.of(problem: Problem, rates: Rates, branch: Branch, demand: Size) -> Share {
+fn Share.of(problem: Problem, branch: Branch, demand: Size) -> Share {
   suppliers = branch.open_suppliers(problem, demand)
-  var siblings = List<Size>(), is_seen = List.filled(rates.packages_by_vendor.size, false)
-  for supplier in suppliers {
-    vendor = rates.rates[supplier].vendor
-    if replace(edit is_seen[vendor], true) { continue }
-    for package in rates.packages_by_vendor[vendor] {
-      if branch.is_open[package] and not problem.demands[demand].is_met_by[package] {
-        siblings.push(package)
+  Share { demand, suppliers, is_venue: problem.demands[demand].is_venue }
+}
+
+// `pooled` falls at least as fast as `own`, so it only matters where it starts out higher.
+fn add_siblings(
+  edit shares: [Share],
+  problem: Problem,
+  rates: Rates,
+  branch: Branch,
+  rooms: [Room],
+) {
+  for own in rates.packages_by_vendor {
+    if own.size == 1 { continue }
+    pooling =
+      own.filter(package => branch.is_open[package] and rooms[package].pooled > rooms[package].own)
+    if pooling.is_empty() { continue }
+
+    for edit share in shares {
+      is_met_by = problem.demands[share.demand].is_met_by
+      if own.any(package => branch.is_open[package] and is_met_by[package]) {
+        for package in pooling {
+          if not is_met_by[package] { share.siblings.push(package) }
+        }
       }
     }
   }
-
-  Share { demand, suppliers, siblings, is_venue: problem.demands[demand].is_venue }
 }
 
 // Takes one part in `parts` of the room that's left.
@@ -232,7 +246,7 @@ pub fn Estimate.of(
 ) -> Estimate? {
   require not branch.unmet.is_empty()
 
-  var shares = branch.unmet.map(demand => Share.of(problem, rates, branch, demand))
+  var shares = branch.unmet.map(demand => Share.of(problem, branch, demand))
   shares.sort_by(share => share.suppliers.size)
   if shares[0].suppliers.is_empty() { return none }
 
@@ -242,6 +256,7 @@ pub fn Estimate.of(
   }
 
   var (rooms, credits) = rates.rooms(branch.chosen, is_of_use)
+  add_siblings(edit shares, problem, rates, branch, rooms)
   for parts in reverse 1..=rounds {
     for edit share in shares { share.grow(edit rooms, parts) }
   }
