@@ -177,6 +177,15 @@ fn add_siblings(
   }
 }
 
+// Whether each supplier is plain, and brings on no fee that another of its vendor's packages might.
+fn Share.is_plain(self, problem: Problem, rates: Rates) -> Bool {
+  @suppliers.all(package => {
+    rate = rates.rates[package]
+    problem.is_plain(package)
+      and (rate.fees_with.is_empty() or rates.packages_by_vendor[rate.vendor].size == 1)
+  })
+}
+
 // Takes one part in `parts` of the room that's left.
 fn Share.grow(edit self, edit rooms: [Room], parts: Int) {
   require parts >= 1
@@ -235,7 +244,14 @@ fn usable(
 // several rounds the sum comes out higher, and a large search is tens of times quicker.
 const rounds = 10
 
-pub type Estimate { shares: List<Share>, rooms: List<Room>, credit: Int }
+pub type Estimate {
+  shares: List<Share>,
+  rooms: List<Room>,
+  credit: Int,
+  // Whether looking ahead at one demand shows as much as looking at them all. It only affects
+  // speed.
+  pub readonly hides_nothing: Bool,
+}
 
 // Returns none if the branch can't be completed, because a demand has no open supplier.
 pub fn Estimate.of(
@@ -262,7 +278,8 @@ pub fn Estimate.of(
   }
 
   credit = usable(credits, shares, rates, rooms, edit tables)
-  Estimate { shares, rooms, credit }
+  hides_nothing = credits.size <= 1 and shares.all(share => share.is_plain(problem, rates))
+  Estimate { shares, rooms, credit, hides_nothing }
 }
 
 pub fn Estimate.least_cents(self) -> Int { max(@shares.sum(share => share.cents) - @credit, 0) }

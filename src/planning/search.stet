@@ -98,6 +98,7 @@ fn Search.next_steps(edit self, problem: Problem, edit branch: Branch) -> List<S
       @steps_over(to_beat, problem, edit branch, choice.suppliers, least_cents) else continue
     if dearest.all(step => step.least_cents > least_cents) { @make_urgent(problem, choice.demand) }
     if dearest.size <= 1 { break }  // It's a dead end, or there's no choice to make.
+    if estimate.hides_nothing { break }
   }
 
   dearest

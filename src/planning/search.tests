@@ -354,3 +354,21 @@ test "no venue's minimum spend holds up the search" {
   set_time_limit(120s)
   for seed in 0..100 { check_minimum_spend(u64(seed), 5 + seed % 16) }
 }
+
+// The hotel charges a fifth more for everything, so it's cheapest to meet its minimum exactly. That
+// has to be found among the sums of 39 prices.
+test "a minimum spend is met to the dollar, among 39 trades" {
+  set_time_limit(120s)
+  var rng = random.new(u64(each(0..3))), shortlist = List<Package>(), usual = 0, minimum = 0
+  for number in 1..=39 {
+    cents = 100 * (300 + rng.below(2700))
+    shortlist.push(Package { ..sample(number, trade(number), cents / 5 * 6), vendor_id: 0 })
+    shortlist += rivals(edit rng, number, 4, cents)
+    usual += cents
+    if rng.below(2) == 0 { minimum += cents / 5 * 6 }
+  }
+
+  shortlist.push(sample(0, "venue", 0, `"minimum_spend_cents":` + "{minimum}"))
+  found = answers(wedding_for(List.filled_by(40, trade)), shortlist, 50)
+  expect found.size == 50 and found[0].total_cents == usual + minimum / 6
+}
