@@ -31,7 +31,7 @@ pub fn cheapest(wedding: Wedding, shortlist: [Package], count: Count) -> List<Co
     rates: Rates.of(problem.packages, wedding.guests),
   }
 
-  search.explore(problem, Branch.root(problem))
+  search.explore(problem, Branch.root(problem), max_waiting)
   search.best.map(found => found.checked(wedding, problem.packages))
 }
 
@@ -60,22 +60,46 @@ type Search {
 }
   claim @best.size <= @count
 
+// A branch that's left for later, and the least that its combinations could cost.
+data Waiting { branch: Branch, least_cents: Int }
+
+// Of two that tie, the one that's nearer to complete goes first.
+fn Waiting.goes_before(self, other: Waiting) -> Bool {
+  (@least_cents, @branch.unmet.size) < (other.least_cents, other.branch.unmet.size)
+}
+
+// It's enough for each of 50 combinations to pass over 200 packages. Beyond that, a branch is
+// explored at once, so that a long search doesn't run out of memory.
+const max_waiting = 10_000
+
+// Once nothing is hidden, it goes on from whichever branch is cheapest, and so finds the
+// combinations in order. Until then, it's quicker to finish one step before it tries the next.
 // allow(may-not-terminate): each call closes a package, so it goes no deeper than the shortlist is long.
-fn Search.explore(edit self, problem: Problem, take branch: Branch) {
+fn Search.explore(edit self, problem: Problem, take start: Branch, may_wait: Int) {
   claim @count == old @count
 
-  if branch.unmet.is_empty() {
-    @keep(Found { chosen: branch.chosen, total_cents: @total_of(problem, branch) })
-    return
-  }
+  var waiting = Heap.of([Waiting { branch: start, least_cents: 0 }], Waiting.goes_before)
+  while waiting.pop(Waiting.goes_before) is some(next) and @has_room_for(next.least_cents) {
+    var branch = next.branch
+    if branch.unmet.is_empty() {
+      @keep(Found { chosen: branch.chosen, total_cents: @total_of(problem, branch) })
+      continue
+    }
 
-  for step in @next_steps(problem, edit branch) {
-    if not @has_room_for(step.least_cents) { return }
+    estimate = Estimate.of(problem, @rates, branch, edit @tables) else continue
+    for step in @next_steps(problem, edit branch, estimate) {
+      if not @has_room_for(step.least_cents) { break }
 
-    @explore(problem, branch.adding(problem, step.package))
+      added = branch.adding(problem, step.package)
+      if estimate.hides_nothing and waiting.size < may_wait {
+        waiting.push(Waiting { branch: added, least_cents: step.least_cents }, Waiting.goes_before)
+      } else {
+        @explore(problem, added, may_wait - waiting.size)
+      }
 
-    // It's closed for the later suppliers, so that no combination is found twice.
-    branch.is_open[step.package] = false
+      // It's closed for the later suppliers, so that no combination is found twice.
+      branch.is_open[step.package] = false
+    }
   }
 }
 
@@ -84,10 +108,14 @@ data Step { package: Size, least_cents: Int }
 
 // The suppliers of the demand whose cheapest step is dearest, with that step first. It closes each
 // package that turns out not to be worth trying.
-fn Search.next_steps(edit self, problem: Problem, edit branch: Branch) -> List<Step> {
+fn Search.next_steps(
+  edit self,
+  problem: Problem,
+  edit branch: Branch,
+  estimate: Estimate,
+) -> List<Step> {
   claim @count == old @count
 
-  estimate = Estimate.of(problem, @rates, branch, edit @tables) else return []
   least_cents = @total_of(problem, branch) + estimate.least_cents()
   if not @has_room_for(least_cents) { return [] }
 

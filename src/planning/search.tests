@@ -320,16 +320,19 @@ fn rivals(edit rng: Rng, number: Int, size: Size, cents: Int) -> List<Package> {
 
 fn expect_totals(wedding: Wedding, shortlist: [Package], totals: [Int]) {
   for count in [1, 5, 50] {
-    expect answers(wedding, shortlist, count).map(answer => answer.total_cents)
-      == totals.first_items(count)
+    found = answers(wedding, shortlist, count)
+    expect found.map(answer => answer.total_cents) == totals.first_items(count)
+    expect Set.of(found.map(answer => answer.package_ids)).size == found.size
   }
 }
 
 // The hotel sells some of the trades, perhaps at several prices or with no rival. Its minimum may
-// be met already, or out of reach, or anywhere between.
-fn check_minimum_spend(seed: u64, trade_count: Size) {
-  var rng = random.new(seed)
-  per_trade = 199 / trade_count
+// be met already, or out of reach, or anywhere between. Returns the model's totals too.
+fn with_minimum_spend(
+  edit rng: Rng,
+  trade_count: Size,
+  per_trade: Size,
+) -> (Wedding, List<Package>, List<Int>) {
   (spread, markups) = ([1, 12][rng.below(2)], rng.below(3))
   trades = List.filled_by(trade_count, at => {
     cents = 150_000 - 10_000 * rng.below(spread)
@@ -347,12 +350,41 @@ fn check_minimum_spend(seed: u64, trade_count: Size) {
   hotel = sample(0, "venue", 300_000, `"minimum_spend_cents":` + "{minimum}")
   wedding = wedding_for(List.filled_by(trade_count + 1, trade))
   totals = model.totals_by_trade([hotel], trades, wedding.guests)
-  expect_totals(wedding, [hotel][..] + trades.join([]), totals)
+  (wedding, [hotel][..] + trades.join([]), totals)
+}
+
+fn check_minimum_spend(seed: u64, trade_count: Size) {
+  var rng = random.new(seed)
+  (wedding, shortlist, totals) = with_minimum_spend(edit rng, trade_count, 199 / trade_count)
+  expect_totals(wedding, shortlist, totals)
 }
 
 test "no venue's minimum spend holds up the search" {
   set_time_limit(120s)
   for seed in 0..100 { check_minimum_spend(u64(seed), 5 + seed % 16) }
+}
+
+test "nor does it if the wedding has up to 100 needs" {
+  set_time_limit(120s)
+  trade_count = each(39, 49, 66, 99)
+  for seed in 0..2 { check_minimum_spend(u64(trade_count + seed), trade_count) }
+}
+
+test "the totals are the same however little memory the search may use" {
+  for seed in 0..50 {
+    var rng = random.new(u64(seed))
+    (wedding, shortlist, totals) = with_minimum_spend(edit rng, trade_count: 6, per_trade: 3)
+    problem = Problem.of(wedding, shortlist)
+    var search = Search {
+      guests: wedding.guests,
+      count: 50,
+      rates: Rates.of(problem.packages, wedding.guests),
+      tables: Tables(short_row: 1, allowance: seed),
+    }
+
+    search.explore(problem, Branch.root(problem), may_wait: seed % 5)
+    expect search.best.map(found => found.total_cents) == totals
+  }
 }
 
 // The hotel charges a fifth more for everything, so it's cheapest to meet its minimum exactly. That
