@@ -91,7 +91,39 @@ def a_hall_that_cannot_reach_its_minimum():
             assert sum(amounts(each, vendor_id=hall.id)) == 2_000_000
 
 
+def a_hall_and_its_bar(fees_on, has_lawn):
+    plan, hall = Plan(), new_vendor()
+    fees = [{"need": need, "fee": {"per_guest_cents": 500}} for need in TRADES[:7]]
+    for need, dollars in [("venue", 5000), ("bar", 2000)]:
+        plan.offer(hall, need, dollars, outside_fees=fees if need == fees_on else [])
+    if has_lawn:
+        plan.offer(new_vendor(), "venue", 12_000)
+    plan.add_markets(TRADES[:7], 12)
+    plan.enter(86 + has_lawn)
+
+    plan.search("?limit=1", [1_750_000])
+    plan.search("?limit=50", [1_750_000] + [1_752_500] * 7 + [1_755_000] * 28 + [1_757_500] * 14)
+    for each in plan.search("", [1_750_000] + [1_752_500] * 4):
+        assert each["packages"][0]["id"] == plan.ids[0]
+        assert amounts(each, kind="outside_fee") == [50_000] * 7
+    return plan
+
+
+def a_dearer_second_venue():
+    plan = a_hall_and_its_bar(fees_on="venue", has_lawn=True)
+    for each in plan.search("?guests=400", [2_100_000] + [2_102_500] * 4):
+        assert [package["id"] for package in each["packages"][:2]] == plan.ids[1:3]
+        assert amounts(each, kind="outside_fee") == []
+
+
+def fees_on_the_bar():
+    plan = a_hall_and_its_bar(fees_on="bar", has_lawn=False)
+    plan.search("?guests=400", [2_800_000] + [2_802_500] * 4)
+
+
 with service.running() as planner:
     couple = planner.add_account("Ann and Bo", "couple")
     a_hotel_just_short_of_its_minimum()
     a_hall_that_cannot_reach_its_minimum()
+    a_dearer_second_venue()
+    fees_on_the_bar()
