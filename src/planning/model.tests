@@ -245,10 +245,10 @@ pub fn cheapest_sums(totals: [Int], others: [Int]) -> List<Int> {
   lowest(totals.flat_map(cents => others.map(other => cents + other)))
 }
 
-pub fn lowest(totals: [Int]) -> List<Int> { copy totals.sorted().first_items(50) }
+fn lowest(totals: [Int]) -> List<Int> { copy totals.sorted().first_items(50) }
 
-// The 50 lowest totals of `hosts`, which are one vendor's, with one package from each of `trades`.
-// Only the hosts may have conditions, and no other vendor may have two packages.
+// The 50 lowest totals of `hosts` with one package from each of `trades`. Those have no conditions,
+// and each is from the first host's vendor, or else from a vendor of its own.
 pub fn totals_by_trade(hosts: [Package], trades: [List<Package>], guests: Int) -> List<Int> {
   // For each amount that's spent on the vendor's other packages, the lowest costs of the rest.
   var by_spend = Map<Int, List<Int>>()

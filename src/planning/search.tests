@@ -2,6 +2,7 @@ import json
 import random { Rng }
 import ./markets { Market, up_to, with_bookings }
 import ./model { Answer, cheapest_sums }
+import ./offer { OutsideFee, Price }
 import ./samples { booked, sample, wedding_for }
 import ./wedding { Need, Needs }
 
@@ -403,4 +404,42 @@ test "a minimum spend is met to the dollar, among 39 trades" {
   shortlist.push(sample(0, "venue", 0, `"minimum_spend_cents":` + "{minimum}"))
   found = answers(wedding_for(List.filled_by(40, trade)), shortlist, 50)
   expect found.size == 50 and found[0].total_cents == usual + minimum / 6
+}
+
+// One vendor has a hall, a bar and a tent, and any of them may have a fee for any trade. Each may
+// have a rival too, which changes the order that the search takes them in.
+fn check_outside_fees(seed: u64, trade_count: Size) {
+  var rng = random.new(seed), choices = List<List<Package>>()
+  own_needs: Needs = ["venue", "bar", "tent"]
+  for at, need in own_needs {
+    fees = List.filled_by(trade_count, number => OutsideFee {
+      need: trade(number + 1),
+      fee: Price { per_guest_cents: 250 * rng.below(4) },
+    })
+
+    var own = sample(at, need, rng.below(500_000))
+    if rng.below(2) == 0 { own.terms.edit_value(terms => terms.outside_fees = fees) }
+    rival = up_to(edit rng, 1, same => sample(10 + at * 10, need, same.below(3_000_000)))
+    choices.push([own][..] + rival)
+  }
+
+  trades = List.filled_by(trade_count, at => rivals(edit rng, at + 1, 194 / trade_count, 100_000))
+  needs = own_needs + List.filled_by(trade_count, at => trade(at + 1))
+  wedding = wedding_for(needs, guests: 1 + rng.below(400))
+
+  var totals = List<Int>()
+  for hall in choices[0] {
+    for bar in choices[1] {
+      for tent in choices[2] {
+        totals += model.totals_by_trade([hall, bar, tent], trades, wedding.guests)
+      }
+    }
+  }
+
+  expect_totals(wedding, (choices + trades).join([]), totals.sorted())
+}
+
+test "no outside fees hold up the search, whichever of a vendor's packages have them" {
+  set_time_limit(120s)
+  for seed in 0..100 { check_outside_fees(u64(seed), 5 + seed % 16) }
 }
