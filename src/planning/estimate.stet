@@ -20,9 +20,7 @@ data Rate {
   vendor: Size,
   price: Int,
   minimum: Int,
-  is_booked: Bool,
-  // The packages that this one has outside fees with, whichever of the two charges them. Each
-  // amount leaves out what its vendor's booked packages already count.
+  // The packages that this one has outside fees with, whichever of the two charges them.
   fees_with: List<(Size, Int)> = [],
 }
 
@@ -34,12 +32,7 @@ pub fn Rates.of(packages: [Package], guests: Guests) -> Rates {
     packages_by_vendor[vendor].push(at)
 
     price = package.terms.price.cents_for(guests)
-    rates.push(Rate {
-      vendor,
-      price,
-      minimum: package.terms.minimum_spend_cents,
-      is_booked: package.is_booked,
-    })
+    rates.push(Rate { vendor, price, minimum: package.terms.minimum_spend_cents })
 
     for earlier in 0..at {
       cents = bill.outside_fees([packages[earlier], copy package], guests).sum(fee => fee.cents)
@@ -49,20 +42,7 @@ pub fn Rates.of(packages: [Package], guests: Guests) -> Rates {
     }
   }
 
-  for own in packages_by_vendor { discount_booked_fees(edit rates, own) }
   Rates { rates, packages_by_vendor }
-}
-
-// Lowers the fees of one vendor's packages, so that those of all that are booked and of any one
-// other add up to just the highest of them.
-fn discount_booked_fees(edit rates: [Rate], own: [Size]) {
-  var counted = List.filled(rates.size, 0)
-  for package in own.sorted_by(each => not rates[each].is_booked) {
-    edit rate = rates[package]
-    rate.fees_with = rate.fees_with.map(((other, cents)) => (other, max(cents - counted[other], 0)))
-    if not rate.is_booked { continue }
-    for (other, cents) in rate.fees_with { counted[other] += cents }
-  }
 }
 
 // ## What a package would add
@@ -76,12 +56,23 @@ data Room { own: Int, pooled: Int }
 fn Room.cents(self) -> Int { max(@own, @pooled) }
 
 // What the chosen packages buy from one vendor.
-data Tab {
-  spent: Int = 0,
-  minimum: Int = 0,
-  is_chosen: Bool = false,
-  is_credited: Bool = false,
-  has_unbooked: Bool = false,
+data Tab { spent: Int = 0, minimum: Int = 0, is_chosen: Bool = false, is_credited: Bool = false }
+
+// For each package, the least that its outside fees with the chosen ones come to. A fee that two of
+// a vendor's packages have is charged once, so of each vendor's, only the highest amount counts.
+fn Rates.fees_with(self, chosen: [Size]) -> List<Int> {
+  var fees = List.filled(@rates.size, 0)
+  charging = chosen.filter(package => not @rates[package].fees_with.is_empty())
+  for _, own in charging.group_by(package => @rates[package].vendor) {
+    others = copy fees
+    for package in own {
+      for (other, cents) in @rates[package].fees_with {
+        fees[other] = max(fees[other], others[other] + cents)
+      }
+    }
+  }
+
+  fees
 }
 
 // The part of a vendor's minimum that the chosen packages leave unspent.
@@ -91,18 +82,9 @@ data Credit { vendor: Size, cents: Int }
 // `is_of_use` marks the open packages that meet an unmet demand.
 fn Rates.rooms(self, chosen: [Size], is_of_use: [Bool]) -> (List<Room>, List<Credit>) {
   var tabs = List.filled(@packages_by_vendor.size, Tab {})
-  var fees = List.filled(@rates.size, 0)
   for package in chosen {
     rate = @rates[package]
     edit tab = tabs[rate.vendor]
-
-    // A fee that two of a vendor's packages have is charged once, so only those of its booked ones,
-    // which are chosen first, and of the next one count.
-    if not tab.has_unbooked {
-      for (other, cents) in rate.fees_with { fees[other] += cents }
-      tab.has_unbooked = not rate.is_booked
-    }
-
     tab.spent += rate.price
     tab.minimum = max(tab.minimum, rate.minimum)
     tab.is_chosen = true
@@ -121,6 +103,7 @@ fn Rates.rooms(self, chosen: [Size], is_of_use: [Bool]) -> (List<Room>, List<Cre
     }
   }
 
+  fees = @fees_with(chosen)
   rooms = List.filled_by(@rates.size, package => {
     rate = @rates[package]
     tab = tabs[rate.vendor]

@@ -47,8 +47,13 @@ test "what's left of a minimum spend is either paid as a top-up, or used on a de
   expect least_cents(["bar", "cake", "music"], shortlist, chosen: 1) == least
 }
 
-test "a fee that two chosen packages share is counted once" {
-  shortlist = [sample(10, "venue", 0, fee), sample(11, "bar", 0, fee), sample(20, "catering", 100)]
+test "a fee is counted once, whichever of a vendor's chosen packages have it" {
+  (first, second) = each(("", fee), (fee, fee), (fee, ""))
+  shortlist = [
+    sample(10, "venue", 0, first),
+    sample(11, "bar", 0, second),
+    sample(20, "catering", 100),
+  ]
   expect least_cents(["venue", "bar", "catering"], shortlist, chosen: 2) == 150
 }
 
