@@ -859,7 +859,7 @@ test "a booking keeps its terms, while the shortlist follows the vendor's" {
   })
 }
 
-test "a booking is for one wedding, and is deleted with it" {
+test "a booking is for one wedding, and doesn't keep another from being deleted" {
   with_server(() => {
     market = set_up_bookings()
     other = market.ann.plan("venue")
@@ -868,7 +868,7 @@ test "a booking is for one wedding, and is deleted with it" {
     expect book(:barn, other) == "201" and cancel(:barn, other) == 204
     expect book(:meadow, other) == "201" and market.booked() == [:barn]
 
-    expect market.ann.client.delete(market.path).status() == 204
+    expect cancel(:barn) == 204 and market.delete() == "204"
     expect test_db.rows("select package_id from booking").size == 1
     expect offered_at(planner().get("/weddings/{other}/bookings"), "packages") == [:meadow]
   })
@@ -973,6 +973,51 @@ test "of a booking and a change that it doesn't take, arriving together, one is 
       tasks.map_index(2, at => if at == booker { book(:barn) } else { market.change(guests, date) })
     expect outcomes.sorted()
       == if market.booked() == [:barn] { ["201", "booked"] } else { ["204", "unavailable"] }
+  })
+}
+
+fn Market.delete(self) -> Text { outcome(@ann.client.delete(@path)) }
+
+test "a wedding can't be deleted until a planner has cancelled its bookings" {
+  with_server(() => {
+    market = set_up_bookings()
+    expect book(:barn) == "201" and market.barn.client.delete("/packages/1").status() == 204
+    paths = ["", "/shortlist", "/bookings"].map(rest => market.path + rest)
+    before = paths.map(path => market.ann.client.get(path).body)
+
+    refusal = market.ann.client.delete(market.path)
+    expect outcome(refusal) == "booked"
+    expect refusal.text_at("error") == "A planner has to cancel the bookings first."
+    expect add_account("Bo", "couple").client.delete(market.path).status() == 404
+    for other in [planner(), market.barn.client] {
+      expect other.delete(market.path).status() == 403
+    }
+
+    expect paths.map(path => market.ann.client.get(path).body) == before
+    expect market.booked() == [:barn] and market.bookings().int_at("committed_cents") == 500_000
+
+    expect book(:dinner) == "201" and cancel(:barn) == 204 and market.delete() == "booked"
+    expect cancel(:dinner) == 204 and market.delete() == "204"
+    expect market.ann.client.get(market.path).status() == 404 and market.delete() == "404"
+  })
+}
+
+test "of a booking and a deletion that arrive together, one is refused" {
+  with_server(() => {
+    market = set_up_bookings()
+    booker = each(0, 1)
+
+    // A deletion takes fewer statements, so it would always win unless the couple did more first.
+    reads = each(0..4)
+    outcomes = simulate(only: [], () => tasks.map_index(2, at => {
+      if at == booker { return book(:barn) }
+      for _ in 0..reads { _ = market.ann.client.get("/needs") }
+      market.delete()
+    }))
+
+    stored = test_db.rows("select package_id from booking").size
+    expect (outcomes[booker], outcomes[1 - booker], stored) is ("201", "booked", 1)
+      | ("404", "204", 0)
   })
 }
 
