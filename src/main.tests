@@ -1638,6 +1638,9 @@ fn set_up_customer(name: Str) -> Customer {
     expect post_booking(id, ids[2]).status() == 201
   }
 
+  // This one has no bookings, so it can be deleted.
+  expect set_shortlist(couple.plan("venue"), ids) == 204
+
   for (client, path) in [(couple.client, "/weddings"), (vendor.client, "/packages")] {
     _ = client.get("{path}?after={client.get("{path}?limit=1").text_at("next")}")
   }
@@ -1664,6 +1667,7 @@ fn set_up_customer(name: Str) -> Customer {
     ],
     never_changes: [
       ([vendor.client, couple.client], "select * from package where vendor_id = {rival.id}"),
+      ([vendor.client, couple.client], "select * from booking"),
     ],
   }
 }
