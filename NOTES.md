@@ -30,6 +30,7 @@
 14. Trying a guest count never changes our wedding.
 15. A trial's totals are just what we'd be shown if we did change to that count, to the cent. If our
     bookings wouldn't allow the change, the trial is refused too.
+16. A booking lasts until a planner cancels it, even when requests arrive together.
 
 ## Other rules
 - A combination is padded if some of its packages, with all that are booked, would be complete without

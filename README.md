@@ -132,6 +132,9 @@ While anything is booked, a new date gets 409 with the code `booked`, as does a 
 of the kept terms don't take. A build from before bookings would allow those, so it won't start on a
 database that this one has used.
 
+Deleting a wedding gets 409 `booked` too, and changes nothing, until a planner has cancelled all of its
+bookings.
+
 ## What's proved, and what's tested
 **Checked on every search.** Each combination that the search finds is checked before it's shown. The
 check is proved to pass just those that keep all of these rules:
@@ -210,6 +213,9 @@ don't look inside the SQL, or show that signing in finds the right account and r
 - That a booking's terms stay as they were, which refusal a booking gets, and the order of a wedding's
   bookings and of `still_needed`. Through 600 random bookings, cancellations and changes to the terms,
   the shortlist and the wedding, the server's replies have to be those of a slow model.
+- That a booking lasts until a planner cancels it. No route lets a couple or a vendor change one, a
+  booking and a deletion that arrive together never both succeed, and the database itself refuses to
+  delete a wedding that has bookings.
 - That a trial gets the very reply that the real change would, and that a bad count gets 400. Each of
   200 random trials is compared with a slow model, and with changing the wedding to that count.
 - That a price or a fee with no amount is refused, as are two supplier rules for one need, and that

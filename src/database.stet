@@ -83,5 +83,14 @@ pub Migrations is db.Schema {
           primary key (wedding_id, package_id))
         """,
     ).block_rollback(),
+    // With no cascade, not even an older build can delete a wedding's bookings along with it.
+    db.step(
+      "bookings_keep_their_wedding",
+      """
+        alter table booking
+          drop constraint booking_wedding_id_fkey,
+          add constraint booking_wedding_id_fkey foreign key (wedding_id) references wedding
+        """,
+    ).ignorable(),
   ]
 }

@@ -1,4 +1,5 @@
 // These tests run the real server beside an empty database, on a simulated network and clock.
+import error
 import json
 import keys { FakeKeys }
 import random { Rng }
@@ -1002,6 +1003,25 @@ test "a wedding can't be deleted until a planner has cancelled its bookings" {
   })
 }
 
+test "the database itself won't delete a wedding that has a booking, even from an older build" {
+  test_db.run(
+    main,
+    database.Migrations.steps[..9],
+    inserts: [
+      "insert into account (name, role) values ('Ann', 'couple'), ('Barn', 'vendor')",
+      "insert into wedding (couple_id, date, guests, needs) values (2, '2027-06-12', 100, array['venue'])",
+      `insert into booking values (1, 1, 3, '{"name":"Barn","includes":["venue"],"price":{"flat_cents":500}}')`,
+    ],
+    () => {
+      with Db = test_db.of_scene() {
+        expect db.execute("delete from wedding") fails error.Error { status: 409, .. }
+      }
+
+      expect planner().get("/weddings/1/bookings").int_at("committed_cents") == 500
+    },
+  )
+}
+
 test "of a booking and a deletion that arrive together, one is refused" {
   with_server(() => {
     market = set_up_bookings()
@@ -1638,8 +1658,9 @@ fn set_up_customer(name: Str) -> Customer {
     expect post_booking(id, ids[2]).status() == 201
   }
 
-  // This one has no bookings, so it can be deleted.
-  expect set_shortlist(couple.plan("venue"), ids) == 204
+  // These have no bookings, so they can be deleted. One is left for the test to try.
+  unbooked = List.filled_by(2, _ => couple.plan("venue"))
+  expect couple.client.delete("/weddings/{unbooked[0]}").status() == 204
 
   for (client, path) in [(couple.client, "/weddings"), (vendor.client, "/packages")] {
     _ = client.get("{path}?after={client.get("{path}?limit=1").text_at("next")}")

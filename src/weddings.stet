@@ -60,5 +60,9 @@ fn replace_wedding(couple: Couple, edit tx: Tx, id: Int, new: Wedding) {
 }
 
 fn delete_wedding(couple: Couple, edit tx: Tx, id: Int) {
+  if row.required(tx.one<Int>("select count(*) from {access.own_bookings(couple, id)}")) > 0 {
+    fail error.conflict("A planner has to cancel the bookings first.", code: "booked")
+  }
+
   tx.must_change("delete from {access.own_weddings(couple)} where id = {id}")
 }
