@@ -1308,6 +1308,25 @@ test "a trial's count is a whole number from 1 to 10,000" {
   })
 }
 
+test "a mistyped option is refused, just as a misspelled field in a body is" {
+  with_server(() => {
+    market = set_up_trials()
+    for (query, name) in [
+      ("?guest=150", "guest"),
+      ("?Guests=150", "Guests"),
+      ("?date=2027-07-01", "date"),
+      ("?guests=150&limt=1", "limt"),
+    ] {
+      refusal = market.search(query)
+      body = json.object().put("package_id", 1).put(name, 1).finish()
+      expect refusal.body == planner().post("{market.path}/bookings", body).body
+      expect refusal.status() == 400 and refusal.text_at("field") == name
+    }
+
+    for query in ["?guests=150&limit=1", "", "?"] { expect market.search(query).status() == 200 }
+  })
+}
+
 test "another couple or a vendor can't try a count, and no other route takes one" {
   with_server(() => {
     market = set_up_trials()
