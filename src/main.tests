@@ -1327,6 +1327,45 @@ test "a mistyped option is refused, just as a misspelled field in a body is" {
   })
 }
 
+// One of the two options' names, often with a slip in it.
+fn any_option_name(edit rng: Rng) -> Text {
+  name: Str = ["guests", "limit"][rng.below(2)]
+  if rng.below(3) > 0 { return name }
+
+  slips: [Str] = ["", "s", "G", "L", " ", "_", "-", ".", ";", "?", "=", "&", "%", "[]", "é"]
+  start = rng.below(name.size + 1)
+  end = start + rng.below(name.size - start + 1)
+  "{name[..start]}{slips[rng.below(slips.size)]}{name[end..]}"
+}
+
+test "every option that's given is either obeyed or refused, however it's written" {
+  set_time_limit(120s)
+  with_server(() => {
+    market = set_up_trials()
+    var rng = random.new(1), obeyed = 0
+    for _ in 0..400 {
+      names = Set.of(markets.up_to(edit rng, 3, any_option_name)).keys()
+      written = names.map(name => {
+        escaped = name.bytes.map(byte => "%{Int(byte).hex(2)}").join("")
+        if rng.below(3) == 0 { "{escaped}=2" } else { "{name.percent_encode()}=2" }
+      })
+
+      reply = market.search("?" + written.join(["&", "&&"][rng.below(2)]))
+      unknown = names.filter(name => name != "guests" and name != "limit")
+      if unknown.is_empty() {
+        expect reply.int_at("guests") == if names.has("guests") { 2 } else { 100 }
+        expect totals(reply).size == if names.has("limit") { 2 } else { 3 }
+        obeyed += 1
+      } else {
+        expect reply.status() == 400
+        expect unknown.has(reply.text_at("field"))
+      }
+    }
+
+    expect 100 < obeyed < 300
+  })
+}
+
 test "another couple or a vendor can't try a count, and no other route takes one" {
   with_server(() => {
     market = set_up_trials()
