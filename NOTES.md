@@ -31,6 +31,7 @@
 15. A trial's totals are just what we'd be shown if we did change to that count, to the cent. If our
     bookings wouldn't allow the change, the trial is refused too.
 16. A booking lasts until a planner cancels it, even when requests arrive together.
+17. We never get combinations that ignore an option we gave.
 
 ## Other rules
 - A combination is padded if some of its packages, with all that are booked, would be complete without
@@ -76,7 +77,8 @@
 - A need stays in `still_needed` while a booked package requires it from an approved vendor, even if
   another vendor's booked package includes it.
 - A new date is refused while anything is booked, even one that all of the kept terms would take.
-- A trial's `guests` gets 400 if it's empty or given twice. Other routes ignore `guests` in a query.
+- A trial's `guests` gets 400 if it's empty or given twice. Other routes ignore `guests` in a query, and
+  any other option that they don't know.
 - A couple sees a package only on one of their own shortlists, or among their own bookings.
 - A search that takes over 8 seconds gets 422, and never the best so far. The shortlists that
   README.md describes, with high minimum spends or a venue's fees on eight needs, may stay slow.

@@ -92,6 +92,9 @@ count too, so a trial's `still_to_book_cents` may not match the `committed_cents
 real wedding. If a booking's kept terms don't take the count, the trial gets 409 with the code
 `booked`, as the change would.
 
+That route takes no option but `guests` and `limit`, spelled just so. Any other, such as `guest` or
+`date`, gets 400 with the code `unknown_name`, and its name as the `field`.
+
 **Why nothing fits.** If there's no combination, there's always a gap or a clash. `clashes` is empty if
 there's a combination, or if one of the couple's own needs is a gap. Otherwise it lists every clash
 among the packages that take the date and guest count, and not only those that decide the matter. So
@@ -218,6 +221,7 @@ don't look inside the SQL, or show that signing in finds the right account and r
   delete a wedding that has bookings.
 - That a trial gets the very reply that the real change would, and that a bad count gets 400. Each of
   200 random trials is compared with a slow model, and with changing the wedding to that count.
+- That every option on the combinations is either obeyed or refused, in 400 random queries.
 - That a price or a fee with no amount is refused, as are two supplier rules for one need, and that
   such terms still load if they're already stored.
 - That the estimate by which the search drops a branch is never too high. On 2,000 shortlists of 9

@@ -2,7 +2,9 @@
 // always follow the vendors' current terms for whatever isn't booked.
 import cores
 import error
+import format
 import tasks
+import url
 import server/db
 import server/http
 import server/slots
@@ -38,7 +40,26 @@ pub fn add_routes(edit router: http.Router<Text>) {
 data Wanted { limit: Count = 5, guests: Guests? = none }
 Wanted is http.Query { null_is_none = false }  // So `?guests=` gets 400.
 
-fn list_combinations(reader: CoupleOrPlanner, id: Int, wanted: Wanted) -> Report {
+const option_names = format.names_of<Wanted, http.InQuery>()
+
+// The library would ignore one, and a mistyped trial would look as if it had worked.
+fn refuse_unknown_options(request: http.Request) {
+  (_, query) = request.target().cut('?')
+  for option in url.parse_query(query else "") {
+    if option_names.has(option.name) { continue }
+    fail error.with_field(
+      error.bad_request("isn't a known field", code: "unknown_name"),
+      option.name,
+    )
+  }
+}
+
+fn list_combinations(
+  reader: CoupleOrPlanner,
+  request: http.Request,
+  id: Int,
+  wanted: Wanted,
+) -> Report {
   // The reply is about the wedding in the path, its bookings and its shortlist, as they were read
   // for this caller. A trial differs only in its guest count.
   claim if succeeds {
@@ -71,6 +92,7 @@ fn list_combinations(reader: CoupleOrPlanner, id: Int, wanted: Wanted) -> Report
     }
   }
 
+  refuse_unknown_options(request)
   slots.try_run(searches_at_once, reader.user.caller.id, () => {
     // The snapshot ends before the search begins, so that it doesn't hold a connection.
     (stored, kept, listed) = db.snapshot(tx => {
