@@ -1,10 +1,10 @@
 # Notes
 
 ## Open questions
-- What should a trial get if a booking doesn't take its guest count? The ticket doesn't say. It gets 409
-  `booked`, as the real change would. Leaving the booking out would break rule 11, and keeping it would
-  break rule 4. So to see 121 guests without a barn that's booked for at most 120, a planner has to
-  cancel it.
+- May one kind of shortlist with a single minimum spend stay slow? All of them should be answered in a
+  second. But if a venue sells more than 30 needs, each at the same percentage over a rival's price that
+  has odd cents, the answer turns on which of billions of sums comes nearest to its minimum. No quick
+  way is known that always finds that. Rule 5 comes first, so such a search may take seconds, or get 422.
 
 ## Rules that must always hold
 1. A combination leaves no gap. It covers all that we asked for, and all that its own packages need.
@@ -79,9 +79,15 @@
 - A new date is refused while anything is booked, even one that all of the kept terms would take.
 - A trial's `guests` gets 400 if it's empty or given twice. Other routes ignore `guests` in a query, and
   any other option that they don't know.
+- A trial of a count that a booking doesn't take gets 409 `booked`. Nothing suggests cancelling the
+  booking to try it, since that can't always be undone.
 - A couple sees a package only on one of their own shortlists, or among their own bookings.
+- A shortlist whose only conditions are one venue's minimum spend, or one vendor's outside fees for
+  vendors who each sell one package, is answered in under a second at any `limit`, if each package
+  includes one need. The open question has the one exception.
 - A search that takes over 8 seconds gets 422, and never the best so far. The shortlists that
-  README.md describes, with high minimum spends or a venue's fees on eight needs, may stay slow.
+  README.md describes, with six vendors' high minimum spends, or a venue's fees on eight needs for vendors
+  who sell several, may stay slow.
 - An account's fifth search at the same time, on one copy of the server, gets 429.
 - Ids may count up, though that shows how many packages and weddings there are.
 - Asking for a new token for the first planner gets 409.

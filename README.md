@@ -211,6 +211,8 @@ don't look inside the SQL, or show that signing in finds the right account and r
     every subset
   - on 1,000 of up to 40 packages for up to 14 needs, and 2,000 with bookings
   - on the totals for five of 200 packages for 20 needs, each made of five separate markets
+  - on the 50 lowest totals for 108 of up to 200 packages and 100 needs, where a venue has a minimum
+    spend, and for 100 where any of a venue's packages may have outside fees
 - That an empty result always has a gap or a clash, and that the clashes are in order with none
   listed twice. On 5,000 random shortlists, they have to be those of a slow model.
 - That a booking's terms stay as they were, which refusal a booking gets, and the order of a wedding's
@@ -225,7 +227,8 @@ don't look inside the SQL, or show that signing in finds the right account and r
 - That a price or a fee with no amount is refused, as are two supplier rules for one need, and that
   such terms still load if they're already stored.
 - That the estimate by which the search drops a branch is never too high. On 2,000 shortlists of 9
-  packages, it's compared with every way to complete the branch.
+  packages, it's compared with every way to complete the branch. The part of a minimum spend that it
+  counts as wasted is compared with every set of purchases, 10,000 times.
 - That no reply to a vendor gives away a competitor's prices, and none to a vendor or another couple
   gives away a wedding's date, guests, needs or bookings. Three tests run the server with two
   different secrets, and outsiders have to get the same replies from every route. Another tries each
@@ -234,14 +237,27 @@ don't look inside the SQL, or show that signing in finds the right account and r
 - Storing and loading the terms, retries, requests at the same time, and that a replaced token stops
   working.
 - Speed. The search has to finish, with the right totals, on 300 shortlists where a few cheap needs
-  have every kind of condition, and on 40 where a vendor's minimum spend covers many packages.
+  have every kind of condition, and on 40 where a vendor's minimum spend covers many packages. It
+  has to finish on those above too. Only the four shortlists in test/easy_shortlists.py are timed, at
+  under a second each.
 
 ## How long a search takes
 Shortlists of 200 packages for 20 needs usually take under a second, and a few seconds if most of the
-packages have several conditions. Some still run out of their 8 seconds, as when six vendors each
-sell all of 18 needs separately, at close prices and under high minimum spends, or when a venue has
-outside fees on eight needs and most vendors sell several packages. A lower `limit` or a shorter
-shortlist is quicker.
+packages are bundles or have several conditions. Where each package includes one need, a venue's minimum
+spend takes under a second at any `limit`, but for the last case below. So do outside fees on any of a
+venue's packages, with or without other venues, if each outside vendor sells one package.
+
+A search that runs out of its 8 seconds gets 422 `search_too_long`, and never the best so far. That
+depends more on a shortlist's conditions than on its length. These can be slow:
+
+| Shortlist | Packages |
+|-|-|
+| A venue has outside fees on eight needs, and eight vendors each sell all eight separately, at close prices. This gets 422 even with `limit=1` | 65 |
+| Six vendors each sell all of 18 needs separately, at close prices and under high minimum spends. Most of these are quick, but some aren't | 108 |
+| Bundles at one price each include ten of 100 needs | 200 |
+| A venue with a minimum spend sells more than 30 needs, each at the same percentage over a rival's price that has odd cents. Many of these are quick too | About 200 |
+
+Shorter ones of those kinds can be slow as well. A lower `limit` or fewer packages usually helps.
 
 Results that are too large for a request's memory get 507. If 100 booked vendors each charge 20 fees
 for all of the others, a combination has 198,200 charges, so one fits and five don't.
