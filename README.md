@@ -243,9 +243,11 @@ don't look inside the SQL, or show that signing in finds the right account and r
 
 ## How long a search takes
 Shortlists of 200 packages for 20 needs usually take under a second, and a few seconds if most of the
-packages are bundles or have several conditions. Where each package includes one need, a venue's minimum
-spend takes under a second at any `limit`, but for the last case below. So do outside fees on any of a
-venue's packages, with or without other venues, if each outside vendor sells one package.
+packages are bundles or have several conditions. Two kinds take under a second at any `limit`, if each
+package includes one need and there are no other conditions:
+- A venue has a minimum spend. The last case below is the exception.
+- Any of a venue's packages have outside fees, and each outside vendor sells one package. There may be
+  other venues.
 
 A search that runs out of its 8 seconds gets 422 `search_too_long`, and never the best so far. That
 depends more on a shortlist's conditions than on its length. These can be slow:
