@@ -72,7 +72,7 @@ approves of, besides the package's own. A need may have one rule in `required_su
 |-|-|
 | `name` | What it's called |
 | `includes` | The needs that it covers |
-| `price` | `flat_cents`, `per_guest_cents` or both. It has to name one, which may be 0 |
+| `price` | `flat_cents`, `per_guest_cents` or both. It has to name one, which may be 0, or it gets 400 |
 | `availability` | Any of `min_guests`, `max_guests`, `first_date`, `last_date`, `weekdays` (such as `["saturday"]`) and `closed_on` (dates) |
 | `minimum_spend_cents` | The least that this vendor is paid, for all of its packages in the combination |
 | `extra_needs` | What the wedding then also needs, from any vendor |
@@ -86,7 +86,7 @@ them, `guests` is the count that they were worked out for, `left_out` has the pa
 the date or that count, and `gaps` has the needs that nothing on the shortlist can cover.
 
 **Trying another guest count.** `GET /weddings/:id/combinations?guests=150` gets the reply that the
-wedding would get if it were changed to 150 guests, and stores nothing. The count is a whole number
+wedding would get if it were changed to 150 guests, and stores nothing. The count is one whole number
 from 1 to 10,000, and anything else gets 400 with the `field` `guests`. Bookings are priced for that
 count too, so a trial's `still_to_book_cents` may not match the `committed_cents` that's shown for the
 real wedding. If a booking's kept terms don't take the count, the trial gets 409 with the code
@@ -241,6 +241,20 @@ don't look inside the SQL, or show that signing in finds the right account and r
   has to finish on those above too. Only the four shortlists in test/easy_shortlists.py are timed, at
   under a second each.
 
+## Limits
+| What | At most |
+|-|-|
+| A vendor's packages | 1,000 |
+| A couple's weddings | 100 |
+| A wedding | 10,000 guests, 200 packages on its shortlist, and 100 bookings |
+| An amount | 1,000,000,000 cents |
+| A list | 100 needs, 100 vendors, 20 rules or 2,000 dates |
+| A request | 64 KiB |
+| An account's searches at the same time, on one copy of the server | 4, and a fifth gets 429 |
+
+Results that are too large for a request's memory get 507. If 100 booked vendors each charge 20 fees
+for all of the others, a combination has 198,200 charges, so one fits and five don't.
+
 ## How long a search takes
 Shortlists of 200 packages for 20 needs usually take under a second, and a few seconds if most of the
 packages are bundles or have several conditions. Two kinds take under a second at any `limit`, if each
@@ -260,6 +274,3 @@ depends more on a shortlist's conditions than on its length. These can be slow:
 | A venue with a minimum spend sells more than 30 needs, each at the same percentage over a rival's price that has odd cents. Many of these are quick too | About 200 |
 
 Shorter ones of those kinds can be slow as well. A lower `limit` or fewer packages usually helps.
-
-Results that are too large for a request's memory get 507. If 100 booked vendors each charge 20 fees
-for all of the others, a combination has 198,200 charges, so one fits and five don't.
