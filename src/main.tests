@@ -62,9 +62,33 @@ fn wedding(needs: Str, guests: Int = 100, date: Str = "2027-06-12") -> Text {
 
 fn Account.plan(self, needs: Str) -> Int { @client.post("/weddings", wedding(needs)).int_at("id") }
 
-fn set_shortlist(wedding_id: Int, package_ids: [Int], by: TestClient = planner()) -> Int {
-  by.put("/weddings/{wedding_id}/shortlist", json.object().put("package_ids", package_ids).finish())
-    .status()
+fn set_shortlist(wedding_id: Int, package_ids: [Int], by: TestClient = planner()) -> Text {
+  body = json.object().put("package_ids", package_ids).finish()
+  outcome(by.put("/weddings/{wedding_id}/shortlist", body))
+}
+
+// ## Reading replies
+
+// A 409's code, or else the status. Each helper that asks for a change returns this.
+fn outcome(reply: Reply) -> Text {
+  if reply.status() == 409 { reply.text_at("code") } else { "{reply.status()}" }
+}
+
+// Each item of one of the reply's lists, as JSON.
+fn items_in(reply: Reply, list: Str) -> List<Text> {
+  List.filled_by(Size(reply.int_at("{list}.size")), at => reply.json_at("{list}.{at}"))
+}
+
+fn ints_in(reply: Reply, list: Str, field: Str) -> List<Int> {
+  items_in(reply, list).map(item => json.parse(item).at(field).int())
+}
+
+fn ids_in(reply: Reply, list: Str = "items") -> List<Int> { ints_in(reply, list, "id") }
+
+fn totals(found: Reply) -> List<Int> { ints_in(found, "combinations", "total_cents") }
+
+fn still_to_book(found: Reply) -> List<Int> {
+  ints_in(found, "combinations", "still_to_book_cents")
 }
 
 // ## Accounts
@@ -155,11 +179,6 @@ test "a planner adds to the list of needs, which everyone may read" {
 
 // ## Packages
 
-fn ids_at(client: TestClient, path: Str, list: Str = "items") -> List<Int> {
-  reply = client.get(path)
-  List.filled_by(Size(reply.int_at("{list}.size")), at => reply.int_at("{list}.{at}.id"))
-}
-
 test "a vendor enters a package, changes it and withdraws it" {
   with_server(() => {
     barn = add_account("The Barn", "vendor")
@@ -180,15 +199,15 @@ test "a vendor reaches only its own packages, and a planner reads them all" {
   with_server(() => {
     (barn, loft) = (add_account("The Barn", "vendor"), add_account("The Loft", "vendor"))
     (barn_hire, loft_hire) = (barn.offer("venue tables", 5000), loft.offer("venue", 3000))
-    expect ids_at(loft.client, "/packages") == [loft_hire]
-    expect ids_at(loft.client, "/packages?vendor_id={barn.id}").is_empty()
+    expect ids_in(loft.client.get("/packages")) == [loft_hire]
+    expect ids_in(loft.client.get("/packages?vendor_id={barn.id}")).is_empty()
     expect loft.client.get("/packages/{barn_hire}").status() == 404
     expect loft.client.put("/packages/{barn_hire}", terms("venue", 1)).status() == 404
     expect loft.client.delete("/packages/{barn_hire}").status() == 404
 
-    expect ids_at(planner(), "/packages") == [barn_hire, loft_hire]
-    expect ids_at(planner(), "/packages?includes=tables") == [barn_hire]
-    expect ids_at(planner(), "/packages?vendor_id={loft.id}") == [loft_hire]
+    expect ids_in(planner().get("/packages")) == [barn_hire, loft_hire]
+    expect ids_in(planner().get("/packages?includes=tables")) == [barn_hire]
+    expect ids_in(planner().get("/packages?vendor_id={loft.id}")) == [loft_hire]
     for other in [planner(), add_account("Ann", "couple").client] {
       expect other.post("/packages", terms("venue", 1)).status() == 403
     }
@@ -381,7 +400,7 @@ test "a retry doesn't enter a package twice, even if a reply is lost" {
     barn = add_account("The Barn", "vendor").client.with_header("idempotency-key", "k")
     _ = simulate(only: [:lost_reply], () => barn.post("/packages", terms("venue", 1)))
     expect barn.post("/packages", terms("venue", 1)).status() == 201
-    expect ids_at(barn, "/packages").size == 1
+    expect ids_in(barn.get("/packages")).size == 1
   })
 }
 
@@ -425,7 +444,8 @@ test "a wedding is seen by its couple and the planners, and by nobody else" {
   with_server(() => {
     (ann, bo) = (add_account("Ann", "couple"), add_account("Bo", "couple"))
     (anns, bos) = (ann.plan("venue"), bo.plan("venue"))
-    expect ids_at(bo.client, "/weddings") == [bos] and ids_at(planner(), "/weddings") == [anns, bos]
+    expect ids_in(bo.client.get("/weddings")) == [bos]
+      and ids_in(planner().get("/weddings")) == [anns, bos]
     expect bo.client.get("/weddings/{anns}").status() == 404
     expect bo.client.put("/weddings/{anns}", wedding("cake")).status() == 404
     expect bo.client.delete("/weddings/{anns}").status() == 404
@@ -448,7 +468,7 @@ test "requests at the same time can't take a couple past their quota" {
 // ## Shortlists
 
 fn shortlisted(client: TestClient, wedding_id: Int) -> List<Int> {
-  ids_at(client, "/weddings/{wedding_id}/shortlist", list: "packages")
+  ids_in(client.get("/weddings/{wedding_id}/shortlist"), "packages")
 }
 
 test "a planner replaces one wedding's shortlist, which only its couple sees" {
@@ -457,16 +477,18 @@ test "a planner replaces one wedding's shortlist, which only its couple sees" {
     barn = add_account("The Barn", "vendor")
     (hire, bar) = (barn.offer("venue", 5000), barn.offer("bar", 900))
     (anns, anns_other, bos) = (ann.plan("venue"), ann.plan("bar"), bo.plan("venue"))
-    expect set_shortlist(anns, [bar, hire]) == 204 and set_shortlist(bos, [bar]) == 204
+    expect set_shortlist(anns, [bar, hire]) == "204" and set_shortlist(bos, [bar]) == "204"
     expect shortlisted(ann.client, anns) == [hire, bar]
     expect shortlisted(ann.client, anns_other).is_empty()
 
-    expect set_shortlist(anns, []) == 204 and shortlisted(ann.client, anns).is_empty()
+    expect set_shortlist(anns, []) == "204" and shortlisted(ann.client, anns).is_empty()
     expect shortlisted(planner(), bos) == [bar]
 
     expect ann.client.get("/weddings/{bos}/shortlist").status() == 404
     expect barn.client.get("/weddings/{bos}/shortlist").status() == 403
-    for other in [ann, barn] { expect set_shortlist(anns, [hire], by: other.client) == 403 }
+    for other in [ann, barn] {
+      expect set_shortlist(anns, [hire], by: other.client) == "403"
+    }
   })
 }
 
@@ -476,9 +498,9 @@ test "a refused shortlist leaves the last one, and a withdrawn package leaves it
     (hire, bar) = (barn.offer("venue", 5000), barn.offer("bar", 900))
     ann = add_account("Ann", "couple")
     id = ann.plan("venue")
-    expect set_shortlist(id, [hire, bar]) == 204
-    expect set_shortlist(id, [hire, 99]) == 400 and set_shortlist(id, [hire, hire]) == 400
-    expect set_shortlist(99, []) == 404
+    expect set_shortlist(id, [hire, bar]) == "204"
+    expect set_shortlist(id, [hire, 99]) == "400" and set_shortlist(id, [hire, hire]) == "400"
+    expect set_shortlist(99, []) == "404"
     expect shortlisted(planner(), id) == [hire, bar]
 
     expect barn.client.delete("/packages/{hire}").status() == 204
@@ -492,7 +514,7 @@ test "two shortlists that are saved at the same time aren't mixed" {
     barn = add_account("The Barn", "vendor")
     lists = List.filled_by(2, _ => [barn.offer("venue", 1), barn.offer("bar", 1)][..].sorted())
     id = add_account("Ann", "couple").plan("venue")
-    expect tasks.map_index(2, at => set_shortlist(id, lists[at])) == [204, 204]
+    expect tasks.map_index(2, at => set_shortlist(id, lists[at])) == ["204", "204"]
     expect lists.has(shortlisted(planner(), id))
   })
 }
@@ -523,7 +545,7 @@ fn set_up_market() -> Market {
     rentals.offer("generator", 90_000),
   ]
   id = ann.plan("venue tables catering")
-  expect set_shortlist(id, shortlist) == 204
+  expect set_shortlist(id, shortlist) == "204"
   Market { ann, path: "/weddings/{id}", barn, meadow }
 }
 
@@ -531,13 +553,6 @@ const barn_rules: Str =
   `"exclusive_suppliers":[{"need":"catering","vendor_ids":[2]}],"availability":{"max_guests":120}`
 
 fn Market.search(self, query: Str = "") -> Reply { @ann.client.get("{@path}/combinations{query}") }
-
-fn totals(reply: Reply) -> List<Int> {
-  List.filled_by(
-    Size(reply.int_at("combinations.size")),
-    at => reply.int_at("combinations.{at}.total_cents"),
-  )
-}
 
 test "the venue that looks dearer is cheaper, once everything is counted" {
   with_server(() => {
@@ -582,7 +597,7 @@ test "when nothing is complete, the gaps say why" {
   with_server(() => {
     market = set_up_market()
     expect market.ann.client.put(market.path, wedding("venue cake")).status() == 204
-    expect set_shortlist(1, [2, 3]) == 204
+    expect set_shortlist(1, [2, 3]) == "204"
     expect market.search().body
       == `{"guests":100,"combinations":[],"left_out":[],"gaps":[{"need":"cake"},{"need":"generator","created_by":2}],"clashes":[]}`
   })
@@ -612,7 +627,7 @@ test "random terms that are entered and shortlisted give the model's totals" {
       })
 
       id = ann.post("/weddings", json.encode(wanted)).int_at("id")
-      expect set_shortlist(id, stored.map(package => package.id)) == 204
+      expect set_shortlist(id, stored.map(package => package.id)) == "204"
       found = ann.get("/weddings/{id}/combinations?limit=50")
       answers = model.every_answer(wanted, shortlist)
       expect totals(found) == answers.first_items(50).map(answer => answer.total_cents)
@@ -679,7 +694,7 @@ fn offer_clashing_packages() -> Account {
 fn search_for(needs: Str, package_ids: [Int]) -> Reply {
   ann = add_account("Ann", "couple")
   id = ann.plan(needs)
-  expect set_shortlist(id, package_ids) == 204
+  expect set_shortlist(id, package_ids) == "204"
   ann.client.get("/weddings/{id}/combinations")
 }
 
@@ -787,7 +802,7 @@ fn set_up_bookings() -> Market {
     rentals.offer("generator", 70_000),
   ]
   expect feast.id == 2 and shortlist == Offered.all.map(package => package.id)
-  expect ann.plan("venue tables catering") == 1 and set_shortlist(1, shortlist) == 204
+  expect ann.plan("venue tables catering") == 1 and set_shortlist(1, shortlist) == "204"
   Market { ann, path: "/weddings/1", barn, meadow }
 }
 
@@ -795,29 +810,21 @@ fn post_booking(wedding_id: Int, package_id: Int, by: TestClient = planner()) ->
   by.post("/weddings/{wedding_id}/bookings", json.object().put("package_id", package_id).finish())
 }
 
-// A 409's code, or else the status.
-fn outcome(reply: Reply) -> Text {
-  if reply.status() == 409 { reply.text_at("code") } else { "{reply.status()}" }
-}
-
 fn book(package: Offered, wedding_id: Int = 1, by: TestClient = planner()) -> Text {
   outcome(post_booking(wedding_id, package.id, by))
 }
 
-fn cancel(package: Offered, wedding_id: Int = 1, by: TestClient = planner()) -> Int {
-  by.delete("/weddings/{wedding_id}/bookings/{package.id}").status()
+fn cancel(package: Offered, wedding_id: Int = 1, by: TestClient = planner()) -> Text {
+  outcome(by.delete("/weddings/{wedding_id}/bookings/{package.id}"))
 }
 
-fn offered_at(reply: Reply, list: Str) -> List<Offered> {
-  List.filled_by(
-    Size(reply.int_at("{list}.size")),
-    at => Offered.all[reply.int_at("{list}.{at}.id") - 1],
-  )
+fn offered_in(reply: Reply, list: Str) -> List<Offered> {
+  ids_in(reply, list).map(id => Offered.all[id - 1])
 }
 
 fn Market.bookings(self) -> Reply { @ann.client.get("{@path}/bookings") }
 
-fn Market.booked(self) -> List<Offered> { offered_at(@bookings(), "packages") }
+fn Market.booked(self) -> List<Offered> { offered_in(@bookings(), "packages") }
 
 test "a planner books packages that don't clash, and cancels them" {
   with_server(() => {
@@ -825,11 +832,11 @@ test "a planner books packages that don't clash, and cancels them" {
     expect book(:power) == "201" and book(:barn) == "201"
     expect book(:truck) == "clash" and book(:meadow) == "clash" and book(:barn) == "already_booked"
     expect outcome(post_booking(1, 99)) == "not_on_shortlist"
-    expect book(:dinner, wedding_id: 99) == "404" and cancel(:barn, wedding_id: 99) == 404
+    expect book(:dinner, wedding_id: 99) == "404" and cancel(:barn, wedding_id: 99) == "404"
     expect market.booked() == [:barn, :power]
 
-    expect cancel(:barn) == 204 and market.booked() == [:power]
-    expect cancel(:barn) == 404
+    expect cancel(:barn) == "204" and market.booked() == [:power]
+    expect cancel(:barn) == "404"
     expect book(:meadow) == "201"
   })
 }
@@ -856,7 +863,7 @@ test "a booking keeps its terms, while the shortlist follows the vendor's" {
     expect market.barn.client.delete("/packages/1").status() == 204
     expect market.bookings().json_at("packages") == "[{signed}]"
     expect book(:barn) == "already_booked"
-    expect cancel(:barn) == 204 and book(:barn) == "not_on_shortlist"
+    expect cancel(:barn) == "204" and book(:barn) == "not_on_shortlist"
   })
 }
 
@@ -865,13 +872,13 @@ test "a booking is for one wedding, and doesn't keep another from being deleted"
     market = set_up_bookings()
     other = market.ann.plan("venue")
     expect book(:barn) == "201" and book(:barn, other) == "not_on_shortlist"
-    expect set_shortlist(other, [Offered.barn.id, Offered.meadow.id]) == 204
-    expect book(:barn, other) == "201" and cancel(:barn, other) == 204
+    expect set_shortlist(other, [Offered.barn.id, Offered.meadow.id]) == "204"
+    expect book(:barn, other) == "201" and cancel(:barn, other) == "204"
     expect book(:meadow, other) == "201" and market.booked() == [:barn]
 
-    expect cancel(:barn) == 204 and market.delete() == "204"
+    expect cancel(:barn) == "204" and market.delete() == "204"
     expect test_db.rows("select package_id from booking").size == 1
-    expect offered_at(planner().get("/weddings/{other}/bookings"), "packages") == [:meadow]
+    expect offered_in(planner().get("/weddings/{other}/bookings"), "packages") == [:meadow]
   })
 }
 
@@ -880,7 +887,7 @@ test "only a planner books or cancels, and only they and the couple see the book
     market = set_up_bookings()
     expect book(:barn) == "201"
     for other in [market.ann, market.barn] {
-      expect book(:dinner, by: other.client) == "403" and cancel(:barn, by: other.client) == 403
+      expect book(:dinner, by: other.client) == "403" and cancel(:barn, by: other.client) == "403"
     }
 
     path = "{market.path}/bookings"
@@ -906,7 +913,7 @@ test "bookings that arrive together can't take a wedding past its quota" {
   with_server(() => {
     (bakery, ann) = (add_account("Bakery", "vendor"), add_account("Ann", "couple"))
     (id, cakes) = (ann.plan("cake"), List.filled_by(102, _ => bakery.offer("cake", 1)))
-    expect set_shortlist(id, cakes) == 204
+    expect set_shortlist(id, cakes) == "204"
     for cake in cakes[..99] { expect post_booking(id, cake).status() == 201 }
     outcomes = tasks.map_index(3, at => outcome(post_booking(id, cakes[99 + at])))
     expect outcomes.sorted() == ["201", "over_quota", "over_quota"]
@@ -944,9 +951,9 @@ test "bookings fix the date, and keep the guest count within their kept terms" {
     expect market.change(guests: 120) == "204"
     expect market.ann.client.put(market.path, wedding("cake")).status() == 204
 
-    expect cancel(:barn) == 204 and market.change(guests: 121) == "204"
+    expect cancel(:barn) == "204" and market.change(guests: 121) == "204"
     expect market.change(date: "2027-06-19") == "booked"
-    expect cancel(:dinner) == 204 and market.change(date: "2027-06-19") == "204"
+    expect cancel(:dinner) == "204" and market.change(date: "2027-06-19") == "204"
   })
 }
 
@@ -997,8 +1004,8 @@ test "a wedding can't be deleted until a planner has cancelled its bookings" {
     expect paths.map(path => market.ann.client.get(path).body) == before
     expect market.booked() == [:barn] and market.bookings().int_at("committed_cents") == 500_000
 
-    expect book(:dinner) == "201" and cancel(:barn) == 204 and market.delete() == "booked"
-    expect cancel(:dinner) == 204 and market.delete() == "204"
+    expect book(:dinner) == "201" and cancel(:barn) == "204" and market.delete() == "booked"
+    expect cancel(:dinner) == "204" and market.delete() == "204"
     expect market.ann.client.get(market.path).status() == 404 and market.delete() == "404"
   })
 }
@@ -1049,10 +1056,6 @@ fn Market.expect_standing(self, committed_cents: Int, still_needed: Str) {
   expect reply.json_at("still_needed") == json.encode(still_needed.words().list())
 }
 
-fn still_to_book(found: Reply) -> List<Int> {
-  List.filled_by(totals(found).size, at => found.int_at("combinations.{at}.still_to_book_cents"))
-}
-
 test "with nothing booked, everything is still to book" {
   with_server(() => {
     market = set_up_bookings()
@@ -1071,7 +1074,7 @@ test "a booked venue stays in the plan, whatever its vendor does, until it's can
     market.expect_standing(500_000, "catering")
     (standing, found) = (market.bookings(), market.search())
     expect totals(found) == [1_150_000] and still_to_book(found) == [650_000]
-    expect offered_at(found, "combinations.0.packages") == [:barn, :dinner]
+    expect offered_in(found, "combinations.0.packages") == [:barn, :dinner]
     expect [0, 1].map(at => found.json_at("combinations.0.packages.{at}.booked"))
       == ["true", "false"]
     expect found.json_at("left_out") == "[]"
@@ -1080,7 +1083,7 @@ test "a booked venue stays in the plan, whatever its vendor does, until it's can
     expect market.bookings().body == standing.body and market.search().body == found.body
 
     other = add_account("Bo", "couple").plan("venue tables catering")
-    expect set_shortlist(other, Offered.all.map(package => package.id)) == 204
+    expect set_shortlist(other, Offered.all.map(package => package.id)) == "204"
     expect planner().get("/weddings/{other}/combinations").json_at("left_out")
       == `[{"package_id":1,"reason":"closed_that_day"}]`
     expect book(:barn, other) == "unavailable"
@@ -1090,9 +1093,9 @@ test "a booked venue stays in the plan, whatever its vendor does, until it's can
     start([])
     expect market.bookings().body == standing.body and market.search().body == found.body
 
-    expect cancel(:barn) == 204
+    expect cancel(:barn) == "204"
     expect totals(market.search()) == [730_000, 1_050_000]
-    expect cancel(:barn) == 404
+    expect cancel(:barn) == "404"
   })
 }
 
@@ -1107,7 +1110,7 @@ test "a booking commits the couple to its minimum spend" {
     found = market.search()
     expect totals(found) == [730_000, 1_050_000, 1_350_000]
     expect still_to_book(found) == [530_000, 850_000, 1_150_000]
-    expect offered_at(found, "combinations.2.packages") == [:barn, :dinner, :tables]
+    expect offered_in(found, "combinations.2.packages") == [:barn, :dinner, :tables]
     expect found.json_at("combinations.2.paid_twice") == `[{"need":"tables","package_ids":[1,5]}]`
   })
 }
@@ -1134,14 +1137,14 @@ test "bookings bring their outside fees and their extra needs" {
 
     found = market.search()
     expect totals(found) == [730_000] and still_to_book(found) == [200_000]
-    expect offered_at(found, "combinations.0.packages") == [:meadow, :truck, :tables, :power]
+    expect offered_in(found, "combinations.0.packages") == [:meadow, :truck, :tables, :power]
   })
 }
 
 test "a booking that has left the shortlist still fills a gap, and still clashes" {
   with_server(() => {
     market = set_up_bookings()
-    expect book(:truck) == "201" and set_shortlist(1, [Offered.barn.id, Offered.tables.id]) == 204
+    expect book(:truck) == "201" and set_shortlist(1, [Offered.barn.id, Offered.tables.id]) == "204"
     expect market.search().body
       == `{"guests":100,"combinations":[],"left_out":[],"gaps":[],"clashes":[`
         + `{"reason":"exclusive_supplier","package_id":1,"need":"catering","barred_package_ids":[4]}]}`
@@ -1209,8 +1212,8 @@ test "a trial's order and top-ups follow its count, and it takes a limit" {
     market = set_up_trials()
     tried = market.search("?guests=30")
     expect totals(tried) == [595_000, 665_000, 695_000]
-    expect offered_at(tried, "combinations.0.packages") == [:meadow, :dinner, :tables, :power]
-    expect offered_at(tried, "combinations.1.packages") == [:meadow, :truck, :tables, :power]
+    expect offered_in(tried, "combinations.0.packages") == [:meadow, :dinner, :tables, :power]
+    expect offered_in(tried, "combinations.1.packages") == [:meadow, :truck, :tables, :power]
     expect tried.json_at("combinations.1.charges.4")
       == `{"kind":"minimum_spend_top_up","vendor_id":3,"package_id":4,"cents":166000}`
     expect market.search("?guests=30&limit=1").json_at("combinations")
@@ -1221,13 +1224,13 @@ test "a trial's order and top-ups follow its count, and it takes a limit" {
 test "a trial's gaps and clashes follow its count" {
   with_server(() => {
     market = set_up_trials()
-    expect set_shortlist(1, [Offered.barn.id, Offered.dinner.id]) == 204
+    expect set_shortlist(1, [Offered.barn.id, Offered.dinner.id]) == "204"
     expect market.search("?guests=121").body
       == `{"guests":121,"combinations":[],"left_out":`
         + barn_is_too_small
         + `,"gaps":[{"need":"venue"},{"need":"tables"}],"clashes":[]}`
 
-    expect set_shortlist(1, [Offered.barn.id, Offered.truck.id]) == 204
+    expect set_shortlist(1, [Offered.barn.id, Offered.truck.id]) == "204"
     expect market.search().int_at("clashes.size") == 1
     expect market.search("?guests=121").json_at("clashes") == "[]"
   })
@@ -1265,7 +1268,7 @@ test "a count that a booking's kept terms don't take can't be tried" {
     bo = add_account("Bo", "couple").client
     expect bo.get("{market.path}/combinations?guests=121").status() == 404
 
-    expect cancel(:barn) == 204 and market.search("?guests=121").status() == 200
+    expect cancel(:barn) == "204" and market.search("?guests=121").status() == 200
   })
 }
 
@@ -1420,7 +1423,7 @@ fn Engagement.revise_shortlist(edit self, edit rng: Rng) {
     @shortlist.push(Package { ..package, id: @vendor_of(package).enter(package.terms) })
   }
 
-  expect set_shortlist(1, @shortlist.map(package => package.id)) == 204
+  expect set_shortlist(1, @shortlist.map(package => package.id)) == "204"
 }
 
 fn Engagement.change_terms(edit self, edit rng: Rng) {
@@ -1592,7 +1595,7 @@ test "nothing that a vendor is sent depends on a competitor's prices" {
       )
       .int_at("id")
     id = ann.plan("venue")
-    expect set_shortlist(id, [loft_hire, barn_hire]) == 204
+    expect set_shortlist(id, [loft_hire, barn_hire]) == "204"
     expect post_booking(id, barn_hire).status() == 201
 
     // The Loft probes with amounts between the two, in terms that name the Barn.
@@ -1623,7 +1626,7 @@ test "nothing that others are sent depends on a couple's date, guests or needs" 
       )
       .int_at("id")
     bos = bo.plan("venue")
-    for id in [anns, bos] { expect set_shortlist(id, [hire]) == 204 }
+    for id in [anns, bos] { expect set_shortlist(id, [hire]) == "204" }
 
     // Bo probes with the same day as one of Ann's two.
     expect bo.client.put("/weddings/{bos}", wedding("venue")).status() == 204
@@ -1639,7 +1642,7 @@ test "nothing that a vendor or another couple is sent depends on what's booked" 
     (hire, bar) =
       (barn.offer("venue", 5000, `"availability":{"max_guests":120}`), barn.offer("bar", 900))
     (anns, bos) = (ann.plan("venue"), bo.plan("venue"))
-    for id in [anns, bos] { expect set_shortlist(id, [hire, bar]) == 204 }
+    for id in [anns, bos] { expect set_shortlist(id, [hire, bar]) == "204" }
     _ = worlds.secretly_either(
       owner: planner(),
       outsiders: [bo.client, barn.client],
@@ -1710,7 +1713,7 @@ fn set_up_customer(name: Str) -> Customer {
   for _ in 0..2 {
     id = couple.plan("venue")
     expect couple.client.put("/weddings/{id}", wedding("venue", 80)).status() == 204
-    expect set_shortlist(id, ids) == 204
+    expect set_shortlist(id, ids) == "204"
     expect post_booking(id, ids[0]).status() == 201
     expect planner().delete("/weddings/{id}/bookings/{ids[0]}").status() == 204
     expect post_booking(id, ids[2]).status() == 201
