@@ -456,6 +456,16 @@ test "a wedding is seen by its couple and the planners, and by nobody else" {
   })
 }
 
+test "a past date is taken, and deleting a wedding frees the quota" {
+  with_server(() => {
+    (ann, past) = (add_account("Ann", "couple").client, wedding("venue", date: "2020-02-29"))
+    for _ in 0..100 { expect outcome(ann.post("/weddings", past)) == "201" }
+    expect outcome(ann.post("/weddings", past)) == "over_quota"
+    expect outcome(ann.delete("/weddings/1")) == "204"
+    expect outcome(ann.post("/weddings", past)) == "201"
+  })
+}
+
 test "requests at the same time can't take a couple past their quota" {
   with_server(() => {
     ann = add_account("Ann", "couple")
@@ -506,6 +516,15 @@ test "a refused shortlist leaves the last one, and a withdrawn package leaves it
     expect barn.client.delete("/packages/{hire}").status() == 204
     expect shortlisted(planner(), id) == [bar]
     expect ann.client.delete("/weddings/{id}").status() == 204
+  })
+}
+
+test "an unknown wedding is refused before an unknown package is" {
+  with_server(() => {
+    id = add_account("Ann", "couple").plan("venue")
+    expect set_shortlist(99, [99]) == "404"
+    refusal = planner().put("/weddings/{id}/shortlist", `{"package_ids":[99]}`)
+    expect refusal.status() == 400 and refusal.text_at("code") == "unknown_package"
   })
 }
 
@@ -577,6 +596,72 @@ test "the venue that looks dearer is cheaper, once everything is counted" {
 
     expect totals(market.search("?limit=1")) == [1_150_000]
     for bad in ["0", "51"] { expect market.search("?limit={bad}").status() == 400 }
+  })
+}
+
+test "an add-on stays at its own venue" {
+  with_server(() => {
+    vendor = add_account("The Barn", "vendor")
+    barn = vendor.offer("venue", 500_000)
+    bar = vendor.offer("bar", 100_000, `"required_suppliers":[{"need":"venue"}]`)
+    meadow = add_account("The Meadow", "vendor").offer("venue", 300_000)
+    van = add_account("The Van", "vendor").offer("bar", 350_000)
+
+    found = search_for("venue bar", [barn, bar, meadow, van])
+    expect totals(found) == [600_000, 650_000, 850_000]
+    for at, ids in [[barn, bar], [meadow, van], [barn, van]] {
+      expect ids_in(found, "combinations.{at}.packages") == ids
+    }
+  })
+}
+
+test "a caterer that the venue insists on brings its fee, and doesn't count toward its minimum" {
+  with_server(() => {
+    feast = add_account("Feast", "vendor")
+    dinner = feast.client.post("/packages", priced_at(`{"per_guest_cents":6500}`)).int_at("id")
+    hall = add_account("The Hall", "vendor").enter(Terms {
+      name: "Hall",
+      includes: Set.of(["venue"]),
+      price: Price { flat_cents: 300_000 },
+      minimum_spend_cents: 500_000,
+      required_suppliers: [Suppliers { need: "catering", vendor_ids: [feast.id] }],
+      outside_fees: [OutsideFee { need: "catering", fee: Price { flat_cents: 50_000 } }],
+    })
+
+    found = search_for("venue catering", [hall, dinner])
+    expect totals(found) == [1_200_000]
+    expect items_in(found, "combinations.0.charges") == [
+      `{"kind":"per_guest_price","vendor_id":2,"package_id":1,"cents":650000}`,
+      `{"kind":"flat_price","vendor_id":3,"package_id":2,"cents":300000}`,
+      `{"kind":"minimum_spend_top_up","vendor_id":3,"package_id":2,"cents":200000}`,
+      `{"kind":"outside_fee","vendor_id":3,"package_id":2,"cents":50000,"outside_vendor_id":2,"need":"catering"}`,
+    ]
+  })
+}
+
+test "a package that's left out has one reason: its guests, season, weekdays or closed dates" {
+  with_server(() => {
+    limits = [
+      (`"max_guests":99`, "too_many_guests"),
+      (`"first_date":"2027-07-01"`, "out_of_season"),
+      (`"weekdays":["sunday"]`, "wrong_weekday"),
+      (`"closed_on":["2027-06-12"]`, "closed_that_day"),
+    ]
+    hall = add_account("The Hall", "vendor")
+    id = hall.offer("venue", 500_000)
+    for dropped, (_, reason) in limits {
+      availability =
+        `"availability":{` + limits[dropped..].map(((limit, _)) => limit).join(",") + "}"
+      expect hall.client.put("/packages/{id}", terms("venue", 500_000, availability)).status()
+        == 204
+      found = search_for("venue", [id])
+      expect totals(found).is_empty() and ints_in(found, "left_out", "package_id") == [id]
+      expect found.text_at("left_out.0.reason") == reason
+    }
+
+    expect hall.client.put("/packages/{id}", terms("venue", 500_000)).status() == 204
+    unlimited = search_for("venue", [id])
+    expect totals(unlimited) == [500_000] and unlimited.json_at("left_out") == "[]"
   })
 }
 
@@ -969,6 +1054,17 @@ test "the guest count can't fall below a booking's least, and other weddings are
   })
 }
 
+test "an unknown need is refused before a new date is" {
+  with_server(() => {
+    market = set_up_bookings()
+    expect book(:barn) == "201"
+    for (needs, status, code) in [("caterer", 400, "unknown_need"), ("catering", 409, "booked")] {
+      refusal = market.ann.client.put(market.path, wedding(needs, date: "2027-06-19"))
+      expect refusal.status() == status and refusal.text_at("code") == code
+    }
+  })
+}
+
 test "of a booking and a change that it doesn't take, arriving together, one is refused" {
   with_server(() => {
     market = set_up_bookings()
@@ -1096,6 +1192,19 @@ test "a booked venue stays in the plan, whatever its vendor does, until it's can
     expect cancel(:barn) == "204"
     expect totals(market.search()) == [730_000, 1_050_000]
     expect cancel(:barn) == "404"
+  })
+}
+
+test "booking again takes the newer terms" {
+  with_server(() => {
+    market = set_up_bookings()
+    expect book(:barn) == "201"
+    expect market.barn.client.put("/packages/1", terms("venue tables", 400_000)).status() == 204
+    market.expect_standing(500_000, "catering")
+    expect cancel(:barn) == "204"
+    market.expect_standing(0, "catering tables venue")
+    expect book(:barn) == "201"
+    market.expect_standing(400_000, "catering")
   })
 }
 
@@ -1327,6 +1436,18 @@ test "a mistyped option is refused, just as a misspelled field in a body is" {
     }
 
     for query in ["?guests=150&limit=1", "", "?"] { expect market.search(query).status() == 200 }
+  })
+}
+
+test "a mistyped option doesn't show whether a wedding exists" {
+  with_server(() => {
+    market = set_up_trials()
+    bo = add_account("Bo", "couple").client
+    paths = [market.path, "/weddings/99"].map(path => "{path}/combinations?guest=150")
+    expect bo.get(paths[0]).body == bo.get(paths[1]).body
+    for path in paths {
+      expect bo.get(path).status() == 400 and market.barn.client.get(path).status() == 403
+    }
   })
 }
 
