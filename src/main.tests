@@ -91,6 +91,152 @@ fn still_to_book(found: Reply) -> List<Int> {
   ints_in(found, "combinations", "still_to_book_cents")
 }
 
+// ## The town
+// Ann's wedding has 100 guests, and needs a venue, tables and catering. All six of the town's
+// packages are on her shortlist, and they make three combinations:
+//
+//     Meadow 200,000 + Truck 280,000 + its outside fee 50,000 + Rentals 200,000 =   730,000
+//     Meadow 200,000 + Dinner 650,000 + Rentals 200,000                         = 1,050,000
+//     Barn 500,000 + Dinner 650,000                                             = 1,150,000
+//
+// Rentals gets its minimum spend, for Tables and Power. A test that needs other terms revises them.
+
+table Vendor | id: Int | title: Str {
+  feast      | 2       | "Feast"
+  tacos      | 3       | "Tacos"
+  barn       | 4       | "The Barn"
+  meadow     | 5       | "The Meadow"
+  rentals    | 6       | "Rentals"
+}
+
+table Offered | id: Int | vendor: Vendor {
+  barn        | 1       | :barn
+  meadow      | 2       | :meadow
+  dinner      | 3       | :feast
+  truck       | 4       | :tacos
+  tables      | 5       | :rentals
+  power       | 6       | :rentals
+}
+
+fn Offered.terms(self) -> Terms {
+  match self {
+    :barn => Terms {
+      name: "Barn",
+      includes: Set.of(["venue", "tables"]),
+      price: Price { flat_cents: 500_000 },
+      availability: Availability { max_guests: 120 },
+      exclusive_suppliers: [Suppliers { need: "catering", vendor_ids: [Vendor.feast.id] }],
+    }
+    :meadow => Terms {
+      name: "Meadow",
+      includes: Set.of(["venue"]),
+      price: Price { flat_cents: 200_000 },
+      extra_needs: ["generator"],
+      outside_fees: [
+        OutsideFee {
+          need: "catering",
+          vendor_ids: [Vendor.feast.id],
+          fee: Price { per_guest_cents: 500 },
+        },
+      ],
+    }
+    :dinner => Terms {
+      name: "Dinner",
+      includes: Set.of(["catering"]),
+      price: Price { per_guest_cents: 6500 },
+    }
+    :truck => Terms {
+      name: "Truck",
+      includes: Set.of(["catering"]),
+      price: Price { per_guest_cents: 2800 },
+      minimum_spend_cents: 250_000,
+    }
+    :tables => Terms {
+      name: "Tables",
+      includes: Set.of(["tables"]),
+      price: Price { flat_cents: 90_000 },
+      minimum_spend_cents: 200_000,
+    }
+    :power => Terms {
+      name: "Power",
+      includes: Set.of(["generator"]),
+      price: Price { flat_cents: 70_000 },
+    }
+  }
+}
+
+fn Offered.path(self) -> Text { "/packages/{@id}" }
+
+fn offered_in(reply: Reply, list: Str) -> List<Offered> {
+  ids_in(reply, list).map(id => Offered.all[id - 1])
+}
+
+const anns_wedding = 1
+
+data Town { vendors: List<Account>, ann: Account, path: Text }
+
+// The database has to be empty, so that the ids are those above.
+fn Town.set_up() -> Town {
+  vendors = Vendor.all.map(vendor => add_account(vendor.title, "vendor"))
+  expect vendors.map(vendor => vendor.id) == Vendor.all.map(vendor => vendor.id)
+
+  town = Town { vendors, ann: add_account("Ann", "couple"), path: "/weddings/{anns_wedding}" }
+  for package in Offered.all {
+    added = town.vendor(package.vendor).post("/packages", json.encode(package.terms()))
+    expect added.int_at("id") == package.id
+  }
+
+  expect town.ann.plan("venue tables catering") == anns_wedding
+  town.shortlist(Offered.all)
+  town
+}
+
+// ## What the vendors do
+
+fn Town.vendor(self, vendor: Vendor) -> TestClient { @vendors[Int(vendor)].client }
+
+fn Town.revise(self, package: Offered, new_terms: Str) {
+  expect @vendor(package.vendor).put(package.path(), new_terms).status() == 204
+}
+
+fn Town.withdraw(self, package: Offered) {
+  expect @vendor(package.vendor).delete(package.path()).status() == 204
+}
+
+// ## What the planner does
+
+fn Town.shortlist(self, listed: [Offered]) {
+  expect set_shortlist(anns_wedding, listed.map(package => package.id)) == "204"
+}
+
+fn book(package: Offered, wedding_id: Int = anns_wedding, by: TestClient = planner()) -> Text {
+  outcome(post_booking(wedding_id, package.id, by))
+}
+
+fn cancel(package: Offered, wedding_id: Int = anns_wedding, by: TestClient = planner()) -> Text {
+  outcome(by.delete("/weddings/{wedding_id}/bookings/{package.id}"))
+}
+
+// ## What Ann does
+
+fn Town.change(self, guests: Int = 100, date: Str = "2027-06-12") -> Text {
+  outcome(@ann.client.put(@path, wedding("venue tables catering", guests, date)))
+}
+
+fn Town.delete(self) -> Text { outcome(@ann.client.delete(@path)) }
+
+fn Town.search(self, query: Str = "") -> Reply { @ann.client.get("{@path}/combinations{query}") }
+
+fn Town.bookings(self) -> Reply { @ann.client.get("{@path}/bookings") }
+
+fn Town.booked(self) -> List<Offered> { offered_in(@bookings(), "packages") }
+
+fn Town.expect_standing(self, committed_cents: Int, still_needed: Str) {
+  reply = @bookings()
+  expect reply.int_at("committed_cents") == committed_cents
+  expect reply.json_at("still_needed") == json.encode(still_needed.words().list())
+}
+
 // ## Accounts
 
 test "a planner adds an account, which needs a name and a role" {
@@ -363,8 +509,9 @@ test "a need may be in both lists of suppliers, and have several outside fees" {
         + `,"outside_fees":`
         + "[{fee},{fee}]",
     )
-    expect barn.post("/packages", good).status() == 201
-    expect barn.put("/packages/1", good).status() == 204
+    added = barn.post("/packages", good)
+    expect added.status() == 201
+    expect barn.put("/packages/{added.int_at("id")}", good).status() == 204
   })
 }
 
@@ -387,9 +534,9 @@ test "a stored package with no amount is still free" {
 test "a vendor's quota refuses one more package, and frees up when one is withdrawn" {
   with_server(() => {
     barn = add_account("The Barn", "vendor")
-    for _ in 0..1000 { _ = barn.offer("venue", 1) }
+    ids = List.filled_by(1000, _ => barn.offer("venue", 1))
     expect barn.client.post("/packages", terms("venue", 1)).text_at("code") == "over_quota"
-    expect barn.client.delete("/packages/1").status() == 204
+    expect barn.client.delete("/packages/{ids[0]}").status() == 204
     expect barn.client.post("/packages", terms("venue", 1)).status() == 201
   })
 }
@@ -540,62 +687,34 @@ test "two shortlists that are saved at the same time aren't mixed" {
 
 // ## Combinations
 
-// The Barn includes tables and insists on Feast. The Meadow looks cheaper, but includes nothing,
-// has no power and charges for any caterer.
-data Market { ann: Account, path: Text, barn: Account, meadow: Account }
-
-fn set_up_market() -> Market {
-  (feast, truck) = (add_account("Feast", "vendor"), add_account("Taco Truck", "vendor"))
-  (barn, meadow) = (add_account("The Barn", "vendor"), add_account("The Meadow", "vendor"))
-  (rentals, ann) = (add_account("Rentals", "vendor"), add_account("Ann", "couple"))
-  expect feast.id == 2
-
-  dinner = `{"name":"Dinner","includes":["catering"],"price":{"per_guest_cents":6500}}`
-  shortlist = [
-    barn.offer("venue tables", 500_000, barn_rules),
-    meadow.offer(
-      "venue",
-      300_000,
-      `"extra_needs":["generator"],"outside_fees":[{"need":"catering","fee":{"flat_cents":50000}}]`,
-    ),
-    feast.client.post("/packages", dinner).int_at("id"),
-    truck.offer("catering", 400_000, `"minimum_spend_cents":550000`),
-    rentals.offer("tables", 180_000),
-    rentals.offer("generator", 90_000),
-  ]
-  id = ann.plan("venue tables catering")
-  expect set_shortlist(id, shortlist) == "204"
-  Market { ann, path: "/weddings/{id}", barn, meadow }
-}
-
-const barn_rules: Str =
-  `"exclusive_suppliers":[{"need":"catering","vendor_ids":[2]}],"availability":{"max_guests":120}`
-
-fn Market.search(self, query: Str = "") -> Reply { @ann.client.get("{@path}/combinations{query}") }
-
 test "the venue that looks dearer is cheaper, once everything is counted" {
   with_server(() => {
-    market = set_up_market()
-    found = market.search()
-    expect totals(found) == [1_150_000, 1_170_000, 1_270_000]
+    town = Town.set_up()
+    meadow = Terms { ..Offered.meadow.terms(), price: Price { flat_cents: 400_000 } }
+    town.revise(:meadow, json.encode(meadow))
+    town.revise(:truck, json.encode(Terms {
+      ..Offered.truck.terms(),
+      minimum_spend_cents: 550_000,
+    }))
+
+    found = town.search()
+    expect totals(found) == [1_150_000, 1_200_000, 1_250_000]
     expect found.text_at("combinations.0.packages.0.vendor_name") == "The Barn"
     expect found.text_at("combinations.0.packages.1.name") == "Dinner"
     expect found.json_at("combinations.1.extra_needs")
       == `[{"need":"generator","created_by":2,"covered_by":[6]}]`
-    expect found.json_at("combinations.1.charges")
-      == "["
-        + [
-          `{"kind":"flat_price","vendor_id":5,"package_id":2,"cents":300000}`,
-          `{"kind":"flat_price","vendor_id":3,"package_id":4,"cents":400000}`,
-          `{"kind":"flat_price","vendor_id":6,"package_id":5,"cents":180000}`,
-          `{"kind":"flat_price","vendor_id":6,"package_id":6,"cents":90000}`,
-          `{"kind":"minimum_spend_top_up","vendor_id":3,"package_id":4,"cents":150000}`,
-          `{"kind":"outside_fee","vendor_id":5,"package_id":2,"cents":50000,"outside_vendor_id":3,"need":"catering"}`,
-        ].join(",")
-        + "]"
+    expect items_in(found, "combinations.1.charges") == [
+      `{"kind":"flat_price","vendor_id":5,"package_id":2,"cents":400000}`,
+      `{"kind":"per_guest_price","vendor_id":3,"package_id":4,"cents":280000}`,
+      `{"kind":"flat_price","vendor_id":6,"package_id":5,"cents":90000}`,
+      `{"kind":"flat_price","vendor_id":6,"package_id":6,"cents":70000}`,
+      `{"kind":"minimum_spend_top_up","vendor_id":3,"package_id":4,"cents":270000}`,
+      `{"kind":"minimum_spend_top_up","vendor_id":6,"package_id":5,"cents":40000}`,
+      `{"kind":"outside_fee","vendor_id":5,"package_id":2,"cents":50000,"outside_vendor_id":3,"need":"catering"}`,
+    ]
 
-    expect totals(market.search("?limit=1")) == [1_150_000]
-    for bad in ["0", "51"] { expect market.search("?limit={bad}").status() == 400 }
+    expect totals(town.search("?limit=1")) == [1_150_000]
+    for bad in ["0", "51"] { expect town.search("?limit={bad}").status() == 400 }
   })
 }
 
@@ -667,23 +786,23 @@ test "a package that's left out has one reason: its guests, season, weekdays or 
 
 test "results follow a change to the wedding or to a package" {
   with_server(() => {
-    market = set_up_market()
-    expect market.ann.client.put(market.path, wedding("venue tables catering", 121)).status() == 204
-    expect totals(market.search()) == [1_170_000, 1_406_500]
-    expect market.search().int_at("guests") == 121
-    expect market.search().json_at("left_out") == `[{"package_id":1,"reason":"too_many_guests"}]`
+    town = Town.set_up()
+    expect town.ann.client.put(town.path, wedding("venue tables catering", 121)).status() == 204
+    expect totals(town.search()) == [799_300, 1_186_500]
+    expect town.search().int_at("guests") == 121
+    expect town.search().json_at("left_out") == `[{"package_id":1,"reason":"too_many_guests"}]`
 
-    expect market.barn.client.put("/packages/1", terms("venue tables catering", 7)).status() == 204
-    expect totals(market.search())[0] == 7
+    town.revise(:barn, terms("venue tables catering", 7))
+    expect totals(town.search())[0] == 7
   })
 }
 
 test "when nothing is complete, the gaps say why" {
   with_server(() => {
-    market = set_up_market()
-    expect market.ann.client.put(market.path, wedding("venue cake")).status() == 204
-    expect set_shortlist(1, [2, 3]) == "204"
-    expect market.search().body
+    town = Town.set_up()
+    expect town.ann.client.put(town.path, wedding("venue cake")).status() == 204
+    town.shortlist([:meadow, :dinner])
+    expect town.search().body
       == `{"guests":100,"combinations":[],"left_out":[],"gaps":[{"need":"cake"},{"need":"generator","created_by":2}],"clashes":[]}`
   })
 }
@@ -728,10 +847,10 @@ test "random terms that are entered and shortlisted give the model's totals" {
 
 test "only the couple and the planners see a wedding's combinations" {
   with_server(() => {
-    market = set_up_market()
-    path = "{market.path}/combinations"
-    expect planner().get(path).body == market.search().body
-    expect market.meadow.client.get(path).status() == 403
+    town = Town.set_up()
+    path = "{town.path}/combinations"
+    expect planner().get(path).body == town.search().body
+    expect town.vendor(:meadow).get(path).status() == 403
     expect add_account("Bo", "couple").client.get(path).status() == 404
     expect anonymous().get(path).status() == 401
   })
@@ -739,42 +858,22 @@ test "only the couple and the planners see a wedding's combinations" {
 
 test "a search sees a package's old terms or its new ones, and the results outlast a restart" {
   with_server(() => {
-    market = set_up_market()
+    town = Town.set_up()
     replies = tasks.map_index(3, at => {
-      if at != 1 { return market.search("?limit=1") }
-      market.barn.client.put("/packages/1", terms("venue tables", 100_000))
+      if at != 1 { return town.search("?limit=1") }
+      town.vendor(:barn).put(Offered.barn.path(), terms("venue tables", 100_000))
     })
 
     expect replies[1].status() == 204
-    for at in [0, 2] { expect totals(replies[at]) is [1_150_000] | [650_000] }
+    for at in [0, 2] { expect totals(replies[at]) is [730_000] | [380_000] }
 
     kill()
     start([])
-    expect totals(market.search("?limit=1")) == [650_000]
+    expect totals(town.search("?limit=1")) == [380_000]
   })
 }
 
 // ## Clashes
-
-// The packages' ids. The vendors of Dinner and Truck are 2 and 3.
-const barn_id = 1
-const dinner_id = 2
-const truck_id = 3
-const hall_id = 4
-const meadow_id = 5
-
-// Returns Dinner's vendor.
-fn offer_clashing_packages() -> Account {
-  (feast, tacos) = (add_account("Feast", "vendor"), add_account("Tacos", "vendor"))
-  only_feast = `"exclusive_suppliers":[{"need":"catering","vendor_ids":[2]}]`
-  expect add_account("Barn", "vendor").offer("venue tables", 500_000, only_feast) == barn_id
-  expect feast.offer("catering", 650_000) == dinner_id
-  expect tacos.offer("catering", 280_000) == truck_id
-  expect add_account("Hall", "vendor").offer("venue chairs", 300_000) == hall_id
-  expect add_account("Meadow", "vendor").offer("venue", 200_000, `"extra_needs":["generator"]`)
-    == meadow_id
-  feast
-}
 
 fn search_for(needs: Str, package_ids: [Int]) -> Reply {
   ann = add_account("Ann", "couple")
@@ -783,13 +882,19 @@ fn search_for(needs: Str, package_ids: [Int]) -> Reply {
   ann.client.get("/weddings/{id}/combinations")
 }
 
+// Ann's results, once she needs just these and has just these on her shortlist.
+fn Town.search_among(self, needs: Str, listed: [Offered]) -> Reply {
+  expect @ann.client.put(@path, wedding(needs)).status() == 204
+  @shortlist(listed)
+  @search()
+}
+
 const barn_bars_truck: Str =
-  `{"reason":"exclusive_supplier","package_id":1,"need":"catering","barred_package_ids":[3]}`
+  `{"reason":"exclusive_supplier","package_id":1,"need":"catering","barred_package_ids":[4]}`
 
 test "if the only venue bars the only caterer, the couple is told" {
   with_server(() => {
-    _ = offer_clashing_packages()
-    expect search_for("venue catering", [barn_id, truck_id]).body
+    expect Town.set_up().search_among("venue catering", [:barn, :truck]).body
       == `{"guests":100,"combinations":[],"left_out":[],"gaps":[],"clashes":[`
         + barn_bars_truck
         + "]}"
@@ -798,155 +903,99 @@ test "if the only venue bars the only caterer, the couple is told" {
 
 test "no clash is listed while there's a combination" {
   with_server(() => {
-    feast = offer_clashing_packages()
-    found = search_for("venue catering", [barn_id, dinner_id, truck_id])
+    town = Town.set_up()
+    found = town.search_among("venue catering", [:barn, :dinner, :truck])
     expect totals(found) == [1_150_000] and found.json_at("clashes") == "[]"
-    expect [0, 1].map(at => found.int_at("combinations.0.packages.{at}.id")) == [barn_id, dinner_id]
+    expect offered_in(found, "combinations.0.packages") == [:barn, :dinner]
 
-    smaller = terms("catering", 650_000, `"availability":{"max_guests":99}`)
-    expect feast.client.put("/packages/{dinner_id}", smaller).status() == 204
-    later = planner().get("/weddings/1/combinations")
-    expect later.json_at("left_out") == `[{"package_id":2,"reason":"too_many_guests"}]`
+    town.revise(:dinner, terms("catering", 650_000, `"availability":{"max_guests":99}`))
+    later = planner().get("{town.path}/combinations")
+    expect later.json_at("left_out") == `[{"package_id":3,"reason":"too_many_guests"}]`
     expect totals(later).is_empty() and later.json_at("clashes") == "[{barn_bars_truck}]"
   })
 }
 
 test "no clash is listed if one of the couple's needs has no supplier" {
   with_server(() => {
-    _ = offer_clashing_packages()
-    expect search_for("venue catering cake", [barn_id, truck_id]).body
+    expect Town.set_up().search_among("venue catering cake", [:barn, :truck]).body
       == `{"guests":100,"combinations":[],"left_out":[],"gaps":[{"need":"cake"}],"clashes":[]}`
   })
 }
 
 test "two venues clash, and a rule that bars nobody isn't listed" {
   with_server(() => {
-    _ = offer_clashing_packages()
-    expect search_for("venue tables chairs", [barn_id, hall_id]).body
-      == `{"guests":100,"combinations":[],"left_out":[],"gaps":[],"clashes":[{"reason":"one_venue","package_ids":[1,4]}]}`
+    town = Town.set_up()
+    town.revise(:meadow, terms("venue chairs", 300_000))
+    expect town.search_among("venue tables chairs", [:barn, :meadow]).body
+      == `{"guests":100,"combinations":[],"left_out":[],"gaps":[],"clashes":[{"reason":"one_venue","package_ids":[1,2]}]}`
   })
 }
 
 test "a gap that a package creates doesn't hide the clashes" {
   with_server(() => {
-    _ = offer_clashing_packages()
-    found = search_for("venue catering", [barn_id, meadow_id, truck_id])
+    found = Town.set_up().search_among("venue catering", [:barn, :meadow, :truck])
     expect totals(found).is_empty()
-    expect found.json_at("gaps") == `[{"need":"generator","created_by":5}]`
-    expect found.json_at("clashes")
-      == "[{barn_bars_truck}," + `{"reason":"one_venue","package_ids":[1,5]}]`
+    expect found.json_at("gaps") == `[{"need":"generator","created_by":2}]`
+    expect items_in(found, "clashes")
+      == [barn_bars_truck, `{"reason":"one_venue","package_ids":[1,2]}`]
   })
 }
 
 test "a stored venue with two exclusive rules for a need still loads, and bars both vendors" {
   with_server(() => {
-    _ = offer_clashing_packages()
+    _ = Town.set_up()
     loft = add_account("Loft", "vendor")
     stored = terms("venue", 1, `"exclusive_suppliers":` + feast_or_tacos)
     id = loft.store_unchecked(stored)
     expect loft.client.get("/packages/{id}").json_at("terms") == stored
 
-    found = search_for("venue catering", [id, dinner_id, truck_id])
+    found = search_for("venue catering", [id, Offered.dinner.id, Offered.truck.id])
     expect totals(found).is_empty()
     expect found.json_at("clashes")
-      == `[{"reason":"exclusive_supplier","package_id":6,"need":"catering","barred_package_ids":[2,3]}]`
+      == `[{"reason":"exclusive_supplier","package_id":7,"need":"catering","barred_package_ids":[3,4]}]`
   })
 }
 
 // ## Bookings
 
-// Six packages, for a wedding of 100 guests that needs a venue, tables and catering.
-table Offered | id: Int {
-  barn        | 1
-  meadow      | 2
-  dinner      | 3
-  truck       | 4
-  tables      | 5
-  power       | 6
-}
-
-fn per_guest(name: Str, cents: Int) -> Text {
-  json.encode(Terms {
-    name,
-    includes: Set.of(["catering"]),
-    price: Price { per_guest_cents: cents },
-  })
-}
-
-fn set_up_bookings() -> Market {
-  (feast, tacos) = (add_account("Feast", "vendor"), add_account("Tacos", "vendor"))
-  (barn, meadow) = (add_account("The Barn", "vendor"), add_account("The Meadow", "vendor"))
-  (rentals, ann) = (add_account("Rentals", "vendor"), add_account("Ann", "couple"))
-  fee = `{"need":"catering","vendor_ids":[2],"fee":{"flat_cents":50000}}`
-  shortlist = [
-    barn.offer("venue tables", 500_000, barn_rules),
-    meadow.offer("venue", 200_000, `"extra_needs":["generator"],"outside_fees":` + "[{fee}]"),
-    feast.client.post("/packages", per_guest("Dinner", 6500)).int_at("id"),
-    tacos.client.post("/packages", per_guest("Truck", 2800)).int_at("id"),
-    rentals.offer("tables", 90_000, `"minimum_spend_cents":200000`),
-    rentals.offer("generator", 70_000),
-  ]
-  expect feast.id == 2 and shortlist == Offered.all.map(package => package.id)
-  expect ann.plan("venue tables catering") == 1 and set_shortlist(1, shortlist) == "204"
-  Market { ann, path: "/weddings/1", barn, meadow }
-}
-
 fn post_booking(wedding_id: Int, package_id: Int, by: TestClient = planner()) -> Reply {
   by.post("/weddings/{wedding_id}/bookings", json.object().put("package_id", package_id).finish())
 }
 
-fn book(package: Offered, wedding_id: Int = 1, by: TestClient = planner()) -> Text {
-  outcome(post_booking(wedding_id, package.id, by))
-}
-
-fn cancel(package: Offered, wedding_id: Int = 1, by: TestClient = planner()) -> Text {
-  outcome(by.delete("/weddings/{wedding_id}/bookings/{package.id}"))
-}
-
-fn offered_in(reply: Reply, list: Str) -> List<Offered> {
-  ids_in(reply, list).map(id => Offered.all[id - 1])
-}
-
-fn Market.bookings(self) -> Reply { @ann.client.get("{@path}/bookings") }
-
-fn Market.booked(self) -> List<Offered> { offered_in(@bookings(), "packages") }
-
 test "a planner books packages that don't clash, and cancels them" {
   with_server(() => {
-    market = set_up_bookings()
+    town = Town.set_up()
     expect book(:power) == "201" and book(:barn) == "201"
     expect book(:truck) == "clash" and book(:meadow) == "clash" and book(:barn) == "already_booked"
-    expect outcome(post_booking(1, 99)) == "not_on_shortlist"
+    expect outcome(post_booking(anns_wedding, 99)) == "not_on_shortlist"
     expect book(:dinner, wedding_id: 99) == "404" and cancel(:barn, wedding_id: 99) == "404"
-    expect market.booked() == [:barn, :power]
+    expect town.booked() == [:barn, :power]
 
-    expect cancel(:barn) == "204" and market.booked() == [:power]
+    expect cancel(:barn) == "204" and town.booked() == [:power]
     expect cancel(:barn) == "404"
     expect book(:meadow) == "201"
   })
 }
 
-// The Barn raises its price, drops its exclusive rule and closes the date.
-fn Market.change_barn(self) {
-  later =
-    terms("venue tables", 600_000, `"availability":{"max_guests":120,"closed_on":["2027-06-12"]}`)
-  expect @barn.client.put("/packages/1", later).status() == 204
+// The Barn has raised its price, dropped its exclusive rule and closed the date.
+fn later_barn() -> Text {
+  terms("venue tables", 600_000, `"availability":{"max_guests":120,"closed_on":["2027-06-12"]}`)
 }
 
 test "a booking keeps its terms, while the shortlist follows the vendor's" {
   with_server(() => {
-    market = set_up_bookings()
-    shortlist = "{market.path}/shortlist"
+    town = Town.set_up()
+    shortlist = "{town.path}/shortlist"
     signed = planner().get(shortlist).json_at("packages.0")
     expect book(:barn) == "201"
 
-    market.change_barn()
+    town.revise(:barn, later_barn())
     expect planner().get(shortlist).int_at("packages.0.terms.price.flat_cents") == 600_000
-    expect market.bookings().json_at("packages") == "[{signed}]"
+    expect town.bookings().json_at("packages") == "[{signed}]"
     expect book(:truck) == "clash"
 
-    expect market.barn.client.delete("/packages/1").status() == 204
-    expect market.bookings().json_at("packages") == "[{signed}]"
+    town.withdraw(:barn)
+    expect town.bookings().json_at("packages") == "[{signed}]"
     expect book(:barn) == "already_booked"
     expect cancel(:barn) == "204" and book(:barn) == "not_on_shortlist"
   })
@@ -954,14 +1003,14 @@ test "a booking keeps its terms, while the shortlist follows the vendor's" {
 
 test "a booking is for one wedding, and doesn't keep another from being deleted" {
   with_server(() => {
-    market = set_up_bookings()
-    other = market.ann.plan("venue")
+    town = Town.set_up()
+    other = town.ann.plan("venue")
     expect book(:barn) == "201" and book(:barn, other) == "not_on_shortlist"
     expect set_shortlist(other, [Offered.barn.id, Offered.meadow.id]) == "204"
     expect book(:barn, other) == "201" and cancel(:barn, other) == "204"
-    expect book(:meadow, other) == "201" and market.booked() == [:barn]
+    expect book(:meadow, other) == "201" and town.booked() == [:barn]
 
-    expect cancel(:barn) == "204" and market.delete() == "204"
+    expect cancel(:barn) == "204" and town.delete() == "204"
     expect test_db.rows("select package_id from booking").size == 1
     expect offered_in(planner().get("/weddings/{other}/bookings"), "packages") == [:meadow]
   })
@@ -969,28 +1018,28 @@ test "a booking is for one wedding, and doesn't keep another from being deleted"
 
 test "only a planner books or cancels, and only they and the couple see the bookings" {
   with_server(() => {
-    market = set_up_bookings()
+    town = Town.set_up()
     expect book(:barn) == "201"
-    for other in [market.ann, market.barn] {
-      expect book(:dinner, by: other.client) == "403" and cancel(:barn, by: other.client) == "403"
+    for other in [town.ann.client, town.vendor(:barn)] {
+      expect book(:dinner, by: other) == "403" and cancel(:barn, by: other) == "403"
     }
 
-    path = "{market.path}/bookings"
-    expect market.booked() == [:barn] and planner().get(path).body == market.bookings().body
+    path = "{town.path}/bookings"
+    expect town.booked() == [:barn] and planner().get(path).body == town.bookings().body
     expect add_account("Bo", "couple").client.get(path).status() == 404
-    expect market.barn.client.get(path).status() == 403
+    expect town.vendor(:barn).get(path).status() == 403
   })
 }
 
 test "of two bookings that arrive together and can't both stand, one is refused" {
   with_server(() => {
-    market = set_up_bookings()
+    town = Town.set_up()
     (rival, code) =
       each((Offered.meadow, "clash"), (Offered.truck, "clash"), (Offered.barn, "already_booked"))
     both = [Offered.barn, rival]
     outcomes = tasks.map_index(2, at => book(both[at]))
     expect outcomes.sorted() == ["201", code]
-    expect market.booked() == [both[if outcomes[0] == "201" { 0 } else { 1 }]]
+    expect town.booked() == [both[if outcomes[0] == "201" { 0 } else { 1 }]]
   })
 }
 
@@ -1007,59 +1056,56 @@ test "bookings that arrive together can't take a wedding past its quota" {
 
 test "a booking that's retried gets 201 again, even if a reply is lost" {
   with_server(() => {
-    market = set_up_bookings()
+    town = Town.set_up()
     retrying = planner().with_header("idempotency-key", "k")
-    _ = simulate(only: [:lost_reply], () => post_booking(1, Offered.barn.id, retrying))
-    expect book(:barn, by: retrying) == "201" and market.booked() == [:barn]
+    _ = simulate(only: [:lost_reply], () => post_booking(anns_wedding, Offered.barn.id, retrying))
+    expect book(:barn, by: retrying) == "201" and town.booked() == [:barn]
   })
 }
 
 // ## Changing a wedding that has bookings
 
-fn Market.change(self, guests: Int = 100, date: Str = "2027-06-12") -> Text {
-  outcome(@ann.client.put(@path, wedding("venue tables catering", guests, date)))
-}
-
 test "bookings fix the date, and keep the guest count within their kept terms" {
   with_server(() => {
-    market = set_up_bookings()
+    town = Town.set_up()
     expect book(:barn) == "201" and book(:dinner) == "201"
     limits = each(`{"max_guests":500}`, `{"max_guests":50,"closed_on":["2027-06-12"]}`)
     later = terms("venue tables", 1, `"availability":` + limits)
-    expect market.barn.client.put("/packages/1", later).status() == 204
+    town.revise(:barn, later)
 
-    before = market.ann.client.get(market.path).body
-    expect market.change(guests: 121) == "booked" and market.change(date: "2027-06-19") == "booked"
-    expect market.ann.client.get(market.path).body == before
-    expect add_account("Bo", "couple").client.put(market.path, wedding("cake", 121)).status() == 404
+    before = town.ann.client.get(town.path).body
+    expect town.change(guests: 121) == "booked" and town.change(date: "2027-06-19") == "booked"
+    expect town.ann.client.get(town.path).body == before
+    expect add_account("Bo", "couple").client.put(town.path, wedding("cake", 121)).status() == 404
 
-    expect market.change(guests: 120) == "204"
-    expect market.ann.client.put(market.path, wedding("cake")).status() == 204
+    expect town.change(guests: 120) == "204"
+    expect town.ann.client.put(town.path, wedding("cake")).status() == 204
 
-    expect cancel(:barn) == "204" and market.change(guests: 121) == "204"
-    expect market.change(date: "2027-06-19") == "booked"
-    expect cancel(:dinner) == "204" and market.change(date: "2027-06-19") == "204"
+    expect cancel(:barn) == "204" and town.change(guests: 121) == "204"
+    expect town.change(date: "2027-06-19") == "booked"
+    expect cancel(:dinner) == "204" and town.change(date: "2027-06-19") == "204"
   })
 }
 
 test "the guest count can't fall below a booking's least, and other weddings are free" {
   with_server(() => {
-    market = set_up_bookings()
+    town = Town.set_up()
     large = terms("venue", 1, `"availability":{"min_guests":80}`)
-    expect market.barn.client.put("/packages/1", large).status() == 204 and book(:barn) == "201"
-    expect market.change(guests: 79) == "booked" and market.change(guests: 80) == "204"
+    town.revise(:barn, large)
+    expect book(:barn) == "201"
+    expect town.change(guests: 79) == "booked" and town.change(guests: 80) == "204"
 
-    other = "/weddings/{market.ann.plan("venue")}"
-    expect market.ann.client.put(other, wedding("venue", 79, "2028-02-29")).status() == 204
+    other = "/weddings/{town.ann.plan("venue")}"
+    expect town.ann.client.put(other, wedding("venue", 79, "2028-02-29")).status() == 204
   })
 }
 
 test "an unknown need is refused before a new date is" {
   with_server(() => {
-    market = set_up_bookings()
+    town = Town.set_up()
     expect book(:barn) == "201"
     for (needs, status, code) in [("caterer", 400, "unknown_need"), ("catering", 409, "booked")] {
-      refusal = market.ann.client.put(market.path, wedding(needs, date: "2027-06-19"))
+      refusal = town.ann.client.put(town.path, wedding(needs, date: "2027-06-19"))
       expect refusal.status() == status and refusal.text_at("code") == code
     }
   })
@@ -1067,42 +1113,39 @@ test "an unknown need is refused before a new date is" {
 
 test "of a booking and a change that it doesn't take, arriving together, one is refused" {
   with_server(() => {
-    market = set_up_bookings()
+    town = Town.set_up()
     limited = terms("venue", 1, `"availability":{"max_guests":120,"closed_on":["2027-06-19"]}`)
-    expect market.barn.client.put("/packages/1", limited).status() == 204
+    town.revise(:barn, limited)
 
     (guests, date) = each((121, "2027-06-12"), (100, "2027-06-19"))
     booker = each(0, 1)
     outcomes =
-      tasks.map_index(2, at => if at == booker { book(:barn) } else { market.change(guests, date) })
+      tasks.map_index(2, at => if at == booker { book(:barn) } else { town.change(guests, date) })
     expect outcomes.sorted()
-      == if market.booked() == [:barn] { ["201", "booked"] } else { ["204", "unavailable"] }
+      == if town.booked() == [:barn] { ["201", "booked"] } else { ["204", "unavailable"] }
   })
 }
 
-fn Market.delete(self) -> Text { outcome(@ann.client.delete(@path)) }
-
 test "a wedding can't be deleted until a planner has cancelled its bookings" {
   with_server(() => {
-    market = set_up_bookings()
-    expect book(:barn) == "201" and market.barn.client.delete("/packages/1").status() == 204
-    paths = ["", "/shortlist", "/bookings"].map(rest => market.path + rest)
-    before = paths.map(path => market.ann.client.get(path).body)
+    town = Town.set_up()
+    expect book(:barn) == "201"
+    town.withdraw(:barn)
+    paths = ["", "/shortlist", "/bookings"].map(rest => town.path + rest)
+    before = paths.map(path => town.ann.client.get(path).body)
 
-    refusal = market.ann.client.delete(market.path)
+    refusal = town.ann.client.delete(town.path)
     expect outcome(refusal) == "booked"
     expect refusal.text_at("error") == "A planner has to cancel the bookings first."
-    expect add_account("Bo", "couple").client.delete(market.path).status() == 404
-    for other in [planner(), market.barn.client] {
-      expect other.delete(market.path).status() == 403
-    }
+    expect add_account("Bo", "couple").client.delete(town.path).status() == 404
+    for other in [planner(), town.vendor(:barn)] { expect other.delete(town.path).status() == 403 }
 
-    expect paths.map(path => market.ann.client.get(path).body) == before
-    expect market.booked() == [:barn] and market.bookings().int_at("committed_cents") == 500_000
+    expect paths.map(path => town.ann.client.get(path).body) == before
+    expect town.booked() == [:barn] and town.bookings().int_at("committed_cents") == 500_000
 
-    expect book(:dinner) == "201" and cancel(:barn) == "204" and market.delete() == "booked"
-    expect cancel(:dinner) == "204" and market.delete() == "204"
-    expect market.ann.client.get(market.path).status() == 404 and market.delete() == "404"
+    expect book(:dinner) == "201" and cancel(:barn) == "204" and town.delete() == "booked"
+    expect cancel(:dinner) == "204" and town.delete() == "204"
+    expect town.ann.client.get(town.path).status() == 404 and town.delete() == "404"
   })
 }
 
@@ -1127,15 +1170,15 @@ test "the database itself won't delete a wedding that has a booking, even from a
 
 test "of a booking and a deletion that arrive together, one is refused" {
   with_server(() => {
-    market = set_up_bookings()
+    town = Town.set_up()
     booker = each(0, 1)
 
     // A deletion takes fewer statements, so it would always win unless the couple did more first.
     reads = each(0..4)
     outcomes = simulate(only: [], () => tasks.map_index(2, at => {
       if at == booker { return book(:barn) }
-      for _ in 0..reads { _ = market.ann.client.get("/needs") }
-      market.delete()
+      for _ in 0..reads { _ = town.ann.client.get("/needs") }
+      town.delete()
     }))
 
     stored = test_db.rows("select package_id from booking").size
@@ -1146,18 +1189,12 @@ test "of a booking and a deletion that arrive together, one is refused" {
 
 // ## Planning around bookings
 
-fn Market.expect_standing(self, committed_cents: Int, still_needed: Str) {
-  reply = @bookings()
-  expect reply.int_at("committed_cents") == committed_cents
-  expect reply.json_at("still_needed") == json.encode(still_needed.words().list())
-}
-
 test "with nothing booked, everything is still to book" {
   with_server(() => {
-    market = set_up_bookings()
-    expect market.bookings().body
+    town = Town.set_up()
+    expect town.bookings().body
       == `{"packages":[],"charges":[],"committed_cents":0,"still_needed":["catering","tables","venue"]}`
-    found = market.search()
+    found = town.search()
     expect totals(found) == [730_000, 1_050_000, 1_150_000]
       and still_to_book(found) == totals(found)
   })
@@ -1165,18 +1202,18 @@ test "with nothing booked, everything is still to book" {
 
 test "a booked venue stays in the plan, whatever its vendor does, until it's cancelled" {
   with_server(() => {
-    market = set_up_bookings()
+    town = Town.set_up()
     expect book(:barn) == "201"
-    market.expect_standing(500_000, "catering")
-    (standing, found) = (market.bookings(), market.search())
+    town.expect_standing(500_000, "catering")
+    (standing, found) = (town.bookings(), town.search())
     expect totals(found) == [1_150_000] and still_to_book(found) == [650_000]
     expect offered_in(found, "combinations.0.packages") == [:barn, :dinner]
     expect [0, 1].map(at => found.json_at("combinations.0.packages.{at}.booked"))
       == ["true", "false"]
     expect found.json_at("left_out") == "[]"
 
-    market.change_barn()
-    expect market.bookings().body == standing.body and market.search().body == found.body
+    town.revise(:barn, later_barn())
+    expect town.bookings().body == standing.body and town.search().body == found.body
 
     other = add_account("Bo", "couple").plan("venue tables catering")
     expect set_shortlist(other, Offered.all.map(package => package.id)) == "204"
@@ -1184,39 +1221,39 @@ test "a booked venue stays in the plan, whatever its vendor does, until it's can
       == `[{"package_id":1,"reason":"closed_that_day"}]`
     expect book(:barn, other) == "unavailable"
 
-    expect market.barn.client.delete("/packages/1").status() == 204
+    town.withdraw(:barn)
     kill()
     start([])
-    expect market.bookings().body == standing.body and market.search().body == found.body
+    expect town.bookings().body == standing.body and town.search().body == found.body
 
     expect cancel(:barn) == "204"
-    expect totals(market.search()) == [730_000, 1_050_000]
+    expect totals(town.search()) == [730_000, 1_050_000]
     expect cancel(:barn) == "404"
   })
 }
 
 test "booking again takes the newer terms" {
   with_server(() => {
-    market = set_up_bookings()
+    town = Town.set_up()
     expect book(:barn) == "201"
-    expect market.barn.client.put("/packages/1", terms("venue tables", 400_000)).status() == 204
-    market.expect_standing(500_000, "catering")
+    town.revise(:barn, terms("venue tables", 400_000))
+    town.expect_standing(500_000, "catering")
     expect cancel(:barn) == "204"
-    market.expect_standing(0, "catering tables venue")
+    town.expect_standing(0, "catering tables venue")
     expect book(:barn) == "201"
-    market.expect_standing(400_000, "catering")
+    town.expect_standing(400_000, "catering")
   })
 }
 
 test "a booking commits the couple to its minimum spend" {
   with_server(() => {
-    market = set_up_bookings()
+    town = Town.set_up()
     expect book(:tables) == "201"
-    market.expect_standing(200_000, "catering venue")
-    expect market.bookings().json_at("charges.1")
+    town.expect_standing(200_000, "catering venue")
+    expect town.bookings().json_at("charges.1")
       == `{"kind":"minimum_spend_top_up","vendor_id":6,"package_id":5,"cents":110000}`
 
-    found = market.search()
+    found = town.search()
     expect totals(found) == [730_000, 1_050_000, 1_350_000]
     expect still_to_book(found) == [530_000, 850_000, 1_150_000]
     expect offered_in(found, "combinations.2.packages") == [:barn, :dinner, :tables]
@@ -1226,25 +1263,25 @@ test "a booking commits the couple to its minimum spend" {
 
 test "bookings that are complete leave nothing to book, and follow the guest count" {
   with_server(() => {
-    market = set_up_bookings()
+    town = Town.set_up()
     expect book(:barn) == "201" and book(:dinner) == "201"
     for (guests, cents) in [(100, 1_150_000), (120, 1_280_000)] {
-      expect market.change(guests) == "204"
-      market.expect_standing(cents, "")
-      expect totals(market.search()) == [cents] and still_to_book(market.search()) == [0]
+      expect town.change(guests) == "204"
+      town.expect_standing(cents, "")
+      expect totals(town.search()) == [cents] and still_to_book(town.search()) == [0]
     }
   })
 }
 
 test "bookings bring their outside fees and their extra needs" {
   with_server(() => {
-    market = set_up_bookings()
+    town = Town.set_up()
     expect book(:meadow) == "201" and book(:truck) == "201"
-    market.expect_standing(530_000, "generator tables")
-    expect market.bookings().json_at("charges.2")
+    town.expect_standing(530_000, "generator tables")
+    expect town.bookings().json_at("charges.2")
       == `{"kind":"outside_fee","vendor_id":5,"package_id":2,"cents":50000,"outside_vendor_id":3,"need":"catering"}`
 
-    found = market.search()
+    found = town.search()
     expect totals(found) == [730_000] and still_to_book(found) == [200_000]
     expect offered_in(found, "combinations.0.packages") == [:meadow, :truck, :tables, :power]
   })
@@ -1252,9 +1289,10 @@ test "bookings bring their outside fees and their extra needs" {
 
 test "a booking that has left the shortlist still fills a gap, and still clashes" {
   with_server(() => {
-    market = set_up_bookings()
-    expect book(:truck) == "201" and set_shortlist(1, [Offered.barn.id, Offered.tables.id]) == "204"
-    expect market.search().body
+    town = Town.set_up()
+    expect book(:truck) == "201"
+    town.shortlist([:barn, :tables])
+    expect town.search().body
       == `{"guests":100,"combinations":[],"left_out":[],"gaps":[],"clashes":[`
         + `{"reason":"exclusive_supplier","package_id":1,"need":"catering","barred_package_ids":[4]}]}`
     expect book(:barn) == "clash" and book(:meadow) == "not_on_shortlist"
@@ -1264,139 +1302,129 @@ test "a booking that has left the shortlist still fills a gap, and still clashes
 
 // ## Trying another guest count
 
-// The packages that are set up for bookings, but Meadow's fee is by the guest, and Truck has a
-// minimum spend.
-fn set_up_trials() -> Market {
-  market = set_up_bookings()
-  fee = `{"need":"catering","vendor_ids":[2],"fee":{"per_guest_cents":500}}`
-  meadow = terms("venue", 200_000, `"extra_needs":["generator"],"outside_fees":` + "[{fee}]")
-  expect market.meadow.client.put("/packages/{Offered.meadow.id}", meadow).status() == 204
-
-  truck = `{"name":"Truck","includes":["catering"],"price":{"per_guest_cents":2800},"minimum_spend_cents":250000}`
-  expect sign_in("Tacos", 3).client.put("/packages/{Offered.truck.id}", truck).status() == 204
-  market
-}
-
 const barn_is_too_small: Str = `[{"package_id":1,"reason":"too_many_guests"}]`
 
 test "trying the wedding's own count gives its own results" {
   with_server(() => {
-    market = set_up_trials()
-    found = market.search()
+    town = Town.set_up()
+    found = town.search()
     expect totals(found) == [730_000, 1_050_000, 1_150_000] and found.int_at("guests") == 100
-    expect market.search("?guests=100").body == found.body
+    expect town.search("?guests=100").body == found.body
   })
 }
 
 test "a couple or a planner tries a guest count, and the wedding stays as it was" {
   with_server(() => {
-    market = set_up_trials()
-    before = market.search()
-    tried = market.search("?guests=120")
+    town = Town.set_up()
+    before = town.search()
+    tried = town.search("?guests=120")
     expect totals(tried) == [796_000, 1_180_000, 1_280_000] and tried.int_at("guests") == 120
     expect tried.json_at("combinations.0.charges.5")
       == `{"kind":"outside_fee","vendor_id":5,"package_id":2,"cents":60000,"outside_vendor_id":3,"need":"catering"}`
-    expect planner().get("{market.path}/combinations?guests=120").body == tried.body
+    expect planner().get("{town.path}/combinations?guests=120").body == tried.body
 
-    expect market.ann.client.get(market.path).int_at("guests") == 100
-    expect market.search().body == before.body
+    expect town.ann.client.get(town.path).int_at("guests") == 100
+    expect town.search().body == before.body
   })
 }
 
 test "a trial gets the reply that the real change would" {
   with_server(() => {
-    market = set_up_trials()
-    (within_barn, past_barn) = (market.search("?guests=120"), market.search("?guests=121"))
+    town = Town.set_up()
+    (within_barn, past_barn) = (town.search("?guests=120"), town.search("?guests=121"))
     expect totals(past_barn) == [799_300, 1_186_500]
     expect past_barn.json_at("left_out") == barn_is_too_small
 
-    expect market.change(guests: 121) == "204" and market.search().body == past_barn.body
-    expect market.search("?guests=120").body == within_barn.body
+    expect town.change(guests: 121) == "204" and town.search().body == past_barn.body
+    expect town.search("?guests=120").body == within_barn.body
     expect within_barn.json_at("left_out") == "[]"
   })
 }
 
 test "a trial's order and top-ups follow its count, and it takes a limit" {
   with_server(() => {
-    market = set_up_trials()
-    tried = market.search("?guests=30")
+    town = Town.set_up()
+    tried = town.search("?guests=30")
     expect totals(tried) == [595_000, 665_000, 695_000]
     expect offered_in(tried, "combinations.0.packages") == [:meadow, :dinner, :tables, :power]
     expect offered_in(tried, "combinations.1.packages") == [:meadow, :truck, :tables, :power]
     expect tried.json_at("combinations.1.charges.4")
       == `{"kind":"minimum_spend_top_up","vendor_id":3,"package_id":4,"cents":166000}`
-    expect market.search("?guests=30&limit=1").json_at("combinations")
+    expect town.search("?guests=30&limit=1").json_at("combinations")
       == "[{tried.json_at("combinations.0")}]"
   })
 }
 
 test "a trial's gaps and clashes follow its count" {
   with_server(() => {
-    market = set_up_trials()
-    expect set_shortlist(1, [Offered.barn.id, Offered.dinner.id]) == "204"
-    expect market.search("?guests=121").body
+    town = Town.set_up()
+    town.shortlist([:barn, :dinner])
+    expect town.search("?guests=121").body
       == `{"guests":121,"combinations":[],"left_out":`
         + barn_is_too_small
         + `,"gaps":[{"need":"venue"},{"need":"tables"}],"clashes":[]}`
 
-    expect set_shortlist(1, [Offered.barn.id, Offered.truck.id]) == "204"
-    expect market.search().int_at("clashes.size") == 1
-    expect market.search("?guests=121").json_at("clashes") == "[]"
+    town.shortlist([:barn, :truck])
+    expect town.search().int_at("clashes.size") == 1
+    expect town.search("?guests=121").json_at("clashes") == "[]"
   })
 }
 
 test "a trial is built around the bookings, and prices them for its count too" {
   with_server(() => {
-    market = set_up_trials()
+    town = Town.set_up()
     expect book(:meadow) == "201"
-    tried = market.search("?guests=110")
+    tried = town.search("?guests=110")
     expect totals(tried) == [763_000, 1_115_000] and still_to_book(tried) == [563_000, 915_000]
 
     expect book(:truck) == "201"
-    later = market.search("?guests=110")
+    later = town.search("?guests=110")
     expect totals(later) == [763_000] and still_to_book(later) == [200_000]
-    market.expect_standing(530_000, "generator tables")
+    town.expect_standing(530_000, "generator tables")
   })
 }
 
 test "a count that a booking's kept terms don't take can't be tried" {
   with_server(() => {
-    market = set_up_trials()
+    town = Town.set_up()
     signed = terms("venue tables", 500_000, `"availability":{"min_guests":80,"max_guests":120}`)
-    expect market.barn.client.put("/packages/1", signed).status() == 204 and book(:barn) == "201"
+    town.revise(:barn, signed)
+    expect book(:barn) == "201"
     limits = each(`{"max_guests":500}`, `{"max_guests":50}`)
     later = terms("venue tables", 1, `"availability":` + limits)
-    expect market.barn.client.put("/packages/1", later).status() == 204
+    town.revise(:barn, later)
 
-    for guests in [79, 121] {
-      expect outcome(market.search("?guests={guests}")) == "booked"
-    }
+    for guests in [79, 121] { expect outcome(town.search("?guests={guests}")) == "booked" }
 
-    expect totals(market.search("?guests=80")) == [750_000, 1_020_000]
-    expect totals(market.search("?guests=120")) == [836_000, 1_280_000]
+    expect totals(town.search("?guests=80")) == [750_000, 1_020_000]
+    expect totals(town.search("?guests=120")) == [836_000, 1_280_000]
     bo = add_account("Bo", "couple").client
-    expect bo.get("{market.path}/combinations?guests=121").status() == 404
+    expect bo.get("{town.path}/combinations?guests=121").status() == 404
 
-    expect cancel(:barn) == "204" and market.search("?guests=121").status() == 200
+    expect cancel(:barn) == "204" and town.search("?guests=121").status() == 200
   })
 }
 
 test "trials at the same time don't show in each other's results, or in the wedding's own" {
   with_server(() => {
-    market = set_up_trials()
+    town = Town.set_up()
     queries = ["?guests=30", "", "?guests=121", ""]
-    alone = queries.map(query => market.search(query).body)
-    expect tasks.map_index(4, at => market.search(queries[at]).body) == alone
+    alone = queries.map(query => town.search(query).body)
+    expect tasks.map_index(4, at => town.search(queries[at]).body) == alone
   })
 }
 
 test "a trial that arrives with a booking is made without it, or else refused" {
   with_server(() => {
-    market = set_up_trials()
-    without = market.search("?guests=121")
+    town = Town.set_up()
+    without = town.search("?guests=121")
     booker = each(0, 1)
     replies = tasks.map_index(2, at => {
-      if at == booker { post_booking(1, Offered.barn.id) } else { market.search("?guests=121") }
+      if at == booker {
+        post_booking(anns_wedding, Offered.barn.id)
+      } else {
+        town.search("?guests=121")
+      }
     })
 
     expect replies[booker].status() == 201
@@ -1407,14 +1435,14 @@ test "a trial that arrives with a booking is made without it, or else refused" {
 
 test "a trial's count is a whole number from 1 to 10,000" {
   with_server(() => {
-    market = set_up_trials()
+    town = Town.set_up()
     for guests in [1, 10_000] {
-      tried = market.search("?guests={guests}")
+      tried = town.search("?guests={guests}")
       expect tried.status() == 200 and tried.int_at("guests") == guests
     }
 
     for bad in ["0", "10001", "-5", "1.5", "many", "", "99999999999999999999", "90&guests=110"] {
-      refusal = market.search("?guests={bad}")
+      refusal = town.search("?guests={bad}")
       expect refusal.status() == 400 and refusal.text_at("field") == "guests"
     }
   })
@@ -1422,31 +1450,31 @@ test "a trial's count is a whole number from 1 to 10,000" {
 
 test "a mistyped option is refused, just as a misspelled field in a body is" {
   with_server(() => {
-    market = set_up_trials()
+    town = Town.set_up()
     for (query, name) in [
       ("?guest=150", "guest"),
       ("?Guests=150", "Guests"),
       ("?date=2027-07-01", "date"),
       ("?guests=150&limt=1", "limt"),
     ] {
-      refusal = market.search(query)
+      refusal = town.search(query)
       body = json.object().put("package_id", 1).put(name, 1).finish()
-      expect refusal.body == planner().post("{market.path}/bookings", body).body
+      expect refusal.body == planner().post("{town.path}/bookings", body).body
       expect refusal.status() == 400 and refusal.text_at("field") == name
     }
 
-    for query in ["?guests=150&limit=1", "", "?"] { expect market.search(query).status() == 200 }
+    for query in ["?guests=150&limit=1", "", "?"] { expect town.search(query).status() == 200 }
   })
 }
 
 test "a mistyped option doesn't show whether a wedding exists" {
   with_server(() => {
-    market = set_up_trials()
+    town = Town.set_up()
     bo = add_account("Bo", "couple").client
-    paths = [market.path, "/weddings/99"].map(path => "{path}/combinations?guest=150")
+    paths = [town.path, "/weddings/99"].map(path => "{path}/combinations?guest=150")
     expect bo.get(paths[0]).body == bo.get(paths[1]).body
     for path in paths {
-      expect bo.get(path).status() == 400 and market.barn.client.get(path).status() == 403
+      expect bo.get(path).status() == 400 and town.vendor(:barn).get(path).status() == 403
     }
   })
 }
@@ -1465,7 +1493,7 @@ fn any_option_name(edit rng: Rng) -> Text {
 test "every option that's given is either obeyed or refused, however it's written" {
   set_time_limit(120s)
   with_server(() => {
-    market = set_up_trials()
+    town = Town.set_up()
     var rng = random.new(1), obeyed = 0
     for _ in 0..400 {
       names = Set.of(markets.up_to(edit rng, 3, any_option_name)).keys()
@@ -1474,7 +1502,7 @@ test "every option that's given is either obeyed or refused, however it's writte
         if rng.below(3) == 0 { "{escaped}=2" } else { "{name.percent_encode()}=2" }
       })
 
-      reply = market.search("?" + written.join(["&", "&&"][rng.below(2)]))
+      reply = town.search("?" + written.join(["&", "&&"][rng.below(2)]))
       unknown = names.filter(name => name != "guests" and name != "limit")
       if unknown.is_empty() {
         expect reply.int_at("guests") == if names.has("guests") { 2 } else { 100 }
@@ -1492,13 +1520,13 @@ test "every option that's given is either obeyed or refused, however it's writte
 
 test "another couple or a vendor can't try a count, and no other route takes one" {
   with_server(() => {
-    market = set_up_trials()
-    trial = "{market.path}/combinations?guests=120"
+    town = Town.set_up()
+    trial = "{town.path}/combinations?guests=120"
     expect add_account("Bo", "couple").client.get(trial).status() == 404
-    expect market.barn.client.get(trial).status() == 403
+    expect town.vendor(:barn).get(trial).status() == 403
 
     expect book(:dinner) == "201"
-    for path in ["", "/shortlist", "/bookings"].map(rest => market.path + rest) {
+    for path in ["", "/shortlist", "/bookings"].map(rest => town.path + rest) {
       expect planner().get("{path}?guests=120").body == planner().get(path).body
     }
   })
