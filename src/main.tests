@@ -1,13 +1,12 @@
 // These tests run the real server beside an empty database, on a simulated network and clock.
 import error
 import json
-import keys { FakeKeys }
 import random { Rng }
 import tasks
 import server/access_test { Customer }
 import server/db { Schema }
 import server/request_search
-import server/scenarios { Reply, TestClient, anonymous, as_user, kill, start }
+import server/scenarios { Reply, TestClient, anonymous, kill, start }
 import server/test_db
 import server/two_worlds
 import ./planning/availability { Availability }
@@ -15,227 +14,14 @@ import ./planning/markets
 import ./planning/model
 import ./planning/offer { OutsideFee, Package, Price, Suppliers, Terms }
 import ./planning/samples
-import ./planning/wedding { Wedding }
-
-with scenarios
-
-const planner_token: Str = "the planner's token for tests"
-
-// The test database accepts any client, so its password is empty.
-with Keys, KeyChecks =
-  FakeKeys.with_keys([("DATABASE_URL", "".bytes), ("PLANNER_TOKEN", planner_token.bytes)])
-
-fn with_server(scene: fn()) { test_db.run(main, database.Migrations.steps, scene) }
-
-fn with_token(name: Str, token: Str) -> TestClient {
-  as_user(name).with_header("authorization", "Bearer {token}")
+import ./planning/wedding as planned_wedding { Wedding }
+import ./scenes/calls {
+  Account, add_account, feast_or_tacos, ids_in, ints_in, items_in, outcome, planner, post_booking,
+  priced_at, search_for, set_shortlist, sign_in, still_to_book, terms, totals, wedding, with_token,
 }
+import ./scenes/town { Offered, Town, Vendor, anns_wedding, book, cancel, offered_in }
 
-fn planner() -> TestClient { with_token("planner", planner_token) }
-
-data Account { id: Int, client: TestClient }
-
-fn add_account(name: Str, role: Str) -> Account {
-  body = json.object().put("name", name).put("role", role).finish()
-  sign_in(name, planner().post("/accounts", body).int_at("id"))
-}
-
-fn sign_in(name: Str, id: Int) -> Account {
-  Account {
-    id,
-    client: with_token(name, planner().post("/accounts/{id}/token", "").text_at("token")),
-  }
-}
-
-// `conditions` has any other members of the terms, as JSON.
-fn terms(includes: Str, flat_cents: Int, conditions: Str = "") -> Text {
-  json.encode(samples.sample(0, includes, flat_cents, conditions).terms)
-}
-
-fn Account.offer(self, includes: Str, flat_cents: Int, conditions: Str = "") -> Int {
-  @client.post("/packages", terms(includes, flat_cents, conditions)).int_at("id")
-}
-
-fn wedding(needs: Str, guests: Int = 100, date: Str = "2027-06-12") -> Text {
-  json.object().put("date", date).put("guests", guests).put("needs", needs.words().list()).finish()
-}
-
-fn Account.plan(self, needs: Str) -> Int { @client.post("/weddings", wedding(needs)).int_at("id") }
-
-fn set_shortlist(wedding_id: Int, package_ids: [Int], by: TestClient = planner()) -> Text {
-  body = json.object().put("package_ids", package_ids).finish()
-  outcome(by.put("/weddings/{wedding_id}/shortlist", body))
-}
-
-// ## Reading replies
-
-// A 409's code, or else the status. Each helper that asks for a change returns this.
-fn outcome(reply: Reply) -> Text {
-  if reply.status() == 409 { reply.text_at("code") } else { "{reply.status()}" }
-}
-
-// Each item of one of the reply's lists, as JSON.
-fn items_in(reply: Reply, list: Str) -> List<Text> {
-  List.filled_by(Size(reply.int_at("{list}.size")), at => reply.json_at("{list}.{at}"))
-}
-
-fn ints_in(reply: Reply, list: Str, field: Str) -> List<Int> {
-  items_in(reply, list).map(item => json.parse(item).at(field).int())
-}
-
-fn ids_in(reply: Reply, list: Str = "items") -> List<Int> { ints_in(reply, list, "id") }
-
-fn totals(found: Reply) -> List<Int> { ints_in(found, "combinations", "total_cents") }
-
-fn still_to_book(found: Reply) -> List<Int> {
-  ints_in(found, "combinations", "still_to_book_cents")
-}
-
-// ## The town
-// Ann's wedding has 100 guests, and needs a venue, tables and catering. All six of the town's
-// packages are on her shortlist, and they make three combinations:
-//
-//     Meadow 200,000 + Truck 280,000 + its outside fee 50,000 + Rentals 200,000 =   730,000
-//     Meadow 200,000 + Dinner 650,000 + Rentals 200,000                         = 1,050,000
-//     Barn 500,000 + Dinner 650,000                                             = 1,150,000
-//
-// Rentals gets its minimum spend, for Tables and Power. A test that needs other terms revises them.
-
-table Vendor | id: Int | title: Str {
-  feast      | 2       | "Feast"
-  tacos      | 3       | "Tacos"
-  barn       | 4       | "The Barn"
-  meadow     | 5       | "The Meadow"
-  rentals    | 6       | "Rentals"
-}
-
-table Offered | id: Int | vendor: Vendor {
-  barn        | 1       | :barn
-  meadow      | 2       | :meadow
-  dinner      | 3       | :feast
-  truck       | 4       | :tacos
-  tables      | 5       | :rentals
-  power       | 6       | :rentals
-}
-
-fn Offered.terms(self) -> Terms {
-  match self {
-    :barn => Terms {
-      name: "Barn",
-      includes: Set.of(["venue", "tables"]),
-      price: Price { flat_cents: 500_000 },
-      availability: Availability { max_guests: 120 },
-      exclusive_suppliers: [Suppliers { need: "catering", vendor_ids: [Vendor.feast.id] }],
-    }
-    :meadow => Terms {
-      name: "Meadow",
-      includes: Set.of(["venue"]),
-      price: Price { flat_cents: 200_000 },
-      extra_needs: ["generator"],
-      outside_fees: [
-        OutsideFee {
-          need: "catering",
-          vendor_ids: [Vendor.feast.id],
-          fee: Price { per_guest_cents: 500 },
-        },
-      ],
-    }
-    :dinner => Terms {
-      name: "Dinner",
-      includes: Set.of(["catering"]),
-      price: Price { per_guest_cents: 6500 },
-    }
-    :truck => Terms {
-      name: "Truck",
-      includes: Set.of(["catering"]),
-      price: Price { per_guest_cents: 2800 },
-      minimum_spend_cents: 250_000,
-    }
-    :tables => Terms {
-      name: "Tables",
-      includes: Set.of(["tables"]),
-      price: Price { flat_cents: 90_000 },
-      minimum_spend_cents: 200_000,
-    }
-    :power => Terms {
-      name: "Power",
-      includes: Set.of(["generator"]),
-      price: Price { flat_cents: 70_000 },
-    }
-  }
-}
-
-fn Offered.path(self) -> Text { "/packages/{@id}" }
-
-fn offered_in(reply: Reply, list: Str) -> List<Offered> {
-  ids_in(reply, list).map(id => Offered.all[id - 1])
-}
-
-const anns_wedding = 1
-
-data Town { vendors: List<Account>, ann: Account, path: Text }
-
-// The database has to be empty, so that the ids are those above.
-fn Town.set_up() -> Town {
-  vendors = Vendor.all.map(vendor => add_account(vendor.title, "vendor"))
-  expect vendors.map(vendor => vendor.id) == Vendor.all.map(vendor => vendor.id)
-
-  town = Town { vendors, ann: add_account("Ann", "couple"), path: "/weddings/{anns_wedding}" }
-  for package in Offered.all {
-    added = town.vendor(package.vendor).post("/packages", json.encode(package.terms()))
-    expect added.int_at("id") == package.id
-  }
-
-  expect town.ann.plan("venue tables catering") == anns_wedding
-  town.shortlist(Offered.all)
-  town
-}
-
-// ## What the vendors do
-
-fn Town.vendor(self, vendor: Vendor) -> TestClient { @vendors[Int(vendor)].client }
-
-fn Town.revise(self, package: Offered, new_terms: Str) {
-  expect @vendor(package.vendor).put(package.path(), new_terms).status() == 204
-}
-
-fn Town.withdraw(self, package: Offered) {
-  expect @vendor(package.vendor).delete(package.path()).status() == 204
-}
-
-// ## What the planner does
-
-fn Town.shortlist(self, listed: [Offered]) {
-  expect set_shortlist(anns_wedding, listed.map(package => package.id)) == "204"
-}
-
-fn book(package: Offered, wedding_id: Int = anns_wedding, by: TestClient = planner()) -> Text {
-  outcome(post_booking(wedding_id, package.id, by))
-}
-
-fn cancel(package: Offered, wedding_id: Int = anns_wedding, by: TestClient = planner()) -> Text {
-  outcome(by.delete("/weddings/{wedding_id}/bookings/{package.id}"))
-}
-
-// ## What Ann does
-
-fn Town.change(self, guests: Int = 100, date: Str = "2027-06-12") -> Text {
-  outcome(@ann.client.put(@path, wedding("venue tables catering", guests, date)))
-}
-
-fn Town.delete(self) -> Text { outcome(@ann.client.delete(@path)) }
-
-fn Town.search(self, query: Str = "") -> Reply { @ann.client.get("{@path}/combinations{query}") }
-
-fn Town.bookings(self) -> Reply { @ann.client.get("{@path}/bookings") }
-
-fn Town.booked(self) -> List<Offered> { offered_in(@bookings(), "packages") }
-
-fn Town.expect_standing(self, committed_cents: Int, still_needed: Str) {
-  reply = @bookings()
-  expect reply.int_at("committed_cents") == committed_cents
-  expect reply.json_at("still_needed") == json.encode(still_needed.words().list())
-}
+with main
 
 // ## Accounts
 
@@ -421,11 +207,6 @@ fn refusal_of(bad: Str, field: Str) -> Text {
   post.text_at("error")
 }
 
-// `rest` is the price, and then any other members of the terms, as JSON.
-fn priced_at(rest: Str) -> Text {
-  `{"name":"Dinner","includes":["catering"],"price":` + rest + "}"
-}
-
 test "a price or a fee that names no amount is refused" {
   with_server(() => {
     for (rest, field) in [
@@ -481,9 +262,6 @@ test "a price or a fee may be 0, and the terms that are shown for it can be sent
   })
 }
 
-const feast_or_tacos: Str =
-  `[{"need":"catering","vendor_ids":[2]},{"need":"bar"},{"need":"catering","vendor_ids":[3]}]`
-
 test "two supplier rules for one need are refused" {
   with_server(() => {
     for name in ["Feast", "Tacos"] { _ = add_account(name, "vendor") }
@@ -513,15 +291,6 @@ test "a need may be in both lists of suppliers, and have several outside fees" {
     expect added.status() == 201
     expect barn.put("/packages/{added.int_at("id")}", good).status() == 204
   })
-}
-
-// Stores terms without checking them, as an older build might have. Returns the package's id.
-fn Account.store_unchecked(self, stored: Str) -> Int {
-  with db.Db = test_db.of_scene() {
-    db.execute_one<Int>(
-      "insert into package (vendor_id, terms) values ({@id}, {stored}::text::jsonb) returning id"
-    ) else panic("it inserts a row")
-  }
 }
 
 test "a stored package with no amount is still free" {
@@ -807,14 +576,6 @@ test "when nothing is complete, the gaps say why" {
   })
 }
 
-// Terms with two rules for a need have to be refused, and are then stored as they used to be.
-fn Account.enter(self, entered: Terms) -> Int {
-  reply = @client.post("/packages", json.encode(entered))
-  if not model.repeats_a_rule(entered) { return reply.int_at("id") }
-  expect reply.status() == 400
-  @store_unchecked(json.encode(entered))
-}
-
 // The proofs begin once the rows are loaded. This takes every kind of term through the database.
 test "random terms that are entered and shortlisted give the model's totals" {
   set_time_limit(120s)
@@ -874,13 +635,6 @@ test "a search sees a package's old terms or its new ones, and the results outla
 }
 
 // ## Clashes
-
-fn search_for(needs: Str, package_ids: [Int]) -> Reply {
-  ann = add_account("Ann", "couple")
-  id = ann.plan(needs)
-  expect set_shortlist(id, package_ids) == "204"
-  ann.client.get("/weddings/{id}/combinations")
-}
 
 // Ann's results, once she needs just these and has just these on her shortlist.
 fn Town.search_among(self, needs: Str, listed: [Offered]) -> Reply {
@@ -957,10 +711,6 @@ test "a stored venue with two exclusive rules for a need still loads, and bars b
 }
 
 // ## Bookings
-
-fn post_booking(wedding_id: Int, package_id: Int, by: TestClient = planner()) -> Reply {
-  by.post("/weddings/{wedding_id}/bookings", json.object().put("package_id", package_id).finish())
-}
 
 test "a planner books packages that don't clash, and cancels them" {
   with_server(() => {
