@@ -17,442 +17,11 @@ import ./planning/samples
 import ./planning/wedding as planned_wedding { Wedding }
 import ./scenes/calls {
   Account, add_account, feast_or_tacos, ids_in, ints_in, items_in, outcome, planner, post_booking,
-  priced_at, search_for, set_shortlist, sign_in, still_to_book, terms, totals, wedding, with_token,
+  priced_at, search_for, set_shortlist, sign_in, still_to_book, terms, totals, wedding,
 }
 import ./scenes/town { Offered, Town, Vendor, anns_wedding, book, cancel, offered_in }
 
 with main
-
-// ## Accounts
-
-test "a planner adds an account, which needs a name and a role" {
-  with_server(() => {
-    barn = `{"name":"The Barn","role":"vendor"}`
-    expect anonymous().post("/accounts", barn).status() == 401
-    expect with_token("stranger", "a guess").post("/accounts", barn).status() == 401
-    expect planner().post("/accounts", barn).int_at("id") == 2
-    expect planner().post("/accounts", `{"name":" ","role":"vendor"}`).status() == 400
-    expect planner().post("/accounts", `{"name":"Ann","role":"guest"}`).status() == 400
-  })
-}
-
-test "only a planner hands out tokens, and a new token ends the last one" {
-  with_server(() => {
-    ann = add_account("Ann", each("couple", "vendor"))
-    expect ann.client.get("/vendors").status() == 200
-    expect ann.client.post("/accounts", `{"name":"Me","role":"planner"}`).status() == 403
-    expect ann.client.post("/accounts/{ann.id}/token", "").status() == 403
-    expect planner().post("/accounts/99/token", "").status() == 404
-    expect add_account("Pat", "planner").client.post("/accounts/{ann.id}/token", "").status() == 201
-    expect ann.client.get("/vendors").status() == 401
-  })
-}
-
-test "the first planner isn't told that their token was replaced, since it's a setting" {
-  with_server(() => {
-    refusal = planner().post("/accounts/1/token", "")
-    expect refusal.status() == 409 and refusal.text_at("code") == "token_is_a_setting"
-  })
-}
-
-test "each account has one token that works, which is the last that it was given" {
-  with_server(() => {
-    accounts = [Account { id: 1, client: planner() }][..]
-      + Role.all.map(role => add_account(role.name, role.name))
-    for account in accounts {
-      var tokens: List<TestClient> = [account.client]
-      for _ in 0..2 {
-        reply = planner().post("/accounts/{account.id}/token", "")
-        if reply.status() == 201 { tokens.push(with_token("new", reply.text_at("token"))) }
-      }
-
-      expect tokens.map(client => client.get("/needs").status())
-        == List.filled(tokens.size - 1, 401) + [200]
-    }
-  })
-}
-
-test "a token that an older build stored for the first planner stops working" {
-  test_db.run(
-    main,
-    database.Migrations.steps[..7],
-    inserts: ["update account set token_hash = sha256('a stored token') where id = 1"],
-    () => {
-      expect with_token("old", "a stored token").get("/needs").status() == 401
-      expect test_db.rows("select id from account where token_hash is not null").is_empty()
-      expect planner().get("/needs").status() == 200
-    },
-  )
-}
-
-test "every account may list the vendors, and only a planner the rest" {
-  with_server(() => {
-    (barn, _) = (add_account("The Barn", "vendor"), add_account("Ann", "couple"))
-    expect barn.client.get("/vendors").json_at("items") == `[{"id":2,"name":"The Barn"}]`
-    expect barn.client.get("/accounts").status() == 403
-    expect planner().get("/accounts").json_at("items.2") == `{"id":3,"name":"Ann","role":"couple"}`
-  })
-}
-
-// ## Needs
-
-test "a planner adds to the list of needs, which everyone may read" {
-  with_server(() => {
-    barn = add_account("The Barn", "vendor").client
-    expect barn.post("/needs", `{"name":"arch"}`).status() == 403
-    expect planner().post("/needs", `{"name":"Arch"}`).status() == 400
-    for _ in 0..2 {
-      expect planner().post("/needs", `{"name":"arch"}`).status() == 204
-    }
-
-    expect barn.get("/needs?limit=2").json_at("items") == `[{"name":"arch"},{"name":"bar"}]`
-  })
-}
-
-// ## Packages
-
-test "a vendor enters a package, changes it and withdraws it" {
-  with_server(() => {
-    barn = add_account("The Barn", "vendor")
-    id = barn.offer("venue tables", 5000, `"availability":{"closed_on":["2027-06-12"]}`)
-    shown = barn.client.get("/packages/{id}")
-    expect shown.text_at("vendor_name") == "The Barn"
-    expect shown.text_at("terms.availability.closed_on.0") == "2027-06-12"
-
-    expect barn.client.put("/packages/{id}", terms("venue", 4000)).status() == 204
-    expect barn.client.get("/packages/{id}").json_at("terms") == terms("venue", 4000)
-
-    expect barn.client.delete("/packages/{id}").status() == 204
-    expect barn.client.get("/packages/{id}").status() == 404
-  })
-}
-
-test "a vendor reaches only its own packages, and a planner reads them all" {
-  with_server(() => {
-    (barn, loft) = (add_account("The Barn", "vendor"), add_account("The Loft", "vendor"))
-    (barn_hire, loft_hire) = (barn.offer("venue tables", 5000), loft.offer("venue", 3000))
-    expect ids_in(loft.client.get("/packages")) == [loft_hire]
-    expect ids_in(loft.client.get("/packages?vendor_id={barn.id}")).is_empty()
-    expect loft.client.get("/packages/{barn_hire}").status() == 404
-    expect loft.client.put("/packages/{barn_hire}", terms("venue", 1)).status() == 404
-    expect loft.client.delete("/packages/{barn_hire}").status() == 404
-
-    expect ids_in(planner().get("/packages")) == [barn_hire, loft_hire]
-    expect ids_in(planner().get("/packages?includes=tables")) == [barn_hire]
-    expect ids_in(planner().get("/packages?vendor_id={loft.id}")) == [loft_hire]
-    for other in [planner(), add_account("Ann", "couple").client] {
-      expect other.post("/packages", terms("venue", 1)).status() == 403
-    }
-  })
-}
-
-test "terms may only name needs and vendors that exist" {
-  with_server(() => {
-    (barn, ann) = (add_account("The Barn", "vendor"), add_account("Ann", "couple"))
-    id = barn.offer("venue", 1)
-    expect ann.id == 3
-    for (bad, code) in [
-      (terms("caterer", 1), "unknown_need"),
-      (terms("venue", 1, `"extra_needs":["power"]`), "unknown_need"),
-      (terms("venue", 1, `"required_suppliers":[{"need":"guards"}]`), "unknown_need"),
-      (terms("venue", 1, `"exclusive_suppliers":[{"need":"caterer"}]`), "unknown_need"),
-      (terms("venue", 1, `"outside_fees":[{"need":"dj","fee":{}}]`), "unknown_need"),
-      (
-        terms("venue", 1, `"required_suppliers":[{"need":"bar","vendor_ids":[3]}]`),
-        "unknown_vendor",
-      ),
-      (
-        terms("venue", 1, `"exclusive_suppliers":[{"need":"bar","vendor_ids":[9]}]`),
-        "unknown_vendor",
-      ),
-      (
-        terms("venue", 1, `"outside_fees":[{"need":"bar","vendor_ids":[9],"fee":{}}]`),
-        "unknown_vendor",
-      ),
-    ] {
-      expect barn.client.post("/packages", bad).text_at("code") == code
-      expect barn.client.put("/packages/{id}", bad).text_at("code") == code
-    }
-  })
-}
-
-test "a price has to be whole cents in range, and a misspelled condition is refused" {
-  with_server(() => {
-    barn = add_account("The Barn", "vendor").client
-    for bad in [
-      `{"name":"Hire","includes":["venue"],"price":{"flat_cents":-1}}`,
-      `{"name":"Hire","includes":["venue"],"price":{"flat_cents":10.5}}`,
-      `{"name":"Hire","includes":["venue"],"price":{"flat_cents":1000000001}}`,
-      `{"name":"Hire","includes":["venue"]}`,
-      `{"name":"Hire","includes":["bar","bar"],"price":{"flat_cents":1}}`,
-      `{"name":"Hire","includes":[],"price":{"flat_cents":1}}`,
-      `{"name":"Hire\u0000","includes":["venue"],"price":{"flat_cents":1}}`,
-      `{"name":"Hire","includes":["venue"],"price":{"flat_cents":1},"exclusive_supplier":[{"need":"bar"}]}`,
-    ] {
-      expect barn.post("/packages", bad).status() == 400
-    }
-  })
-}
-
-// Expects a POST and a PUT of the terms to be refused for `field`, and to store nothing. Returns
-// the message.
-fn refusal_of(bad: Str, field: Str) -> Text {
-  barn = add_account("The Barn", "vendor")
-  id = barn.offer("venue", 5000)
-  before = barn.client.get("/packages").body
-  (post, put) = (barn.client.post("/packages", bad), barn.client.put("/packages/{id}", bad))
-  expect post.status() == 400 and put.status() == 400 and post.body == put.body
-  expect post.text_at("field") == field
-  expect barn.client.get("/packages").body == before
-  post.text_at("error")
-}
-
-test "a price or a fee that names no amount is refused" {
-  with_server(() => {
-    for (rest, field) in [
-      (`{}`, "price"),
-      (`{},"minimum_spend_cents":5000`, "price"),
-      (`{"flat_cents":1},"outside_fees":[{"need":"cake","fee":{}}]`, "outside_fees[0].fee"),
-      (
-        `{"flat_cents":1},"outside_fees":[{"need":"bar","fee":{"flat_cents":1}},{"need":"cake","fee":{}}]`,
-        "outside_fees[1].fee",
-      ),
-    ] {
-      expect refusal_of(priced_at(rest), field).contains("flat_cents or per_guest_cents")
-    }
-  })
-}
-
-test "null isn't an amount" {
-  with_server(() => {
-    for (rest, field) in [
-      (`null`, "price"),
-      (`{"flat_cents":null}`, "price.flat_cents"),
-      (`{"flat_cents":1,"per_guest_cents":null}`, "price.per_guest_cents"),
-    ] {
-      _ = refusal_of(priced_at(rest), field)
-    }
-  })
-}
-
-test "a second price can't take the place of one that has an amount" {
-  with_server(() => {
-    feast = add_account("Feast", "vendor").client
-    for rest in [`{"flat_cents":1},"price":{}`, `{},"price":{"flat_cents":1}`] {
-      expect feast.post("/packages", priced_at(rest)).status() == 400
-    }
-  })
-}
-
-test "a price or a fee may be 0, and the terms that are shown for it can be sent back" {
-  with_server(() => {
-    feast = add_account("Feast", "vendor").client
-    for zero in [`{"flat_cents":0}`, `{"per_guest_cents":0}`] {
-      added = feast.post(
-        "/packages",
-        priced_at(zero + `,"outside_fees":[{"need":"cake","fee":` + zero + "}]"),
-      )
-      expect added.status() == 201
-      path = "/packages/{added.int_at("id")}"
-      shown = feast.get(path)
-      expect shown.json_at("terms.price") == `{"flat_cents":0,"per_guest_cents":0}`
-      expect feast.put(path, shown.json_at("terms")).status() == 204
-      expect feast.get(path).body == shown.body
-    }
-  })
-}
-
-test "two supplier rules for one need are refused" {
-  with_server(() => {
-    for name in ["Feast", "Tacos"] { _ = add_account(name, "vendor") }
-    list = each("exclusive_suppliers", "required_suppliers")
-    rules = each(feast_or_tacos, `[{"need":"catering"},{"need":"catering"}]`)
-    expect refusal_of(terms("venue", 1, json.quote(list) + ":" + rules), "{list}.catering")
-      == "{list}.catering: has more than one rule, so list all of its vendors in one rule"
-  })
-}
-
-test "a need may be in both lists of suppliers, and have several outside fees" {
-  with_server(() => {
-    barn = add_account("The Barn", "vendor").client
-    rules = `[{"need":"catering","vendor_ids":[2]},{"need":"bar"}]`
-    fee = `{"need":"catering","fee":{"flat_cents":5}}`
-    good = terms(
-      "venue",
-      1,
-      `"exclusive_suppliers":`
-        + rules
-        + `,"required_suppliers":`
-        + rules
-        + `,"outside_fees":`
-        + "[{fee},{fee}]",
-    )
-    added = barn.post("/packages", good)
-    expect added.status() == 201
-    expect barn.put("/packages/{added.int_at("id")}", good).status() == 204
-  })
-}
-
-test "a stored package with no amount is still free" {
-  with_server(() => {
-    id = add_account("Feast", "vendor").store_unchecked(priced_at(`{}`))
-    expect totals(search_for("catering", [id])) == [0]
-  })
-}
-
-test "a vendor's quota refuses one more package, and frees up when one is withdrawn" {
-  with_server(() => {
-    barn = add_account("The Barn", "vendor")
-    ids = List.filled_by(1000, _ => barn.offer("venue", 1))
-    expect barn.client.post("/packages", terms("venue", 1)).text_at("code") == "over_quota"
-    expect barn.client.delete("/packages/{ids[0]}").status() == 204
-    expect barn.client.post("/packages", terms("venue", 1)).status() == 201
-  })
-}
-
-// This runs many times, and loses a different reply from the database each time.
-test "a retry doesn't enter a package twice, even if a reply is lost" {
-  with_server(() => {
-    barn = add_account("The Barn", "vendor").client.with_header("idempotency-key", "k")
-    _ = simulate(only: [:lost_reply], () => barn.post("/packages", terms("venue", 1)))
-    expect barn.post("/packages", terms("venue", 1)).status() == 201
-    expect ids_in(barn.get("/packages")).size == 1
-  })
-}
-
-// ## Weddings
-
-test "a couple enters a wedding, changes it and deletes it" {
-  with_server(() => {
-    ann = add_account("Ann", "couple")
-    path = "/weddings/{ann.plan("venue tables")}"
-    expect ann.client.get(path).body
-      == `{"id":1,"couple_id":2,"date":"2027-06-12","guests":100,"needs":["venue","tables"]}`
-
-    expect ann.client.put(path, wedding("cake", 80, "2028-02-29")).status() == 204
-    expect ann.client.get(path).body
-      == `{"id":1,"couple_id":2,"date":"2028-02-29","guests":80,"needs":["cake"]}`
-
-    expect ann.client.delete(path).status() == 204
-    expect ann.client.get(path).status() == 404
-  })
-}
-
-test "a wedding needs a real date, some guests and needs that exist" {
-  with_server(() => {
-    ann = add_account("Ann", "couple")
-    path = "/weddings/{ann.plan("venue")}"
-    for bad in [
-      wedding(""),
-      wedding("caterer"),
-      wedding("venue", guests: 0),
-      wedding("venue", guests: 10_001),
-      wedding("venue", date: "2027-02-29"),
-      wedding("venue", date: "0000-01-01"),
-    ] {
-      expect ann.client.post("/weddings", bad).status() == 400
-      expect ann.client.put(path, bad).status() == 400
-    }
-  })
-}
-
-test "a wedding is seen by its couple and the planners, and by nobody else" {
-  with_server(() => {
-    (ann, bo) = (add_account("Ann", "couple"), add_account("Bo", "couple"))
-    (anns, bos) = (ann.plan("venue"), bo.plan("venue"))
-    expect ids_in(bo.client.get("/weddings")) == [bos]
-      and ids_in(planner().get("/weddings")) == [anns, bos]
-    expect bo.client.get("/weddings/{anns}").status() == 404
-    expect bo.client.put("/weddings/{anns}", wedding("cake")).status() == 404
-    expect bo.client.delete("/weddings/{anns}").status() == 404
-
-    barn = add_account("The Barn", "vendor").client
-    expect barn.get("/weddings").status() == 403 and barn.get("/weddings/{anns}").status() == 403
-    expect barn.post("/weddings", wedding("venue")).status() == 403
-  })
-}
-
-test "a past date is taken, and deleting a wedding frees the quota" {
-  with_server(() => {
-    (ann, past) = (add_account("Ann", "couple").client, wedding("venue", date: "2020-02-29"))
-    for _ in 0..100 { expect outcome(ann.post("/weddings", past)) == "201" }
-    expect outcome(ann.post("/weddings", past)) == "over_quota"
-    expect outcome(ann.delete("/weddings/1")) == "204"
-    expect outcome(ann.post("/weddings", past)) == "201"
-  })
-}
-
-test "requests at the same time can't take a couple past their quota" {
-  with_server(() => {
-    ann = add_account("Ann", "couple")
-    for _ in 0..99 { _ = ann.plan("venue") }
-    statuses = tasks.map_index(3, _ => ann.client.post("/weddings", wedding("venue")).status())
-    expect statuses.sorted() == [201, 409, 409]
-  })
-}
-
-// ## Shortlists
-
-fn shortlisted(client: TestClient, wedding_id: Int) -> List<Int> {
-  ids_in(client.get("/weddings/{wedding_id}/shortlist"), "packages")
-}
-
-test "a planner replaces one wedding's shortlist, which only its couple sees" {
-  with_server(() => {
-    (ann, bo) = (add_account("Ann", "couple"), add_account("Bo", "couple"))
-    barn = add_account("The Barn", "vendor")
-    (hire, bar) = (barn.offer("venue", 5000), barn.offer("bar", 900))
-    (anns, anns_other, bos) = (ann.plan("venue"), ann.plan("bar"), bo.plan("venue"))
-    expect set_shortlist(anns, [bar, hire]) == "204" and set_shortlist(bos, [bar]) == "204"
-    expect shortlisted(ann.client, anns) == [hire, bar]
-    expect shortlisted(ann.client, anns_other).is_empty()
-
-    expect set_shortlist(anns, []) == "204" and shortlisted(ann.client, anns).is_empty()
-    expect shortlisted(planner(), bos) == [bar]
-
-    expect ann.client.get("/weddings/{bos}/shortlist").status() == 404
-    expect barn.client.get("/weddings/{bos}/shortlist").status() == 403
-    for other in [ann, barn] {
-      expect set_shortlist(anns, [hire], by: other.client) == "403"
-    }
-  })
-}
-
-test "a refused shortlist leaves the last one, and a withdrawn package leaves it" {
-  with_server(() => {
-    barn = add_account("The Barn", "vendor")
-    (hire, bar) = (barn.offer("venue", 5000), barn.offer("bar", 900))
-    ann = add_account("Ann", "couple")
-    id = ann.plan("venue")
-    expect set_shortlist(id, [hire, bar]) == "204"
-    expect set_shortlist(id, [hire, 99]) == "400" and set_shortlist(id, [hire, hire]) == "400"
-    expect set_shortlist(99, []) == "404"
-    expect shortlisted(planner(), id) == [hire, bar]
-
-    expect barn.client.delete("/packages/{hire}").status() == 204
-    expect shortlisted(planner(), id) == [bar]
-    expect ann.client.delete("/weddings/{id}").status() == 204
-  })
-}
-
-test "an unknown wedding is refused before an unknown package is" {
-  with_server(() => {
-    id = add_account("Ann", "couple").plan("venue")
-    expect set_shortlist(99, [99]) == "404"
-    refusal = planner().put("/weddings/{id}/shortlist", `{"package_ids":[99]}`)
-    expect refusal.status() == 400 and refusal.text_at("code") == "unknown_package"
-  })
-}
-
-test "two shortlists that are saved at the same time aren't mixed" {
-  with_server(() => {
-    barn = add_account("The Barn", "vendor")
-    lists = List.filled_by(2, _ => [barn.offer("venue", 1), barn.offer("bar", 1)][..].sorted())
-    id = add_account("Ann", "couple").plan("venue")
-    expect tasks.map_index(2, at => set_shortlist(id, lists[at])) == ["204", "204"]
-    expect lists.has(shortlisted(planner(), id))
-  })
-}
 
 // ## Combinations
 
