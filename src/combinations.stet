@@ -117,11 +117,11 @@ fn list_combinations(
 }
 
 // The best so far is never sent, since the couple would take it for the cheapest.
-fn report_in_time(wedding: Wedding, shortlist: [Package], count: Count) -> Report {
-  claim if succeeds { result.answers(wedding, shortlist, count) }
+fn report_in_time(wedding: Wedding, candidates: [Package], count: Count) -> Report {
+  claim if succeeds { result.answers(wedding, candidates, count) }
 
   tasks.limit_waits(max_search_time, () => {
-    cores.compute(() => Report.of(wedding, shortlist, count)) else {
+    cores.compute(() => Report.of(wedding, candidates, count)) else {
       if not tasks.is_canceled() { fail error.unavailable("too many searches are waiting") }
       fail error.new(
         422,

@@ -1,6 +1,6 @@
 // What a wedding may book, and what follows from that. Throughout, `booked` has its bookings, on
 // the terms that they keep.
-import ./combination { can_all_be_booked }
+import ./combination { are_compatible }
 import ./offer { Package }
 import ./report
 import ./wedding { Need, Wedding }
@@ -15,9 +15,9 @@ pub fn admit(wedding: Wedding, booked: [Package], package_id: Int, listed: Packa
   require if listed is some(package) { package.id == package_id }
   claim if succeeds { listed is some(package) and identical(result, package) }
 
-  // Bookings that are sound stay so, and no other booking is refused.
-  claim if can_all_be_booked(wedding, booked) and listed is some(package) {
-    succeeds == (booked.size < 100 and can_all_be_booked(wedding, booked + [package]))
+  // Bookings that are compatible stay so, and no other booking is refused.
+  claim if are_compatible(wedding, booked) and listed is some(package) {
+    succeeds == (booked.size < 100 and are_compatible(wedding, booked + [package]))
   }
 
   if booked.any(each => each.id == package_id) { fail Refusal.already_booked }
@@ -30,10 +30,9 @@ pub fn admit(wedding: Wedding, booked: [Package], package_id: Int, listed: Packa
 
 // Whether the couple may replace their wedding with `changed`.
 pub fn allows_change(wedding: Wedding, booked: [Package], changed: Wedding) -> Bool {
-  claim if can_all_be_booked(wedding, booked) {
+  claim if are_compatible(wedding, booked) {
     result
-      == (booked.is_empty()
-        or (changed.date == wedding.date and can_all_be_booked(changed, booked)))
+      == (booked.is_empty() or (changed.date == wedding.date and are_compatible(changed, booked)))
   }
 
   claim if result {

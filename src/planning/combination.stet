@@ -7,7 +7,7 @@ pub type Combination { pub readonly wedding: Wedding, pub readonly packages: Lis
   claim leaves_no_gap(@wedding, @packages)
   claim keeps_exclusive_rules(@packages)
   claim all_take(@wedding, @packages)
-  claim has_no_double_booking(@packages)
+  claim has_no_repeat_or_second_venue(@packages)
 
 // ## The rules
 // They read the packages' fields themselves, so that they share no helper with the code.
@@ -47,8 +47,8 @@ spec fn all_take(wedding: Wedding, packages: [Package]) -> Bool {
   every package in packages { package.terms.availability.takes(wedding) }
 }
 
-// No package is booked twice, and there's at most one venue.
-spec fn has_no_double_booking(packages: [Package]) -> Bool {
+// No package is there twice, and there's at most one venue.
+spec fn has_no_repeat_or_second_venue(packages: [Package]) -> Bool {
   every later in 0..packages.size {
     every earlier in 0..later {
       packages[earlier].id != packages[later].id
@@ -59,10 +59,10 @@ spec fn has_no_double_booking(packages: [Package]) -> Bool {
 }
 
 // They take the wedding and nothing in them conflicts, though they may leave gaps.
-pub spec fn can_all_be_booked(wedding: Wedding, packages: [Package]) -> Bool {
+pub spec fn are_compatible(wedding: Wedding, packages: [Package]) -> Bool {
   all_take(wedding, packages)
     and keeps_exclusive_rules(packages)
-    and has_no_double_booking(packages)
+    and has_no_repeat_or_second_venue(packages)
 }
 
 // They're complete and nothing in them conflicts, though they may be padded.
@@ -72,18 +72,18 @@ pub spec fn fit_together(wedding: Wedding, packages: [Package]) -> Bool {
     and packages.count(package => package.terms.includes.has("venue")) <= 1
 }
 
-// It's for this wedding, and has only packages from this shortlist, on the same terms.
-pub spec fn Combination.is_from(self, wedding: Wedding, shortlist: [Package]) -> Bool {
+// It's for this wedding, and has only these candidates, on the same terms.
+pub spec fn Combination.is_from(self, wedding: Wedding, candidates: [Package]) -> Bool {
   @wedding == wedding and every package in @packages {
-    any listed in shortlist { identical(listed, package) }
+    any candidate in candidates { identical(candidate, package) }
   }
 }
 
-// It has each package of the shortlist that's booked, on the same terms.
-pub spec fn Combination.keeps_bookings(self, shortlist: [Package]) -> Bool {
-  every listed in shortlist {
-    if listed.is_booked and listed.terms.availability.takes(@wedding) {
-      any package in @packages { identical(listed, package) }
+// It has each candidate that's booked, on the same terms.
+pub spec fn Combination.keeps_bookings(self, candidates: [Package]) -> Bool {
+  every candidate in candidates {
+    if candidate.is_booked and candidate.terms.availability.takes(@wedding) {
+      any package in @packages { identical(candidate, package) }
     }
   }
 }
@@ -95,14 +95,14 @@ pub fn Combination.of(wedding: Wedding, take packages: List<Package>) -> Combina
     == (leaves_no_gap(wedding, old packages)
       and keeps_exclusive_rules(old packages)
       and all_take(wedding, old packages)
-      and has_no_double_booking(old packages))
+      and has_no_repeat_or_second_venue(old packages))
   claim if result is some(made) {
     made.wedding == wedding and identical(made.packages, old packages)
   }
 
   if not is_complete(wedding, packages) or has_barred_supplier(packages) { return none }
   if packages.any(package => package.terms.availability.misfit(wedding) is not none) { return none }
-  if is_double_booked(packages) { return none }
+  if has_repeat_or_second_venue(packages) { return none }
   Combination { wedding, packages }
 }
 
@@ -126,8 +126,8 @@ fn has_barred_supplier(packages: [Package]) -> Bool {
   packages.any(package => packages.any(supplier => package.bars(supplier)))
 }
 
-fn is_double_booked(packages: [Package]) -> Bool {
-  claim result == not has_no_double_booking(packages)
+fn has_repeat_or_second_venue(packages: [Package]) -> Bool {
+  claim result == not has_no_repeat_or_second_venue(packages)
 
   for later, package in packages {
     for earlier in 0..later {

@@ -1,4 +1,4 @@
-// A slow and obvious planner, which tries every subset of the shortlist. It's written from SPEC.md
+// A slow and obvious planner, which tries every subset of the candidates. It's written from SPEC.md
 // and NOTES.md, and calls none of the real code.
 import time { Date }
 import ./availability { Misfit }
@@ -10,13 +10,13 @@ pub data Answer { package_ids: List<Int>, total_cents: Int }
 
 // Every complete combination that has all of the bookings and no smaller such one inside it, with
 // the cheapest first.
-pub fn every_answer(wedding: Wedding, shortlist: [Package]) -> List<Answer> {
+pub fn every_answer(wedding: Wedding, candidates: [Package]) -> List<Answer> {
   var complete = List<Int>(), answers = List<Answer>()
-  booked = booked_subset(shortlist)
-  for subset in 0..(1 << shortlist.size) {
+  booked = booked_subset(candidates)
+  for subset in 0..(1 << candidates.size) {
     if (subset & booked) != booked { continue }
-    chosen = picked(shortlist, subset)
-    if not can_be_booked(wedding, chosen) { continue }
+    chosen = picked(candidates, subset)
+    if not is_combination(wedding, chosen) { continue }
     if not complete.any(smaller => (smaller & subset) == smaller) {
       answers.push(Answer.of(wedding, chosen))
     }
@@ -27,22 +27,22 @@ pub fn every_answer(wedding: Wedding, shortlist: [Package]) -> List<Answer> {
   answers.sorted_by(answer => answer.total_cents)
 }
 
-// Those of `every_answer` that cost at most `most_cents`, for a shortlist that has too many subsets
+// Those of `every_answer` that cost at most `most_cents`, for candidates that have too many subsets
 // to try. It adds each supplier of a missing need in turn, and estimates nothing.
-pub fn answers_up_to(wedding: Wedding, shortlist: [Package], most_cents: Int) -> List<Answer> {
-  require shortlist.size <= 60
+pub fn answers_up_to(wedding: Wedding, candidates: [Package], most_cents: Int) -> List<Answer> {
+  require candidates.size <= 60
 
-  var to_try: List<Int> = [booked_subset(shortlist)], tried = Set<Int>(), complete = List<Int>()
+  var to_try: List<Int> = [booked_subset(candidates)], tried = Set<Int>(), complete = List<Int>()
   while to_try.pop() is some(subset) {
     if not tried.add(subset) { continue }
-    chosen = picked(shortlist, subset)
+    chosen = picked(candidates, subset)
     if total(chosen, wedding.guests) > most_cents or has_conflict(wedding, chosen) { continue }
     missing = first_missing(wedding, chosen) else {
       complete.push(subset)
       continue
     }
 
-    for at, package in shortlist {
+    for at, package in candidates {
       if not package.terms.includes.has(missing.need) { continue }
       if missing.approved is some(vendors) and not vendors.has(package.vendor_id) { continue }
       to_try.push(subset | (1 << at))
@@ -51,13 +51,13 @@ pub fn answers_up_to(wedding: Wedding, shortlist: [Package], most_cents: Int) ->
 
   complete
     .filter(subset => not complete.any(other => other != subset and (other & subset) == other))
-    .map(subset => Answer.of(wedding, picked(shortlist, subset)))
+    .map(subset => Answer.of(wedding, picked(candidates, subset)))
     .sorted_by(answer => answer.total_cents)
 }
 
-fn booked_subset(shortlist: [Package]) -> Int {
+fn booked_subset(candidates: [Package]) -> Int {
   var subset = 0
-  for at, package in shortlist {
+  for at, package in candidates {
     if package.is_booked { subset += 1 << at }
   }
 
@@ -85,7 +85,7 @@ fn vendors_of(need: Need, chosen: [Package]) -> List<Int> {
   chosen.filter(package => package.terms.includes.has(need)).map(package => package.vendor_id)
 }
 
-fn can_be_booked(wedding: Wedding, chosen: [Package]) -> Bool {
+fn is_combination(wedding: Wedding, chosen: [Package]) -> Bool {
   first_missing(wedding, chosen) is none and not has_conflict(wedding, chosen)
 }
 
@@ -123,10 +123,10 @@ pub fn has_conflict(wedding: Wedding, chosen: [Package]) -> Bool {
   vendors_of("venue", chosen).size > 1
 }
 
-// What a couple is told of clashes, for a shortlist that's in order of id.
-pub fn clashes_shown(wedding: Wedding, shortlist: [Package]) -> List<Clash> {
-  usable = shortlist.filter(package => misfits(wedding, package).is_empty())
-  if not every_answer(wedding, shortlist).is_empty() { return [] }
+// What a couple is told of clashes, for candidates that are in order of id.
+pub fn clashes_shown(wedding: Wedding, candidates: [Package]) -> List<Clash> {
+  usable = candidates.filter(package => misfits(wedding, package).is_empty())
+  if not every_answer(wedding, candidates).is_empty() { return [] }
   if wedding.needs.any(need => vendors_of(need, usable).is_empty()) { return [] }
 
   var needs = usable.flat_map(package => package.terms.includes.keys()).sorted()

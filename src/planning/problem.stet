@@ -1,5 +1,5 @@
-// A wedding and its shortlist, in the form that the search reads. It's a covering problem: packages
-// and demands are known by their positions, and each rule has become a list of those.
+// A wedding and its candidates, in the form that the search reads. It's a covering problem:
+// packages and demands are known by their positions, and each rule has become a list of those.
 import ./offer { Package }
 import ./wedding { Need, Wedding, venue }
 
@@ -14,7 +14,7 @@ pub data Demand {
 }
 
 pub data Problem {
-  // The shortlist's packages that take the wedding's date and guests.
+  // The candidates that take the wedding's date and guests.
   packages: List<Package>,
   demands: List<Demand>,
   // The demands that the couple and their bookings make, and those that each package makes.
@@ -26,12 +26,12 @@ pub data Problem {
   clashes: List<List<Size>>,
 }
 
-pub fn Problem.of(wedding: Wedding, shortlist: [Package]) -> Problem {
+pub fn Problem.of(wedding: Wedding, candidates: [Package]) -> Problem {
   claim every package in result.packages {
-    any listed in shortlist { identical(listed, package) }
+    any candidate in candidates { identical(candidate, package) }
   }
 
-  packages = shortlist.filter(package => package.terms.availability.misfit(wedding) is none)
+  packages = candidates.filter(package => package.terms.availability.misfit(wedding) is none)
 
   var suppliers_of = Map<Need, List<Size>>()
   for at, package in packages {

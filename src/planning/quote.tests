@@ -4,7 +4,7 @@ import ./wedding { Needs }
 fn quote(take needs: Needs, packages: [Package]) -> Quote {
   Quote.of(
     Combination.of(wedding_for(needs), copy packages)
-      else panic("the test's packages can be booked")
+      else panic("the test's packages make a combination")
   )
 }
 

@@ -1,5 +1,5 @@
-// What a couple is told about their shortlist: its cheapest combinations, and what stands in the
-// way of others. Here the shortlist has their booked packages too.
+// What a couple is told about their candidates, which are their bookings and the rest of their
+// shortlist: the cheapest combinations, and what stands in the way of others.
 import json { Json }
 import ./availability { Misfit }
 import ./clashes { Clash }
@@ -27,13 +27,13 @@ pub data LeftOut { package_id: Int, reason: Misfit }
 // that creates it can't be used.
 pub data Gap { need: Need, created_by: Int? = none }
 
-pub fn Report.of(wedding: Wedding, shortlist: [Package], count: Count) -> Report {
-  claim result.answers(wedding, shortlist, count)
+pub fn Report.of(wedding: Wedding, candidates: [Package], count: Count) -> Report {
+  claim result.answers(wedding, candidates, count)
 
   var left_out = List<LeftOut>(), usable = List<Package>()
-  for at, package in shortlist {
-    invariant identical(usable[..], taking(wedding, shortlist[..at]))
-    invariant lists_misfits(left_out, wedding, shortlist[..at])
+  for at, package in candidates {
+    invariant identical(usable[..], taking(wedding, candidates[..at]))
+    invariant lists_misfits(left_out, wedding, candidates[..at])
 
     match package.terms.availability.misfit(wedding) {
       some(reason) => left_out.push(LeftOut { package_id: package.id, reason })
@@ -60,14 +60,14 @@ pub fn Report.of(wedding: Wedding, shortlist: [Package], count: Count) -> Report
 // ## The rules
 
 // This doesn't say that the combinations are the cheapest, or that any is found. search.tests does.
-pub spec fn Report.answers(self, wedding: Wedding, shortlist: [Package], count: Int) -> Bool {
+pub spec fn Report.answers(self, wedding: Wedding, candidates: [Package], count: Int) -> Bool {
   @guests == wedding.guests
-    and (every shown in @combinations { is_quote_for(shown, wedding, shortlist) })
+    and (every shown in @combinations { is_quote_for(shown, wedding, candidates) })
     and @combinations.size <= count
     and is_cheapest_first(@combinations)
-    and lists_misfits(@left_out, wedding, shortlist)
-    and lists_gaps(@gaps, wedding, taking(wedding, shortlist))
-    and @lists_clashes_when_due(wedding, taking(wedding, shortlist))
+    and lists_misfits(@left_out, wedding, candidates)
+    and lists_gaps(@gaps, wedding, taking(wedding, candidates))
+    and @lists_clashes_when_due(wedding, taking(wedding, candidates))
 }
 
 // Each combination shows every one of these packages as booked.
@@ -88,10 +88,10 @@ spec fn Report.lists_clashes_when_due(self, wedding: Wedding, usable: [Package])
 }
 
 // Every Combination keeps the rules in combination.stet, so the quote's packages do.
-spec fn is_quote_for(shown: Quote, wedding: Wedding, shortlist: [Package]) -> Bool {
+spec fn is_quote_for(shown: Quote, wedding: Wedding, candidates: [Package]) -> Bool {
   any found: Combination {
-    found.is_from(wedding, shortlist)
-      and found.keeps_bookings(shortlist)
+    found.is_from(wedding, candidates)
+      and found.keeps_bookings(candidates)
       and shown.describes(wedding, found.packages)
   }
 }
@@ -102,13 +102,13 @@ spec fn is_cheapest_first(quotes: [Quote]) -> Bool {
   }
 }
 
-spec fn taking(wedding: Wedding, shortlist: [Package]) -> [Package] {
-  shortlist.filter(package => package.terms.availability.takes(wedding))
+spec fn taking(wedding: Wedding, candidates: [Package]) -> [Package] {
+  candidates.filter(package => package.terms.availability.takes(wedding))
 }
 
 // Just the packages that don't take the wedding are listed, each with a reason that's true.
-spec fn lists_misfits(listed: [LeftOut], wedding: Wedding, shortlist: [Package]) -> Bool {
-  misfits = shortlist.filter(package => not package.terms.availability.takes(wedding))
+spec fn lists_misfits(listed: [LeftOut], wedding: Wedding, candidates: [Package]) -> Bool {
+  misfits = candidates.filter(package => not package.terms.availability.takes(wedding))
   listed.size == misfits.size and every at, entry in listed {
     entry.package_id == misfits[at].id
       and entry.reason.is_true_of(misfits[at].terms.availability, wedding)
@@ -165,26 +165,28 @@ spec fn can_be_met(rule: Suppliers, package: Package, usable: [Package]) -> Bool
 pub proof fn there_is_no_other_reason(
   report: Report,
   wedding: Wedding,
-  shortlist: [Package],
+  candidates: [Package],
   count: Int,
 ) {
-  require report.answers(wedding, shortlist, count)
+  require report.answers(wedding, candidates, count)
   require report.combinations.is_empty() and report.gaps.is_empty() and report.clashes.is_empty()
-  claim combination.fit_together(wedding, taking(wedding, shortlist))
+  claim combination.fit_together(wedding, taking(wedding, candidates))
 }
 
 // A booking is never dropped, so long as it takes the wedding.
 pub proof fn bookings_are_kept(
   report: Report,
   wedding: Wedding,
-  shortlist: [Package],
+  candidates: [Package],
   count: Int,
   booked: [Package],
 ) {
-  require report.answers(wedding, shortlist, count)
+  require report.answers(wedding, candidates, count)
   require every package in booked {
-    any listed in shortlist {
-      listed.id == package.id and listed.is_booked and listed.terms.availability.takes(wedding)
+    any candidate in candidates {
+      candidate.id == package.id
+        and candidate.is_booked
+        and candidate.terms.availability.takes(wedding)
     }
   }
 

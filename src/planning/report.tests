@@ -37,8 +37,8 @@ fn check_quote(shown: Quote, wedding: Wedding, chosen: [Package]) {
   }
 }
 
-fn check_left_out(left_out: [LeftOut], wedding: Wedding, shortlist: [Package]) {
-  for package in shortlist {
+fn check_left_out(left_out: [LeftOut], wedding: Wedding, candidates: [Package]) {
+  for package in candidates {
     reasons = left_out.filter(entry => entry.package_id == package.id).map(entry => entry.reason)
     expect reasons == model.misfits(wedding, package).first_items(1)
   }
@@ -62,20 +62,20 @@ test "a report shows the model's answers, and all that it says beside them is tr
     var rng = random.new(u64(seed))
     wedding = Market {}.wedding(edit rng)
     offered = Market {}.shortlist(edit rng, rng.below(10))
-    shortlist = with_bookings(edit rng, wedding, offered, bookings)
+    candidates = with_bookings(edit rng, wedding, offered, bookings)
     count = 1 + rng.below(5)
-    report = Report.of(wedding, shortlist, count)
+    report = Report.of(wedding, candidates, count)
 
-    every_answer = model.every_answer(wedding, shortlist)
+    every_answer = model.every_answer(wedding, candidates)
     expect report.combinations.map(shown => shown.total_cents)
       == every_answer.first_items(count).map(answer => answer.total_cents)
     for shown in report.combinations {
       package_ids = shown.packages.map(package => package.id)
       expect every_answer.has(Answer { package_ids, total_cents: shown.total_cents })
-      check_quote(shown, wedding, shortlist.filter(package => package_ids.has(package.id)))
+      check_quote(shown, wedding, candidates.filter(package => package_ids.has(package.id)))
     }
 
-    check_left_out(report.left_out, wedding, shortlist)
+    check_left_out(report.left_out, wedding, candidates)
     check_gaps(report.gaps, every_answer)
     reports.push(report)
   }
@@ -107,15 +107,15 @@ test "a couple who gets no combination is told why, and the clashes are the mode
     var rng = random.new(u64(seed))
     wedding = market.wedding(edit rng)
     offered = market.shortlist(edit rng, rng.below(9))
-    shortlist = with_bookings(edit rng, wedding, offered, bookings)
-    var shuffled = copy shortlist
+    candidates = with_bookings(edit rng, wedding, offered, bookings)
+    var shuffled = copy candidates
     rng.shuffle(edit shuffled)
     report = Report.of(wedding, shuffled, 1)
 
-    expect report.clashes == model.clashes_shown(wedding, shortlist)
+    expect report.clashes == model.clashes_shown(wedding, candidates)
     expect report.combinations.size + report.gaps.size + report.clashes.size > 0
     for (one, other) in report.clashes.flat_map(pairs_in) {
-      expect model.has_conflict(wedding, [shortlist[one], shortlist[other]])
+      expect model.has_conflict(wedding, [candidates[one], candidates[other]])
     }
 
     reports.push(report)

@@ -17,14 +17,14 @@ import ./wedding { Guests, Wedding }
 pub type Count = Int where 1 <= it <= 50
 
 // Returns the `count` cheapest combinations that aren't padded, or all if there are fewer, with the
-// cheapest first. Each has all of the booked packages, which have to take the wedding and mustn't
-// clash. The shortlist mustn't have a package twice.
-pub fn cheapest(wedding: Wedding, shortlist: [Package], count: Count) -> List<Combination> {
+// cheapest first. Each has all of the booked candidates, which have to take the wedding and mustn't
+// clash. No package may be a candidate twice.
+pub fn cheapest(wedding: Wedding, candidates: [Package], count: Count) -> List<Combination> {
   claim result.size <= count
-  claim every found in result { found.is_from(wedding, shortlist) }
-  claim every found in result { found.keeps_bookings(shortlist) }
+  claim every found in result { found.is_from(wedding, candidates) }
+  claim every found in result { found.keeps_bookings(candidates) }
 
-  problem = Problem.of(wedding, shortlist)
+  problem = Problem.of(wedding, candidates)
   var search = Search {
     guests: wedding.guests,
     count,
@@ -74,7 +74,7 @@ const max_waiting = 10_000
 
 // Once nothing is hidden, it goes on from whichever branch is cheapest, and so finds the
 // combinations in order. Until then, it's quicker to finish one step before it tries the next.
-// allow(may-not-terminate): each call closes a package, so it goes no deeper than the shortlist is long.
+// allow(may-not-terminate): each call closes a package, so it goes no deeper than there are candidates.
 fn Search.explore(edit self, problem: Problem, take start: Branch, may_wait: Int) {
   claim @count == old @count
 
