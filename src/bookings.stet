@@ -7,7 +7,7 @@ import server/db { Tx }
 import server/http { Created }
 import server/verbs { Verbs }
 import ./access { Bookings, CoupleOrPlanner, Planner }
-import ./packages { StoredPackage }
+import ./packages
 import ./planning/bill { Bill, Charge }
 import ./planning/booking { Refusal }
 import ./planning/offer { Package, Terms }
@@ -31,7 +31,7 @@ data Booking is Json { package_id: Int }
 fn book(planner: Planner, edit tx: Tx, id: Int, new: Booking) -> Created<Booking> {
   stored = error.found(tx.find<StoredWedding>(access.all_weddings(planner), id))
   bookings = access.bookings_to_edit(planner, id)
-  booked = packages_in(edit tx, bookings.read_only()).map(kept => kept.package())
+  booked = packages_in(edit tx, bookings.read_only())
   listed = shortlists.find_package(planner, edit tx, id, new.package_id)
   package = booking.admit(stored.wedding.value, booked, new.package_id, listed) catch refusal {
     fail conflict_for(refusal)
@@ -75,7 +75,7 @@ pub fn check_change(wedding: Wedding, booked: [Package], changed: Wedding) {
 }
 
 data Standing is Json {
-  packages: List<StoredPackage>,
+  packages: List<Package>,
   charges: List<Charge>,
   committed_cents: Int,
   still_needed: List<Need>,
@@ -85,34 +85,28 @@ fn show_bookings(reader: CoupleOrPlanner, edit tx: Tx, id: Int) -> Standing {
   claim if succeeds {
     any weddings.show_wedding(_, _, wedding_id) returned stored {
       wedding_id == id
-        and bill.is_true_bill(
-          result.charges,
-          result.packages.map(each => each.package()),
-          stored.wedding.value.guests,
-        )
+        and bill.is_true_bill(result.charges, result.packages, stored.wedding.value.guests)
         and result.committed_cents == result.charges.sum(charge => charge.cents)
         and result.committed_cents >= 0
     }
   }
 
   stored = weddings.show_wedding(reader, edit tx, id)
-  kept = packages_of(reader, edit tx, id)
-  booked = kept.map(each => each.package())
+  booked = packages_of(reader, edit tx, id)
   committed = Bill.of(booked, stored.wedding.value.guests)
   Standing {
-    packages: kept,
+    packages: booked,
     charges: committed.charges,
     committed_cents: committed.total_cents,
     still_needed: booking.still_needed(stored.wedding.value, booked),
   }
 }
 
-pub fn packages_of(reader: CoupleOrPlanner, edit tx: Tx, wedding_id: Int) -> List<StoredPackage> {
+pub fn packages_of(reader: CoupleOrPlanner, edit tx: Tx, wedding_id: Int) -> List<Package> {
   packages_in(edit tx, access.visible_bookings(reader, wedding_id))
 }
 
 // The booked packages on their kept terms, in order of id.
-pub fn packages_in(edit tx: Tx, bookings: sql.Rows<Bookings>) -> List<StoredPackage> {
-  rows = packages.with_vendor_names("select package_id as id, vendor_id, terms from {bookings}")
-  tx.all<StoredPackage>("select * from {rows} kept order by id")
+pub fn packages_in(edit tx: Tx, bookings: sql.Rows<Bookings>) -> List<Package> {
+  packages.load(edit tx, "select package_id as id, vendor_id, terms from {bookings}")
 }

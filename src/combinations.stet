@@ -64,8 +64,8 @@ fn list_combinations(
   // for this caller. A trial differs only in its guest count.
   claim if succeeds {
     any weddings.show_wedding(_, _, wedding_id) returned stored {
-      any shortlists.packages_on(_, _, shortlist_id) returned listed {
-        any bookings.packages_of(_, _, bookings_id) returned kept {
+      any shortlists.load(_, _, shortlist_id) returned listed {
+        any bookings.packages_of(_, _, bookings_id) returned booked {
           wedding_id == id
             and shortlist_id == id
             and bookings_id == id
@@ -74,10 +74,7 @@ fn list_combinations(
                 ..stored.wedding.value,
                 guests: wanted.guests else stored.wedding.value.guests,
               },
-              booking.candidates(
-                kept.map(each => each.package()),
-                listed.map(each => each.package()),
-              ),
+              booking.candidates(booked, listed),
               wanted.limit,
             )
         }
@@ -87,29 +84,28 @@ fn list_combinations(
 
   // Whatever count is tried, no combination does without a package that's booked.
   claim if succeeds {
-    any bookings.packages_of(_, _, bookings_id) returned kept {
-      bookings_id == id and result.keeps(kept.map(each => each.package()))
+    any bookings.packages_of(_, _, bookings_id) returned booked {
+      bookings_id == id and result.keeps(booked)
     }
   }
 
   refuse_unknown_options(request)
   slots.try_run(searches_at_once, reader.user.caller.id, () => {
     // The snapshot ends before the search begins, so that it doesn't hold a connection.
-    (stored, kept, listed) = db.snapshot(tx => {
+    (stored, booked, listed) = db.snapshot(tx => {
       (
         weddings.show_wedding(reader, edit tx, id),
         bookings.packages_of(reader, edit tx, id),
-        shortlists.packages_on(reader, edit tx, id),
+        shortlists.load(reader, edit tx, id),
       )
     })
 
     wedding = stored.wedding.value
     tried = Wedding { ..wedding, guests: wanted.guests else wedding.guests }
-    booked = kept.map(each => each.package())
 
     // The search would leave out a booking that doesn't take the count, and plan without it.
     bookings.check_change(wedding, booked, tried)
-    candidates = booking.candidates(booked, listed.map(each => each.package()))
+    candidates = booking.candidates(booked, listed)
     found = report_in_time(tried, candidates, wanted.limit)
     proof report.bookings_are_kept(found, tried, candidates, wanted.limit, booked)
     found

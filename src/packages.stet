@@ -22,27 +22,47 @@ pub fn add_routes(edit router: http.Router<Text>) {
   router.change("DELETE /packages/:id", withdraw)
 }
 
-pub data StoredPackage is Json, Row {
+data StoredPackage is Json, Row {
   id: Int,
   vendor_id: Int,
   vendor_name: Text,
   terms: json.AsText<Terms>,
 }
 
-pub fn StoredPackage.package(self) -> Package {
-  claim result.id == @id and result.terms == @terms.value
-  claim result.vendor_id == @vendor_id and result.vendor_name == @vendor_name
-  claim not result.is_booked
+fn StoredPackage.into_package(take self) -> Package {
+  claim is_loaded_from(result, old self)
 
-  Package {
-    id: @id,
-    vendor_id: @vendor_id,
-    vendor_name: @vendor_name,
-    terms: Frozen.of(@terms.value),
-  }
+  StoredPackage { id, vendor_id, vendor_name, terms } = take self
+  Package { id, vendor_id, vendor_name, terms: Frozen.of(terms.value) }
 }
 
-pub fn with_vendor_names(rows: sql.Rows<PackageRow>) -> sql.Rows<StoredPackage> {
+spec fn is_loaded_from(package: Package, stored: StoredPackage) -> Bool {
+  package.id == stored.id
+    and package.vendor_id == stored.vendor_id
+    and package.vendor_name == stored.vendor_name
+    and package.terms == stored.terms.value
+    and not package.is_booked
+}
+
+// The packages that these rows hold, in order of id.
+pub fn load(edit tx: Tx, rows: sql.Rows<PackageRow>) -> List<Package> {
+  claim if succeeds {
+    any select_in_order(_, _) returned stored {
+      result.size == stored.size
+        and every at, package in result { is_loaded_from(package, stored[at]) }
+    }
+  }
+
+  var loaded = List<Package>()
+  for stored in take select_in_order(edit tx, rows) { loaded.push(stored.into_package()) }
+  loaded
+}
+
+fn select_in_order(edit tx: Tx, rows: sql.Rows<PackageRow>) -> List<StoredPackage> {
+  tx.all<StoredPackage>("select * from {with_vendor_names(rows)} named order by id")
+}
+
+fn with_vendor_names(rows: sql.Rows<PackageRow>) -> sql.Rows<StoredPackage> {
   """
     select package.id, package.vendor_id, vendor.name as vendor_name, package.terms
     from {rows} package join {access.vendors()} vendor on vendor.id = package.vendor_id

@@ -6,7 +6,7 @@ import server/db { Tx }
 import server/http
 import server/verbs { Verbs }
 import ./access { CoupleOrPlanner, Planner }
-import ./packages { StoredPackage }
+import ./packages
 import ./planning/offer { Package }
 import ./weddings
 import ./wire
@@ -38,25 +38,22 @@ fn replace_shortlist(planner: Planner, edit tx: Tx, id: Int, new: NewShortlist) 
   _ = tx.insert_all(shortlist, wanted.map(package_id => Entry { package_id }))
 }
 
-data Shortlist is Json { packages: List<StoredPackage> }
+data Shortlist is Json { packages: List<Package> }
 
 fn show_shortlist(reader: CoupleOrPlanner, edit tx: Tx, id: Int) -> Shortlist {
   _ = weddings.show_wedding(reader, edit tx, id)
-  Shortlist { packages: packages_on(reader, edit tx, id) }
+  Shortlist { packages: load(reader, edit tx, id) }
 }
 
-pub fn packages_on(reader: CoupleOrPlanner, edit tx: Tx, wedding_id: Int) -> List<StoredPackage> {
-  rows = packages.with_vendor_names(access.shortlisted_packages(reader, wedding_id))
-  tx.all<StoredPackage>("select * from {rows} listed order by id")
+// The shortlisted packages on their current terms, in order of id.
+pub fn load(reader: CoupleOrPlanner, edit tx: Tx, wedding_id: Int) -> List<Package> {
+  packages.load(edit tx, access.shortlisted_packages(reader, wedding_id))
 }
 
 // Returns none unless the package is on the wedding's shortlist.
 pub fn find_package(planner: Planner, edit tx: Tx, wedding_id: Int, package_id: Int) -> Package? {
-  rows = packages.with_vendor_names(access.all_packages(planner))
   entries = access.shortlist_to_edit(planner, wedding_id)
-  listed = try tx.one<StoredPackage>("""
-    select * from {rows} listed
-    where id = {package_id} and id in (select entry.package_id from {entries} entry)
-    """)
-  listed.package()
+  rows = access.all_packages(planner)
+    .where("id = {package_id} and id in (select entry.package_id from {entries} entry)")
+  packages.load(edit tx, rows).first()
 }

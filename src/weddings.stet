@@ -51,7 +51,7 @@ fn replace_wedding(couple: Couple, edit tx: Tx, id: Int, new: Wedding) {
   needs.check_known(edit tx, new.needs)
   stored = error.found(tx.find<StoredWedding>(access.own_weddings(couple), id))
   booked = bookings.packages_in(edit tx, access.own_bookings(couple, id))
-  bookings.check_change(stored.wedding.value, booked.map(kept => kept.package()), new)
+  bookings.check_change(stored.wedding.value, booked, new)
 
   tx.must_change("""
     update {access.own_weddings(couple)}

@@ -66,6 +66,9 @@ pub data Package {
   is_booked: Bool = false,
 }
 
+// A shortlist or a wedding's bookings show a package just as GET /packages does.
+pub Package is Json { skip is_booked }
+
 pub fn Package.includes(self, need: Need) -> Bool { @terms.includes.has(need) }
 
 // Whether a rule of this package that lists `vendor_ids` approves of the vendor.

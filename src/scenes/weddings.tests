@@ -92,6 +92,8 @@ test "a planner replaces one wedding's shortlist, which only its couple sees" {
     expect set_shortlist(anns, [bar, hire]) == "204" and set_shortlist(bos, [bar]) == "204"
     expect shortlisted(ann.client, anns) == [hire, bar]
     expect shortlisted(ann.client, anns_other).is_empty()
+    expect ann.client.get("/weddings/{anns}/shortlist").json_at("packages")
+      == barn.client.get("/packages").json_at("items")
 
     expect set_shortlist(anns, []) == "204" and shortlisted(ann.client, anns).is_empty()
     expect shortlisted(planner(), bos) == [bar]
