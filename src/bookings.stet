@@ -2,7 +2,6 @@
 // nothing that the vendor does later changes it.
 import error
 import json { Json }
-import sql
 import server/db { Tx }
 import server/http { Created }
 import server/verbs { Verbs }
@@ -12,8 +11,8 @@ import ./planning/bill { Bill, Charge }
 import ./planning/booking { Refusal }
 import ./planning/offer { Package, Terms }
 import ./planning/wedding { Need, Wedding }
+import ./plans
 import ./shortlists
-import ./weddings { StoredWedding }
 import ./wire
 
 pub fn add_routes(edit router: http.Router<Text>) {
@@ -29,16 +28,14 @@ data Booking is Json { package_id: Int }
 
 // The transaction is serializable, so the wedding and its other bookings can't change under it.
 fn book(planner: Planner, edit tx: Tx, id: Int, new: Booking) -> Created<Booking> {
-  stored = error.found(tx.find<StoredWedding>(access.all_weddings(planner), id))
-  bookings = access.bookings_to_edit(planner, id)
-  booked = packages_in(edit tx, bookings.read_only())
+  plan = plans.load_any(planner, edit tx, id)
   listed = shortlists.find_package(planner, edit tx, id, new.package_id)
-  package = booking.admit(stored.wedding.value, booked, new.package_id, listed) catch refusal {
+  package = booking.admit(plan.wedding, plan.booked, new.package_id, listed) catch refusal {
     fail conflict_for(refusal)
   }
 
   tx.execute("""
-    insert into {bookings} (package_id, vendor_id, terms)
+    insert into {access.bookings_to_edit(planner, id)} (package_id, vendor_id, terms)
     values ({package.id}, {package.vendor_id}, {json.AsText<Terms>(package.terms)})
     """)
   Created(new)
@@ -65,15 +62,6 @@ fn cancel(planner: Planner, edit tx: Tx, id: Int, package_id: Int) {
   )
 }
 
-// Refuses a change to the wedding, or a trial of one, that its bookings don't allow.
-pub fn check_change(wedding: Wedding, booked: [Package], changed: Wedding) {
-  claim succeeds == booking.allows_change(wedding, booked, changed)
-
-  if not booking.allows_change(wedding, booked, changed) {
-    fail error.conflict("What's booked doesn't allow that date or guest count.", code: "booked")
-  }
-}
-
 data Standing is Json {
   packages: List<Package>,
   charges: List<Charge>,
@@ -83,30 +71,20 @@ data Standing is Json {
 
 fn show_bookings(reader: CoupleOrPlanner, edit tx: Tx, id: Int) -> Standing {
   claim if succeeds {
-    any weddings.show_wedding(_, _, wedding_id) returned stored {
+    any plans.load_visible(_, _, wedding_id) returned plan {
       wedding_id == id
-        and bill.is_true_bill(result.charges, result.packages, stored.wedding.value.guests)
+        and bill.is_true_bill(result.charges, result.packages, plan.wedding.guests)
         and result.committed_cents == result.charges.sum(charge => charge.cents)
         and result.committed_cents >= 0
     }
   }
 
-  stored = weddings.show_wedding(reader, edit tx, id)
-  booked = packages_of(reader, edit tx, id)
-  committed = Bill.of(booked, stored.wedding.value.guests)
+  plan = plans.load_visible(reader, edit tx, id)
+  committed = Bill.of(plan.booked, plan.wedding.guests)
   Standing {
-    packages: booked,
+    packages: plan.booked,
     charges: committed.charges,
     committed_cents: committed.total_cents,
-    still_needed: booking.still_needed(stored.wedding.value, booked),
+    still_needed: booking.still_needed(plan.wedding, plan.booked),
   }
-}
-
-pub fn packages_of(reader: CoupleOrPlanner, edit tx: Tx, wedding_id: Int) -> List<Package> {
-  packages_in(edit tx, access.visible_bookings(reader, wedding_id))
-}
-
-// The booked packages on their kept terms, in order of id.
-pub fn packages_in(edit tx: Tx, bookings: sql.Rows<Bookings>) -> List<Package> {
-  packages.load(edit tx, "select package_id as id, vendor_id, terms from {bookings}")
 }

@@ -10,14 +10,13 @@ import server/http
 import server/slots
 import server/verbs { Verbs }
 import ./access { CoupleOrPlanner }
-import ./bookings
 import ./planning/booking
 import ./planning/offer { Package }
 import ./planning/report { Report }
 import ./planning/search { Count }
 import ./planning/wedding { Guests, Wedding }
+import ./plans
 import ./shortlists
-import ./weddings
 import ./wire
 
 // A shortlist can be contrived so that searching it takes years. These keep one from holding up
@@ -63,51 +62,40 @@ fn list_combinations(
   // The reply is about the wedding in the path, its bookings and its shortlist, as they were read
   // for this caller. A trial differs only in its guest count.
   claim if succeeds {
-    any weddings.show_wedding(_, _, wedding_id) returned stored {
-      any shortlists.load(_, _, shortlist_id) returned listed {
-        any bookings.packages_of(_, _, bookings_id) returned booked {
-          wedding_id == id
-            and shortlist_id == id
-            and bookings_id == id
-            and result.answers(
-              Wedding {
-                ..stored.wedding.value,
-                guests: wanted.guests else stored.wedding.value.guests,
-              },
-              booking.candidates(booked, listed),
-              wanted.limit,
-            )
-        }
+    any plans.load_visible(_, _, plan_id) returned plan {
+      any shortlists.load(_, _, shortlist_id) returned shortlist {
+        plan_id == id
+          and shortlist_id == id
+          and result.answers(
+            Wedding { ..plan.wedding, guests: wanted.guests else plan.wedding.guests },
+            booking.candidates(plan.booked, shortlist),
+            wanted.limit,
+          )
       }
     }
   }
 
   // Whatever count is tried, no combination does without a package that's booked.
   claim if succeeds {
-    any bookings.packages_of(_, _, bookings_id) returned booked {
-      bookings_id == id and result.keeps(booked)
+    any plans.load_visible(_, _, plan_id) returned plan {
+      plan_id == id and result.keeps(plan.booked)
     }
   }
 
   refuse_unknown_options(request)
   slots.try_run(searches_at_once, reader.user.caller.id, () => {
     // The snapshot ends before the search begins, so that it doesn't hold a connection.
-    (stored, booked, listed) = db.snapshot(tx => {
-      (
-        weddings.show_wedding(reader, edit tx, id),
-        bookings.packages_of(reader, edit tx, id),
-        shortlists.load(reader, edit tx, id),
-      )
+    (plan, shortlist) = db.snapshot(tx => {
+      (plans.load_visible(reader, edit tx, id), shortlists.load(reader, edit tx, id))
     })
 
-    wedding = stored.wedding.value
-    tried = Wedding { ..wedding, guests: wanted.guests else wedding.guests }
+    tried = Wedding { ..plan.wedding, guests: wanted.guests else plan.wedding.guests }
 
     // The search would leave out a booking that doesn't take the count, and plan without it.
-    bookings.check_change(wedding, booked, tried)
-    candidates = booking.candidates(booked, listed)
+    plan.check_change(tried)
+    candidates = booking.candidates(plan.booked, shortlist)
     found = report_in_time(tried, candidates, wanted.limit)
-    proof report.bookings_are_kept(found, tried, candidates, wanted.limit, booked)
+    proof report.bookings_are_kept(found, tried, candidates, wanted.limit, plan.booked)
     found
   }) else fail error.new(429, "Wait for your other searches to finish.", code: "too_many_searches")
 }

@@ -5,10 +5,9 @@ import sql { Row }
 import server/db { Tx }
 import server/http
 import server/verbs { Verbs }
-import ./access { CoupleOrPlanner, Planner }
+import ./access { CoupleOrPlanner, Planner, Weddings }
 import ./packages
 import ./planning/offer { Package }
-import ./weddings
 import ./wire
 
 pub fn add_routes(edit router: http.Router<Text>) {
@@ -24,8 +23,12 @@ type PackageIds = Set<Int> where it.size <= 200, "may have at most 200 packages"
 data NewShortlist is Json { package_ids: PackageIds }
 data Entry is Row { package_id: Int }
 
+fn check_wedding_exists(edit tx: Tx, weddings: sql.Rows<Weddings>, id: Int) {
+  _ = error.found(tx.one<Int>("select id from {weddings} where id = {id}"))
+}
+
 fn replace_shortlist(planner: Planner, edit tx: Tx, id: Int, new: NewShortlist) {
-  _ = error.found(tx.one<Int>("select id from {access.all_weddings(planner)} where id = {id}"))
+  check_wedding_exists(edit tx, access.all_weddings(planner), id)
 
   wanted = new.package_ids.keys()
   known = tx.all<Int>("select id from {access.all_packages(planner)} where id = any({wanted})")
@@ -41,7 +44,7 @@ fn replace_shortlist(planner: Planner, edit tx: Tx, id: Int, new: NewShortlist) 
 data Shortlist is Json { packages: List<Package> }
 
 fn show_shortlist(reader: CoupleOrPlanner, edit tx: Tx, id: Int) -> Shortlist {
-  _ = weddings.show_wedding(reader, edit tx, id)
+  check_wedding_exists(edit tx, access.visible_weddings(reader), id)
   Shortlist { packages: load(reader, edit tx, id) }
 }
 

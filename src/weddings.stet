@@ -8,9 +8,9 @@ import server/http { Created }
 import server/row
 import server/verbs { Verbs }
 import ./access { Couple, CoupleOrPlanner }
-import ./bookings
 import ./needs
 import ./planning/wedding { Wedding }
+import ./plans
 import ./wire { Added, Paging }
 
 const max_per_couple = 100
@@ -23,14 +23,14 @@ pub fn add_routes(edit router: http.Router<Text>) {
   router.change("DELETE /weddings/:id", delete_wedding)
 }
 
-pub data StoredWedding is Json, Row { id: Int, couple_id: Int, wedding: Flat<Wedding> }
+data StoredWedding is Json, Row { id: Int, couple_id: Int, wedding: Flat<Wedding> }
 
 fn list_weddings(user: CoupleOrPlanner, paging: Paging) -> Page<StoredWedding> {
   db.page<StoredWedding>(access.visible_weddings(user), "id", paging.page())
 }
 
 // Another couple's wedding gets 404, as if it didn't exist.
-pub fn show_wedding(user: CoupleOrPlanner, edit tx: Tx, id: Int) -> StoredWedding {
+fn show_wedding(user: CoupleOrPlanner, edit tx: Tx, id: Int) -> StoredWedding {
   error.found(tx.find<StoredWedding>(access.visible_weddings(user), id))
 }
 
@@ -49,10 +49,7 @@ fn add_wedding(couple: Couple, edit tx: Tx, new: Wedding) -> Created<Added> {
 
 fn replace_wedding(couple: Couple, edit tx: Tx, id: Int, new: Wedding) {
   needs.check_known(edit tx, new.needs)
-  stored = error.found(tx.find<StoredWedding>(access.own_weddings(couple), id))
-  booked = bookings.packages_in(edit tx, access.own_bookings(couple, id))
-  bookings.check_change(stored.wedding.value, booked, new)
-
+  plans.load_own(couple, edit tx, id).check_change(new)
   tx.must_change("""
     update {access.own_weddings(couple)}
     set date = {new.date}, guests = {new.guests}, needs = {new.needs}::text[] where id = {id}
@@ -60,9 +57,6 @@ fn replace_wedding(couple: Couple, edit tx: Tx, id: Int, new: Wedding) {
 }
 
 fn delete_wedding(couple: Couple, edit tx: Tx, id: Int) {
-  if row.required(tx.one<Int>("select count(*) from {access.own_bookings(couple, id)}")) > 0 {
-    fail error.conflict("A planner has to cancel the bookings first.", code: "booked")
-  }
-
+  plans.check_deletion(couple, edit tx, id)
   tx.must_change("delete from {access.own_weddings(couple)} where id = {id}")
 }
