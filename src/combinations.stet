@@ -15,7 +15,7 @@ import ./planning/offer { Package }
 import ./planning/report { Report }
 import ./planning/search { Count }
 import ./planning/wedding { Guests, Wedding }
-import ./plans
+import ./plans { Plan }
 import ./shortlists
 import ./wire
 
@@ -83,21 +83,28 @@ fn list_combinations(
   }
 
   refuse_unknown_options(request)
-  slots.try_run(searches_at_once, reader.user.caller.id, () => {
-    // The snapshot ends before the search begins, so that it doesn't hold a connection.
-    (plan, shortlist) = db.snapshot(tx => {
-      (plans.load_visible(reader, edit tx, id), shortlists.load(reader, edit tx, id))
-    })
+  with_search_slot(reader, () => {
+    (plan, shortlist) = load(reader, id)
+    report_on(plan, shortlist, wanted)
+  })
+}
 
-    tried = Wedding { ..plan.wedding, guests: wanted.guests else plan.wedding.guests }
+fn with_search_slot(reader: CoupleOrPlanner, work: fn() -> Report fails error.Error) -> Report {
+  slots.try_run(searches_at_once, reader.user.caller.id, work)
+    else fail error.new(429, "Wait for your other searches to finish.", code: "too_many_searches")
+}
 
-    // The search would leave out a booking that doesn't take the count, and plan without it.
-    plan.check_change(tried)
-    candidates = booking.candidates(plan.booked, shortlist)
-    found = report_in_time(tried, candidates, wanted.limit)
-    proof report.bookings_are_kept(found, tried, candidates, wanted.limit, plan.booked)
-    found
-  }) else fail error.new(429, "Wait for your other searches to finish.", code: "too_many_searches")
+// The snapshot ends before the search begins, so that it doesn't hold a connection.
+fn load(reader: CoupleOrPlanner, id: Int) -> (Plan, List<Package>) {
+  db.snapshot(tx => (plans.load_visible(reader, edit tx, id), shortlists.load(reader, edit tx, id)))
+}
+
+fn report_on(plan: Plan, shortlist: [Package], wanted: Wanted) -> Report {
+  tried = plan.trial(wanted.guests else plan.wedding.guests)
+  candidates = booking.candidates(plan.booked, shortlist)
+  found = report_in_time(tried, candidates, wanted.limit)
+  proof report.bookings_are_kept(found, tried, candidates, wanted.limit, plan.booked)
+  found
 }
 
 // The best so far is never sent, since the couple would take it for the cheapest.

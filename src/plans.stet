@@ -46,6 +46,14 @@ pub fn Plan.check_change(self, changed: Wedding) {
   }
 }
 
+// The wedding as it would be with that many guests. It's refused whenever the real change would be,
+// since a search would leave out a booking that doesn't take the count, and plan without it.
+pub fn Plan.trial(self, guests: Guests) -> Wedding {
+  tried = Wedding { ..@wedding, guests }
+  @check_change(tried)
+  tried
+}
+
 // It only counts the bookings, since their terms may come to megabytes.
 pub fn check_deletion(couple: Couple, edit tx: Tx, id: Int) {
   if row.required(tx.one<Int>("select count(*) from {access.own_bookings(couple, id)}")) > 0 {
