@@ -6,118 +6,10 @@
 // already may pay for some of them, so as much of it as could be put to use comes off the sum.
 //
 // An estimate that's too low only slows the search. One that's too high hides cheap combinations.
-import ./bill
 import ./branch { Branch }
-import ./offer { Package }
 import ./problem { Problem }
+import ./rates { Credit, Rates, Room }
 import ./waste { Purchase, Tables }
-import ./wedding { Guests }
-
-// What the packages cost. Vendors are numbered from 0, as packages are.
-pub type Rates { rates: List<Rate>, packages_by_vendor: List<List<Size>> }
-
-data Rate {
-  vendor: Size,
-  price: Int,
-  minimum: Int,
-  // The packages that this one has outside fees with, whichever of the two charges them.
-  fees_with: List<(Size, Int)> = [],
-}
-
-pub fn Rates.of(packages: [Package], guests: Guests) -> Rates {
-  var vendors = Map<Int, Size>(), rates = List<Rate>(), packages_by_vendor = List<List<Size>>()
-  for at, package in packages {
-    vendor = vendors.get_or_insert(package.vendor_id, packages_by_vendor.size)
-    packages_by_vendor.grow_to(vendors.size, [])
-    packages_by_vendor[vendor].push(at)
-
-    price = package.terms.price.cents_for(guests)
-    rates.push(Rate { vendor, price, minimum: package.terms.minimum_spend_cents })
-
-    for earlier in 0..at {
-      cents = bill.outside_fees([packages[earlier], copy package], guests).sum(fee => fee.cents)
-      if cents == 0 { continue }
-      rates[at].fees_with.push((earlier, cents))
-      rates[earlier].fees_with.push((at, cents))
-    }
-  }
-
-  Rates { rates, packages_by_vendor }
-}
-
-// ## What a package would add
-
-// Adding some of a vendor's packages costs at least the sum of their `own` amounts. It also costs
-// at least any one of their `pooled` amounts, which count the minimum spend and the fees that they
-// may have in common. A share comes out of the `own` of the packages that meet its demand, and out
-// of the `pooled` of all of that vendor's packages. One of the two has to stay at 0 or more.
-data Room { own: Int, pooled: Int }
-
-fn Room.cents(self) -> Int { max(@own, @pooled) }
-
-// What the chosen packages buy from one vendor.
-data Tab { spent: Int = 0, minimum: Int = 0, is_chosen: Bool = false, is_credited: Bool = false }
-
-// For each package, the least that its outside fees with the chosen ones come to. A fee that two of
-// a vendor's packages have is charged once, so of each vendor's, only the highest amount counts.
-fn Rates.fees_with(self, chosen: [Size]) -> List<Int> {
-  var fees = List.filled(@rates.size, 0)
-  charging = chosen.filter(package => not @rates[package].fees_with.is_empty())
-  for _, own in charging.group_by(package => @rates[package].vendor) {
-    others = copy fees
-    for package in own {
-      for (other, cents) in @rates[package].fees_with {
-        fees[other] = max(fees[other], others[other] + cents)
-      }
-    }
-  }
-
-  fees
-}
-
-// The part of a vendor's minimum that the chosen packages leave unspent.
-data Credit { vendor: Size, cents: Int }
-
-// Returns each package's room, and the credits that have to come off the sum of the shares.
-// `is_of_use` marks the open packages that meet an unmet demand.
-fn Rates.rooms(self, chosen: [Size], is_of_use: [Bool]) -> (List<Room>, List<Credit>) {
-  var tabs = List.filled(@packages_by_vendor.size, Tab {})
-  for package in chosen {
-    rate = @rates[package]
-    edit tab = tabs[rate.vendor]
-    tab.spent += rate.price
-    tab.minimum = max(tab.minimum, rate.minimum)
-    tab.is_chosen = true
-  }
-
-  // The unspent part of a minimum is on the bill already, so it comes off each of that vendor's
-  // prices. If that adds up to more than is unspent, it's tighter to credit it just once.
-  var credits = List<Credit>()
-  for vendor, edit tab in tabs {
-    unspent = tab.minimum - tab.spent
-    if unspent <= 0 { continue }
-    of_use = @packages_by_vendor[vendor].filter(package => is_of_use[package])
-    if of_use.sum(package => min(@rates[package].price, unspent)) > unspent {
-      credits.push(Credit { vendor, cents: unspent })
-      tab.is_credited = true
-    }
-  }
-
-  fees = @fees_with(chosen)
-  rooms = List.filled_by(@rates.size, package => {
-    rate = @rates[package]
-    tab = tabs[rate.vendor]
-    paid = if tab.is_credited { tab.spent } else { max(tab.spent, tab.minimum) }
-    own = max(tab.spent + rate.price - paid, 0)
-
-    // The fees for a vendor who's already chosen may be on the bill by now.
-    new_fees = if tab.is_chosen { 0 } else { fees[package] }
-    new_minimum = if rate.minimum > tab.minimum { rate.minimum - paid } else { 0 }
-    Room { own, pooled: max(own, new_minimum) + new_fees }
-  })
-
-  (rooms, credits)
-}
 
 // ## Shares
 
@@ -143,15 +35,16 @@ fn add_siblings(
   branch: Branch,
   rooms: [Room],
 ) {
-  for own in rates.packages_by_vendor {
-    if own.size == 1 { continue }
-    pooling =
-      own.filter(package => branch.is_open[package] and rooms[package].pooled > rooms[package].own)
+  for same_vendor in rates.packages_by_vendor {
+    if same_vendor.size == 1 { continue }
+    pooling = same_vendor.filter(
+      package => branch.is_open[package] and rooms[package].pooled > rooms[package].own
+    )
     if pooling.is_empty() { continue }
 
     for edit share in shares {
       is_met_by = problem.demands[share.demand].is_met_by
-      if own.any(package => branch.is_open[package] and is_met_by[package]) {
+      if same_vendor.any(package => branch.is_open[package] and is_met_by[package]) {
         for package in pooling {
           if not is_met_by[package] { share.siblings.push(package) }
         }
@@ -162,11 +55,7 @@ fn add_siblings(
 
 // Whether each supplier is plain, and brings on no fee that another of its vendor's packages might.
 fn Share.is_plain(self, problem: Problem, rates: Rates) -> Bool {
-  @suppliers.all(package => {
-    rate = rates.rates[package]
-    problem.is_plain(package)
-      and (rate.fees_with.is_empty() or rates.packages_by_vendor[rate.vendor].size == 1)
-  })
+  @suppliers.all(package => problem.is_plain(package) and not rates.may_share_a_fee(package))
 }
 
 // Takes one part in `parts` of the room that's left.
@@ -191,10 +80,10 @@ fn Share.grow(edit self, edit rooms: [Room], parts: Int) {
 // Meeting the demand from this vendor costs its share, and whatever room that vendor has left,
 // which this takes. Returns none if the vendor can't meet it.
 fn Share.purchase_from(self, vendor: Size, rates: Rates, edit rooms: [Room]) -> Purchase? {
-  suppliers = @suppliers.filter(package => rates.rates[package].vendor == vendor)
+  suppliers = @suppliers.filter(package => rates.vendor_of(package) == vendor)
   if suppliers.is_empty() { return none }
 
-  siblings = @siblings.filter(package => rates.rates[package].vendor == vendor)
+  siblings = @siblings.filter(package => rates.vendor_of(package) == vendor)
   var markup = Share { demand: @demand, suppliers, siblings, is_venue: @is_venue }
   markup.grow(edit rooms, 1)
   Purchase { spend: @cents + markup.cents, markup: markup.cents }
@@ -254,7 +143,9 @@ pub fn Estimate.of(
     for package in share.suppliers { is_of_use[package] = true }
   }
 
-  var (rooms, credits) = rates.rooms(branch.chosen, is_of_use)
+  tabs = rates.tabs(branch.chosen)
+  credits = rates.credits(tabs, is_of_use)
+  var rooms = rates.rooms(branch.chosen, tabs, credits)
   add_siblings(edit shares, problem, rates, branch, rooms)
   for parts in reverse 1..=rounds {
     for edit share in shares { share.grow(edit rooms, parts) }

@@ -3,6 +3,7 @@ import ./markets { Market, with_bookings }
 import ./model
 import ./samples { booked, sample, wedding_for }
 import ./wedding { Needs }
+import ./offer { Package }
 
 // The estimate once the shortlist's first `chosen` packages are chosen.
 fn least_cents(take needs: Needs, shortlist: [Package], chosen: Size = 0) -> Int? {

@@ -8,9 +8,10 @@
 import ./bill { Bill }
 import ./branch { Branch }
 import ./combination { Combination }
-import ./estimate { Estimate, Rates }
+import ./estimate { Estimate }
 import ./offer { Package }
 import ./problem { Problem }
+import ./rates { Rates }
 import ./waste { Tables }
 import ./wedding { Guests, Wedding }
 
