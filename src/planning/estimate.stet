@@ -10,6 +10,7 @@ import ./branch { Branch }
 import ./problem { Problem }
 import ./rates { Credit, Rates, Room }
 import ./waste { Purchase, Tables }
+import ./wedding { venue }
 
 // ## Shares
 
@@ -53,29 +54,27 @@ fn add_siblings(
   }
 }
 
-// Whether each supplier is plain, and brings on no fee that another of its vendor's packages might.
-fn Share.is_plain(self, problem: Problem, rates: Rates) -> Bool {
-  @suppliers.all(package => problem.is_plain(package) and not rates.may_share_a_fee(package))
-}
-
-// Takes one part in `parts` of the room that's left.
-fn Share.grow(edit self, edit rooms: [Room], parts: Int) {
+// Takes one part in `parts` of the room that these packages have left, and returns that amount.
+fn take_room(edit rooms: [Room], suppliers: [Size], siblings: [Size], parts: Int) -> Int {
   require parts >= 1
 
   var room = Int.max_value()
-  for package in @suppliers { room = min(room, rooms[package].cents()) }
-  for package in @siblings {
+  for package in suppliers { room = min(room, rooms[package].cents()) }
+  for package in siblings {
     if rooms[package].own < 0 { room = min(room, rooms[package].pooled) }
   }
 
   cents = room / parts
-  @cents += cents
-  for package in @siblings { rooms[package].pooled -= cents }
-  for package in @suppliers {
+  for package in siblings { rooms[package].pooled -= cents }
+  for package in suppliers {
     rooms[package].own -= cents
     rooms[package].pooled -= cents
   }
+
+  cents
 }
+
+// ## Credits
 
 // Meeting the demand from this vendor costs its share, and whatever room that vendor has left,
 // which this takes. Returns none if the vendor can't meet it.
@@ -84,13 +83,12 @@ fn Share.purchase_from(self, vendor: Size, rates: Rates, edit rooms: [Room]) -> 
   if suppliers.is_empty() { return none }
 
   siblings = @siblings.filter(package => rates.vendor_of(package) == vendor)
-  var markup = Share { demand: @demand, suppliers, siblings, is_venue: @is_venue }
-  markup.grow(edit rooms, 1)
-  Purchase { spend: @cents + markup.cents, markup: markup.cents }
+  markup = take_room(edit rooms, suppliers, siblings, parts: 1)
+  Purchase { spend: @cents + markup, markup }
 }
 
 // The most of the credits that could go toward the shares. The rest is lost to top-ups and markups.
-fn usable(
+fn usable_credit(
   credits: [Credit],
   shares: [Share],
   rates: Rates,
@@ -99,9 +97,9 @@ fn usable(
 ) -> Int {
   if credits.is_empty() { return 0 }
 
-  // The search tends to meet the dearest demand next, so that goes last, where the tables can do
-  // without it.
-  order = List.filled_by(shares.size, at => at).sorted_by(at => -shares[at].cents).reversed()
+  // The tables are quickest when purchases drop off the end of the list. So this is the opposite of
+  // the order that the search tends to meet demands in, which is dearest first, and then earliest.
+  order = List.filled_by(shares.size, at => at).sorted_by(at => (shares[at].cents, -at))
   var rooms_left = copy rooms, cents = 0
   for credit in credits {
     purchases =
@@ -112,6 +110,30 @@ fn usable(
   cents
 }
 
+// ## What an estimate can't see
+
+// Whether meeting one demand has no bearing on the others, beyond what the estimate counts. Once
+// that's true of a branch, it's true of every branch under it.
+fn is_nothing_hidden(problem: Problem, rates: Rates, shares: [Share], credits: [Credit]) -> Bool {
+  // Each credit is put to use as if it were the only one, so two may count on the same demand.
+  if credits.size > 1 { return false }
+  shares.all(share => share.suppliers.all(package => is_plain(problem, rates, package)))
+}
+
+// Whether the package meets just one demand, and has no conditions or fees that bear on others.
+fn is_plain(problem: Problem, rates: Rates, package: Size) -> Bool {
+  terms = problem.packages[package].terms
+  problem.met_by[package].size == 1
+    and problem.created_by[package].is_empty()
+    and terms.minimum_spend_cents == 0
+    and terms.exclusive_suppliers.is_empty()
+    and not terms.includes.has(venue)
+    and terms.outside_fees.is_empty()
+    and not rates.may_share_a_fee(package)
+}
+
+// ## The estimate
+
 // If the first demands took all that they could, bundles would have no room left for the rest. In
 // several rounds the sum comes out higher, and a large search is tens of times quicker.
 const rounds = 10
@@ -120,8 +142,7 @@ pub type Estimate {
   shares: List<Share>,
   rooms: List<Room>,
   credit: Int,
-  // Whether looking ahead at one demand shows as much as looking at them all. It only affects
-  // speed.
+  // The search picks its strategy by this. Either one finds the lowest totals.
   pub readonly hides_nothing: Bool,
 }
 
@@ -148,11 +169,13 @@ pub fn Estimate.of(
   var rooms = rates.rooms(branch.chosen, tabs, credits)
   add_siblings(edit shares, problem, rates, branch, rooms)
   for parts in reverse 1..=rounds {
-    for edit share in shares { share.grow(edit rooms, parts) }
+    for edit share in shares {
+      share.cents += take_room(edit rooms, share.suppliers, share.siblings, parts)
+    }
   }
 
-  credit = usable(credits, shares, rates, rooms, edit tables)
-  hides_nothing = credits.size <= 1 and shares.all(share => share.is_plain(problem, rates))
+  credit = usable_credit(credits, shares, rates, rooms, edit tables)
+  hides_nothing = is_nothing_hidden(problem, rates, shares, credits)
   Estimate { shares, rooms, credit, hides_nothing }
 }
 

@@ -93,14 +93,3 @@ fn DemandNumbers.demands(self, package_count: Size) -> List<Demand> {
 pub fn Problem.is_met(self, demand: Size, chosen: [Size]) -> Bool {
   chosen.any(package => @demands[demand].is_met_by[package])
 }
-
-// Whether the package meets just one demand, and has no conditions that bear on others.
-pub fn Problem.is_plain(self, package: Size) -> Bool {
-  terms = @packages[package].terms
-  @met_by[package].size == 1
-    and @created_by[package].is_empty()
-    and terms.minimum_spend_cents == 0
-    and terms.exclusive_suppliers.is_empty()
-    and not terms.includes.has(venue)
-    and terms.outside_fees.is_empty()
-}
