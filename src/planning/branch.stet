@@ -33,6 +33,12 @@ pub fn Branch.adding(self, problem: Problem, package: Size) -> Branch {
   Branch { chosen, is_open, unmet }
 }
 
+// Returns the combinations that have the package, and keeps the rest, so that none is found twice.
+pub fn Branch.split_off(edit self, problem: Problem, package: Size) -> Branch {
+  @is_open[package] = false
+  @adding(problem, package)
+}
+
 pub fn Branch.open_suppliers(self, problem: Problem, demand: Size) -> List<Size> {
   problem.demands[demand].suppliers.filter(package => @is_open[package])
 }

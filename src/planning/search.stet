@@ -3,8 +3,12 @@
 // once it's sure to cost as much as the dearest of the combinations that would be shown.
 //
 // An estimate doesn't see the needs, clashes and fees that come with packages that aren't chosen
-// yet. So the search looks one package ahead, and takes the demand that hides the most. If that
-// were left until last, its cost would be found again under every choice for the others.
+// yet, so there are two strategies:
+// - While it may hide a cost, the search goes depth first. It looks one package ahead at every
+//   demand, and takes the one that hides the most. If that were left until last, its cost would be
+//   found again under every choice for the others.
+// - Once it hides nothing, any demand will do, and the search goes on from whichever branch is
+//   cheapest. So it finds those combinations in order, and can stop as soon as it has enough.
 import ./bill { Bill }
 import ./branch { Branch }
 import ./combination { Combination }
@@ -32,7 +36,7 @@ pub fn cheapest(wedding: Wedding, candidates: [Package], count: Count) -> List<C
     rates: Rates.of(problem.packages, wedding.guests),
   }
 
-  search.explore(problem, Branch.root(problem), max_waiting)
+  search.explore(problem, Branch.root(problem))
   search.best.map(found => found.checked(wedding, problem.packages))
 }
 
@@ -54,12 +58,47 @@ type Search {
   count: Count,
   rates: Rates,
   tables: Tables = Tables(),
+  // The most branches that may be left for later, so that a long search doesn't run out of memory.
+  // It's enough for each of 50 combinations to pass over 200 packages.
+  max_waiting: Size = 10_000,
   best: List<Found> = [],
   // The demands that have hidden a cost in some branch. They go first where looking ahead shows no
   // difference, since that cost may take several packages to show.
   urgent: Set<Size> = Set(),
 }
   claim @best.size <= @count
+
+// allow(may-not-terminate): each call closes a package, so it goes no deeper than there are candidates.
+fn Search.explore(edit self, problem: Problem, take branch: Branch) {
+  claim @count == old @count
+
+  estimate = @keep_or_estimate(problem, branch) else return
+  if estimate.hides_nothing {
+    @go_cheapest_first(problem, branch, estimate)
+  } else {
+    @go_depth_first(problem, branch, estimate)
+  }
+}
+
+// Keeps a branch that's complete. Returns none for that, and for a dead end.
+fn Search.keep_or_estimate(edit self, problem: Problem, branch: Branch) -> Estimate? {
+  if not branch.unmet.is_empty() { return Estimate.of(problem, @rates, branch, edit @tables) }
+  @keep(Found { chosen: branch.chosen, total_cents: @total_of(problem, branch) })
+  none
+}
+
+// ## Depth first
+
+fn Search.go_depth_first(edit self, problem: Problem, take branch: Branch, estimate: Estimate) {
+  claim @count == old @count
+
+  for step in @next_steps(problem, edit branch, estimate, demands: branch.unmet.size) {
+    if not @has_room_for(step.least_cents) { break }
+    @explore(problem, branch.split_off(problem, step.package))
+  }
+}
+
+// ## Cheapest first
 
 // A branch that's left for later, and the least that its combinations could cost.
 data Waiting { branch: Branch, least_cents: Int }
@@ -69,51 +108,59 @@ fn Waiting.goes_before(self, other: Waiting) -> Bool {
   (@least_cents, @branch.unmet.size) < (other.least_cents, other.branch.unmet.size)
 }
 
-// It's enough for each of 50 combinations to pass over 200 packages. Beyond that, a branch is
-// explored at once, so that a long search doesn't run out of memory.
-const max_waiting = 10_000
-
-// Once nothing is hidden, it goes on from whichever branch is cheapest, and so finds the
-// combinations in order. Until then, it's quicker to finish one step before it tries the next.
-// allow(may-not-terminate): each call closes a package, so it goes no deeper than there are candidates.
-fn Search.explore(edit self, problem: Problem, take start: Branch, may_wait: Int) {
+fn Search.go_cheapest_first(edit self, problem: Problem, take start: Branch, estimate: Estimate) {
   claim @count == old @count
 
-  var waiting = Heap.of([Waiting { branch: start, least_cents: 0 }], Waiting.goes_before)
+  var waiting = Heap<Waiting>()
+  @queue_steps(problem, start, estimate, edit waiting)
   while waiting.pop(Waiting.goes_before) is some(next) and @has_room_for(next.least_cents) {
-    var branch = next.branch
-    if branch.unmet.is_empty() {
-      @keep(Found { chosen: branch.chosen, total_cents: @total_of(problem, branch) })
-      continue
-    }
+    @advance(problem, next.branch, edit waiting)
+  }
+}
 
-    estimate = Estimate.of(problem, @rates, branch, edit @tables) else continue
-    for step in @next_steps(problem, edit branch, estimate) {
-      if not @has_room_for(step.least_cents) { break }
+// allow(may-not-terminate): each call closes a package, as in `explore`.
+fn Search.advance(edit self, problem: Problem, take branch: Branch, edit waiting: Heap<Waiting>) {
+  claim @count == old @count
 
-      added = branch.adding(problem, step.package)
-      if estimate.hides_nothing and waiting.size < may_wait {
-        waiting.push(Waiting { branch: added, least_cents: step.least_cents }, Waiting.goes_before)
-      } else {
-        @explore(problem, added, may_wait - waiting.size)
-      }
+  estimate = @keep_or_estimate(problem, branch) else return
+  @queue_steps(problem, branch, estimate, edit waiting)
+}
 
-      // It's closed for the later suppliers, so that no combination is found twice.
-      branch.is_open[step.package] = false
+// Leaves each of the next steps for later, or takes it at once if too many are waiting.
+fn Search.queue_steps(
+  edit self,
+  problem: Problem,
+  take branch: Branch,
+  estimate: Estimate,
+  edit waiting: Heap<Waiting>,
+) {
+  claim @count == old @count
+
+  for step in @next_steps(problem, edit branch, estimate, demands: 1) {
+    if not @has_room_for(step.least_cents) { break }
+
+    added = branch.split_off(problem, step.package)
+    if waiting.size < @max_waiting {
+      waiting.push(Waiting { branch: added, least_cents: step.least_cents }, Waiting.goes_before)
+    } else {
+      @advance(problem, added, edit waiting)
     }
   }
 }
 
+// ## Looking ahead
+
 // A package to add, and the least that a combination could then cost.
 data Step { package: Size, least_cents: Int }
 
-// The suppliers of the demand whose cheapest step is dearest, with that step first. It closes each
-// package that turns out not to be worth trying.
+// Looks at that many of the unmet demands, and returns the steps for the one whose cheapest step is
+// dearest, with that step first. It closes each package that turns out not to be worth trying.
 fn Search.next_steps(
   edit self,
   problem: Problem,
   edit branch: Branch,
   estimate: Estimate,
+  demands: Size,
 ) -> List<Step> {
   claim @count == old @count
 
@@ -121,13 +168,12 @@ fn Search.next_steps(
   if not @has_room_for(least_cents) { return [] }
 
   var dearest = List<Step>()
-  for choice in estimate.choices(@urgent) {
+  for choice in estimate.choices(@urgent).first_items(demands) {
     to_beat = dearest.first()?.least_cents
     dearest =
-      @steps_over(to_beat, problem, edit branch, choice.suppliers, least_cents) else continue
+      @rank_or_close(problem, edit branch, choice.suppliers, least_cents, to_beat) else continue
     if dearest.all(step => step.least_cents > least_cents) { @make_urgent(problem, choice.demand) }
     if dearest.size <= 1 { break }  // It's a dead end, or there's no choice to make.
-    if estimate.hides_nothing { break }
   }
 
   dearest
@@ -143,14 +189,16 @@ fn Search.make_urgent(edit self, problem: Problem, demand: Size) {
   }
 }
 
-// Returns none as soon as a step costs no more than `to_beat`, as the first usually does.
-fn Search.steps_over(
+// Closes each supplier that leads to nothing worth showing, and returns the steps to the others,
+// with the cheapest first. It gives up and returns none as soon as a step costs no more than
+// `to_beat`, as the first usually does. Those that it has closed by then stay closed.
+fn Search.rank_or_close(
   edit self,
-  to_beat: Int?,
   problem: Problem,
   edit branch: Branch,
   suppliers: [Size],
   branch_cents: Int,
+  to_beat: Int?,
 ) -> List<Step>? {
   var steps = List<Step>()
   for package in suppliers {
@@ -179,6 +227,8 @@ fn Search.least_total(edit self, problem: Problem, branch: Branch) -> Int? {
 fn Search.total_of(self, problem: Problem, branch: Branch) -> Int {
   Bill.of(branch.chosen.map(at => problem.packages[at]), @guests).total_cents
 }
+
+// ## The best so far
 
 // A tie goes to the combination that was found first.
 fn Search.has_room_for(self, total_cents: Int) -> Bool {

@@ -381,9 +381,10 @@ test "the totals are the same however little memory the search may use" {
       count: 50,
       rates: Rates.of(problem.packages, wedding.guests),
       tables: Tables(short_row: 1, allowance: seed),
+      max_waiting: seed % 5,
     }
 
-    search.explore(problem, Branch.root(problem), may_wait: seed % 5)
+    search.explore(problem, Branch.root(problem))
     expect search.best.map(found => found.total_cents) == totals
   }
 }
