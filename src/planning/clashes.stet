@@ -111,7 +111,12 @@ fn Exclusion.of(host: Package, need: Need, packages: [Package]) -> Exclusion? {
   claim (result is not none) == any supplier in packages { is_barred(host, need, supplier) }
   claim if result is some(made) { made.need == need and made.is_by(host, packages) }
 
-  barred = packages.filter(supplier => host.bars_from(need, supplier))
+  rules = host.terms.exclusive_suppliers.filter(rule => rule.need == need)
+  prove every supplier in packages {
+    rules.any(rule => host.bars_under(rule, supplier)) == is_barred(host, need, supplier)
+  }
+
+  barred = packages.filter(supplier => rules.any(rule => host.bars_under(rule, supplier)))
   prove identical(barred[..], packages.filter(supplier => is_barred(host, need, supplier)))
   if barred.is_empty() { return none }
   Exclusion { package_id: host.id, need, barred_package_ids: ascending_ids(barred) }

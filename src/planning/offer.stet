@@ -81,18 +81,13 @@ pub fn Package.accepts(self, rule: Suppliers, supplier: Package) -> Bool {
   supplier.includes(rule.need) and @approves(rule.vendor_ids, supplier.vendor_id)
 }
 
-// Whether `supplier` would break one of this package's exclusive supplier rules.
-pub fn Package.bars(self, supplier: Package) -> Bool {
-  @terms.exclusive_suppliers.any(rule => {
-    supplier.includes(rule.need) and not @approves(rule.vendor_ids, supplier.vendor_id)
-  })
+// Whether `supplier` would break `rule`, which is one of this package's exclusive suppliers.
+pub fn Package.bars_under(self, rule: Suppliers, supplier: Package) -> Bool {
+  supplier.includes(rule.need) and not @approves(rule.vendor_ids, supplier.vendor_id)
 }
 
-// The same, for just the rules about `need`.
-pub fn Package.bars_from(self, need: Need, supplier: Package) -> Bool {
-  supplier.includes(need) and @terms.exclusive_suppliers.any(rule => {
-    rule.need == need and not @approves(rule.vendor_ids, supplier.vendor_id)
-  })
+pub fn Package.bars(self, supplier: Package) -> Bool {
+  @terms.exclusive_suppliers.any(rule => @bars_under(rule, supplier))
 }
 
 // Whether one wedding can't have both.
