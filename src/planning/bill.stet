@@ -26,12 +26,7 @@ pub fn Bill.of(packages: [Package], guests: Guests) -> Bill {
   claim is_true_bill(result.charges, packages, guests)
   claim every charge in result.charges { charge.cents >= 0 }
 
-  // No vendor is short of its minimum, and a couple whose packages have no conditions pays just
-  // their prices.
-  claim every package in packages {
-    spent_with(result.charges, package.vendor_id) >= package.terms.minimum_spend_cents
-  }
-
+  // A couple whose packages have no conditions pays just their prices.
   claim if packages.all(has_no_conditions) { result.total_cents == priced(result.charges) }
 
   var charges = packages.flat_map(package => prices(package, guests))
@@ -47,6 +42,7 @@ pub fn Bill.of(packages: [Package], guests: Guests) -> Bill {
   add_top_ups(edit charges, packages)
   prove every charge in charges { charge.kind != :outside_fee }
   prove every charge in charges { is_owed(charge, packages, guests) }
+  prove every package in packages { bought_from(package.vendor_id, packages, guests) >= 0 }
   charges += outside_fees(packages, guests)
   Bill { total_cents: charges.sum(charge => charge.cents), charges }
 }

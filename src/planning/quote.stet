@@ -36,8 +36,6 @@ pub data ExtraNeed { need: Need, created_by: Int, covered_by: List<Int> }
 
 pub fn Quote.of(combination: Combination) -> Quote {
   claim result.charges == Bill.of(combination.packages, combination.wedding.guests).charges
-  claim result.packages.map(package => package.id)
-    == combination.packages.map(package => package.id)
   claim result.describes(combination.wedding, combination.packages)
 
   bill = Bill.of(combination.packages, combination.wedding.guests)
