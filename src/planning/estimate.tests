@@ -1,13 +1,13 @@
 import random { Rng }
-import ./markets { Market, with_bookings }
+import ./markets { Market }
 import ./model
 import ./samples { booked, sample, wedding_for }
 import ./wedding { Needs }
 import ./offer { Package }
 
-// The estimate once the shortlist's first `chosen` packages are chosen.
-fn least_cents(take needs: Needs, shortlist: [Package], chosen: Size = 0) -> Int? {
-  problem = Problem.of(wedding_for(needs), shortlist)
+// The estimate once the first `chosen` candidates are chosen.
+fn least_cents(take needs: Needs, candidates: [Package], chosen: Size = 0) -> Int? {
+  problem = Problem.of(wedding_for(needs), candidates)
   var branch = Branch.root(problem)
   for package in 0..chosen { branch = branch.adding(problem, package) }
 
@@ -18,6 +18,7 @@ fn least_cents(take needs: Needs, shortlist: [Package], chosen: Size = 0) -> Int
 
 const minimum: Str = `"minimum_spend_cents":1000`
 const fee: Str = `"outside_fees":[{"need":"catering","fee":{"flat_cents":50}}]`
+const higher_fee: Str = `"outside_fees":[{"need":"catering","fee":{"flat_cents":80}}]`
 
 test "a bundle is counted once, and a need with no supplier has no estimate" {
   shortlist = [sample(10, "bar cake", 500), sample(20, "bar", 500), sample(30, "cake", 500)]
@@ -48,24 +49,19 @@ test "what's left of a minimum spend is either paid as a top-up, or used on a de
   expect least_cents(["bar", "cake", "music"], shortlist, chosen: 1) == least
 }
 
-test "a fee is counted once, whichever of a vendor's chosen packages have it" {
-  (first, second) = each(("", fee), (fee, fee), (fee, ""))
-  shortlist = [
-    sample(10, "venue", 0, first),
-    sample(11, "bar", 0, second),
-    sample(20, "catering", 100),
-  ]
-  expect least_cents(["venue", "bar", "catering"], shortlist, chosen: 2) == 150
-}
-
-test "a fee that a vendor's booked packages share is counted once, at its highest rate" {
-  (first, second) = each(("", fee), (fee, fee), (fee, ""))
-  shortlist = [
-    booked(sample(10, "bar", 0, first)),
-    booked(sample(11, "venue", 0, second)),
-    sample(20, "catering", 100),
-  ]
-  expect least_cents(["catering"], shortlist) == 150
+test "a fee that a vendor's chosen or booked packages share is counted once, at its highest rate" {
+  (first_fee, second_fee, least) = each(
+    ("", fee, 150),
+    (fee, fee, 150),
+    (fee, "", 150),
+    (fee, higher_fee, 180),
+    (higher_fee, fee, 180),
+  )
+  (first_need, second_need) = each(("venue", "bar"), ("bar", "venue"))
+  (first, second) = (sample(10, first_need, 0, first_fee), sample(11, second_need, 0, second_fee))
+  caterer = sample(20, "catering", 100)
+  expect least_cents(["venue", "bar", "catering"], [first, second, caterer], chosen: 2) == least
+  expect least_cents(["catering"], [booked(first), booked(second), caterer]) == least
 }
 
 test "a fee that's on the bill already isn't counted again" {
@@ -96,9 +92,8 @@ fn cheapest_completion(problem: Problem, branch: Branch, guests: Int) -> Int? {
 fn check_estimates(seed: u64, bookings: Int, minimums: Int) -> Int {
   var rng = random.new(seed)
   market = Market { vendors: 2 + rng.below(4), prices: 8 << rng.below(6), minimums }
-  wedding = market.wedding(edit rng)
-  offered = market.shortlist(edit rng, 9)
-  problem = Problem.of(wedding, with_bookings(edit rng, wedding, offered, bookings))
+  (wedding, candidates) = market.draw(edit rng, fewest: 9, most: 9, bookings: bookings)
+  problem = Problem.of(wedding, candidates)
   rates = Rates.of(problem.packages, wedding.guests)
 
   var branch = Branch.root(problem), tables = Tables(), exact = 0
@@ -130,6 +125,6 @@ test "no estimate is more than the cheapest way to complete its branch" {
   expect exact > 1000
 }
 
-test "nor is it on other shortlists" (seed: u64) {
+test "no estimate is too high for a generated seed's shortlist" (seed: u64) {
   _ = check_estimates(seed, bookings: each(0, 3), minimums: each(3, 8))
 }

@@ -38,20 +38,25 @@ pub fn Market.shortlist(self, edit rng: Rng, size: Int) -> List<Package> {
   })
 }
 
-// Tries to book a random package `tries` times, and passes over any that can't be booked.
-pub fn with_bookings(
+// A wedding, and from `fewest` to `most` candidates for it. It tries to book a random one
+// `bookings` times, and passes over any that can't be booked.
+pub fn Market.draw(
+  self,
   edit rng: Rng,
-  wedding: Wedding,
-  take shortlist: List<Package>,
-  tries: Int,
-) -> List<Package> {
-  for _ in 0..min(tries, shortlist.size) {
-    at = rng.below(shortlist.size)
-    together = shortlist.filter(package => package.is_booked) + [shortlist[at]]
-    if not model.has_conflict(wedding, together) { shortlist[at].is_booked = true }
+  fewest: Int,
+  most: Int,
+  bookings: Int = 0,
+) -> (Wedding, List<Package>) {
+  wedding = @wedding(edit rng)
+  size = if fewest == most { fewest } else { fewest + rng.below(most - fewest + 1) }
+  var candidates = @shortlist(edit rng, size)
+  for _ in 0..min(bookings, size) {
+    at = rng.below(size)
+    together = candidates.filter(package => package.is_booked) + [candidates[at]]
+    if not model.has_conflict(wedding, together) { candidates[at].is_booked = true }
   }
 
-  shortlist
+  (wedding, candidates)
 }
 
 pub fn Market.terms(self, edit rng: Rng) -> Terms {

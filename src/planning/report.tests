@@ -1,6 +1,6 @@
 // The whole report, against what the model makes of the same random shortlists.
 import random
-import ./markets { Market, with_bookings }
+import ./markets { Market }
 import ./model { Answer }
 
 fn ids_with(need: Need, packages: [Package]) -> List<Int> {
@@ -60,9 +60,7 @@ test "a report shows the model's answers, and all that it says beside them is tr
   var reports = List<Report>()
   for seed in 0..2000 {
     var rng = random.new(u64(seed))
-    wedding = Market {}.wedding(edit rng)
-    offered = Market {}.shortlist(edit rng, rng.below(10))
-    candidates = with_bookings(edit rng, wedding, offered, bookings)
+    (wedding, candidates) = Market {}.draw(edit rng, fewest: 0, most: 9, bookings: bookings)
     count = 1 + rng.below(5)
     report = Report.of(wedding, candidates, count)
 
@@ -105,9 +103,7 @@ test "a couple who gets no combination is told why, and the clashes are the mode
   var reports = List<Report>()
   for seed in 0..5000 {
     var rng = random.new(u64(seed))
-    wedding = market.wedding(edit rng)
-    offered = market.shortlist(edit rng, rng.below(9))
-    candidates = with_bookings(edit rng, wedding, offered, bookings)
+    (wedding, candidates) = market.draw(edit rng, fewest: 0, most: 8, bookings: bookings)
     var shuffled = copy candidates
     rng.shuffle(edit shuffled)
     report = Report.of(wedding, shuffled, 1)

@@ -1,20 +1,20 @@
 import json
 import random { Rng }
-import ./markets { Market, up_to, with_bookings }
+import ./markets { Market, up_to }
 import ./model { Answer, cheapest_sums }
 import ./offer { OutsideFee, Price }
 import ./samples { booked, sample, wedding_for }
 import ./wedding { Need, Needs }
 
-fn answers(wedding: Wedding, shortlist: [Package], count: Count) -> List<Answer> {
-  cheapest(wedding, shortlist, count).map(found => Answer {
+fn answers(wedding: Wedding, candidates: [Package], count: Count) -> List<Answer> {
+  cheapest(wedding, candidates, count).map(found => Answer {
     package_ids: found.packages.map(package => package.id),
     total_cents: Bill.of(found.packages, wedding.guests).total_cents,
   })
 }
 
-fn ids(take needs: Needs, shortlist: [Package]) -> List<List<Int>> {
-  answers(wedding_for(needs), shortlist, 50).map(answer => answer.package_ids)
+fn ids(take needs: Needs, candidates: [Package]) -> List<List<Int>> {
+  answers(wedding_for(needs), candidates, 50).map(answer => answer.package_ids)
 }
 
 test "a venue that looks cheaper loses to one that includes more" {
@@ -80,42 +80,26 @@ fn expect_cheapest_of(every_answer: [Answer], found: [Answer], count: Count) {
   )
 }
 
-test "the search finds what trying every subset finds" {
+test "the search finds what trying every subset finds, with or without bookings" {
   set_time_limit(120s)
+  (has_bookings, seeds, fewest, most) = each((false, 3000, 6, 10), (true, 6000, 8, 11))
   var with_a_choice = 0
-  for seed in 0..3000 {
+  for seed in 0..seeds {
     var rng = random.new(u64(seed))
-    wedding = Market {}.wedding(edit rng)
-    shortlist = Market {}.shortlist(edit rng, 6 + rng.below(5))
-    every_answer = model.every_answer(wedding, shortlist)
-    if every_answer.size > 1 { with_a_choice += 1 }
-
-    for count in [1, 3, 50] {
-      expect_cheapest_of(every_answer, answers(wedding, shortlist, count), count)
+    bookings = if has_bookings { 1 + seed % 4 } else { 0 }
+    (wedding, candidates) = Market {}.draw(edit rng, fewest, most, bookings)
+    every_answer = model.every_answer(wedding, candidates)
+    if every_answer.size > 1 and candidates.any(package => package.is_booked) == has_bookings {
+      with_a_choice += 1
     }
 
-    // The next tests rely on this other model.
-    grown = model.answers_up_to(wedding, shortlist, Int.max_value())
+    for count in [1, 3, 50] {
+      expect_cheapest_of(every_answer, answers(wedding, candidates, count), count)
+    }
+
+    // The tests of longer shortlists rely on this other model.
+    grown = model.answers_up_to(wedding, candidates, Int.max_value())
     expect grown.size == every_answer.size and every_answer.all(answer => grown.has(answer))
-  }
-
-  expect with_a_choice > 1000
-}
-
-test "around bookings too, the search finds what trying every subset finds" {
-  set_time_limit(120s)
-  var with_a_choice = 0
-  for seed in 0..6000 {
-    var rng = random.new(u64(seed))
-    wedding = Market {}.wedding(edit rng)
-    offered = Market {}.shortlist(edit rng, 8 + rng.below(4))
-    shortlist = with_bookings(edit rng, wedding, offered, 1 + seed % 4)
-    every_answer = model.every_answer(wedding, shortlist)
-    if every_answer.size > 1 and shortlist.any(package => package.is_booked) { with_a_choice += 1 }
-
-    for count in [1, 3, 50] {
-      expect_cheapest_of(every_answer, answers(wedding, shortlist, count), count)
-    }
   }
 
   expect with_a_choice > 1000
@@ -125,11 +109,11 @@ test "around bookings too, the search finds what trying every subset finds" {
 fn rivals_of(
   found: [Answer],
   wedding: Wedding,
-  shortlist: [Package],
+  candidates: [Package],
   count: Count,
 ) -> List<Answer> {
   most_cents = if found.size == count { found[count - 1].total_cents } else { Int.max_value() }
-  model.answers_up_to(wedding, shortlist, most_cents)
+  model.answers_up_to(wedding, candidates, most_cents)
 }
 
 // Returns whether there were as many combinations as it asked for.
@@ -141,12 +125,10 @@ fn check_long_shortlist(seed: u64, bookings: Int) -> Bool {
     prices: 8 << rng.below(8),
   }
 
-  wedding = market.wedding(edit rng)
-  offered = market.shortlist(edit rng, 20 + rng.below(21))
-  shortlist = with_bookings(edit rng, wedding, offered, bookings)
+  (wedding, candidates) = market.draw(edit rng, fewest: 20, most: 40, bookings: bookings)
   count = [1, 5, 50][rng.below(3)]
-  found = answers(wedding, shortlist, count)
-  expect_cheapest_of(rivals_of(found, wedding, shortlist, count), found, count)
+  found = answers(wedding, candidates, count)
+  expect_cheapest_of(rivals_of(found, wedding, candidates, count), found, count)
   found.size == count
 }
 
@@ -248,7 +230,7 @@ test "no conditions among a few needs hold up the search for the rest" {
   for seed in 0..300 {
     var rng = random.new(u64(seed))
     market = Market { prices: 1000 }
-    var wedding = market.wedding(edit rng), shortlist = market.shortlist(edit rng, 12)
+    var (wedding, shortlist) = market.draw(edit rng, fewest: 12, most: 12)
     var totals =
       model.answers_up_to(wedding, shortlist, Int.max_value()).map(answer => answer.total_cents)
     if totals.is_empty() { with_none += 1 } else { with_some += 1 }
@@ -365,7 +347,7 @@ test "no venue's minimum spend holds up the search" {
   for seed in 0..100 { check_minimum_spend(u64(seed), 5 + seed % 16) }
 }
 
-test "nor does it if the wedding has up to 100 needs" {
+test "no venue's minimum spend holds up the search for up to 100 needs" {
   set_time_limit(120s)
   trade_count = each(39, 49, 66, 99)
   for seed in 0..2 { check_minimum_spend(u64(trade_count + seed), trade_count) }

@@ -37,7 +37,7 @@ test "the least waste is what trying every set finds, whatever was asked before"
   expect count_low_answers(Tables()) == 0
 }
 
-test "once the allowance has run out, it may be too low, but never too high" {
+test "once the allowance has run out, the least waste may be too low, but never too high" {
   expect 100 < count_low_answers(Tables(short_row: each(0, 3), allowance: 500)) < 5000
 }
 
