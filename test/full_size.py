@@ -4,7 +4,6 @@ import concurrent.futures
 import datetime
 import random
 import sys
-import time
 
 sys.dont_write_bytecode = True
 import service
@@ -13,20 +12,21 @@ MOST_CENTS, MOST_GUESTS = 1_000_000_000, 10_000
 NEEDS = [f"need-{n:02}-".ljust(40, "x") for n in range(100)]
 
 
-def plan(needs, terms, guests=100):
-    """Enters a wedding, and shortlists a package from each vendor. Returns the wedding's path."""
-    ids = [vendor.ok("POST", "/packages", each)["id"] for vendor, each in zip(vendors, terms)]
-    wedding = {"date": "2027-06-12", "guests": guests, "needs": needs}
-    path = f"/weddings/{couple.ok('POST', '/weddings', wedding)['id']}"
-    planner.ok("PUT", f"{path}/shortlist", {"package_ids": ids})
-    assert planner.call("PUT", f"{path}/shortlist", {"package_ids": ids + [0]})[0] == 400
-    return path
+def full_plan(needs, terms, guests=100):
+    """Its shortlist has a package from each vendor, and no room for another."""
+    plan = service.Plan(planner, couple, needs, zip(vendors, terms), guests)
+    assert planner.call("PUT", f"{plan.path}/shortlist", {"package_ids": plan.ids + [0]})[0] == 400
+    return plan
 
 
-def search(name, path, options=""):
-    began = time.monotonic()
-    found = couple.ok("GET", f"{path}/combinations?limit=50{options}")["combinations"]
-    print(f"{name}: {time.monotonic() - began:.2f} s")
+def report_on(name, plan, query=""):
+    report, seconds = plan.search(query)
+    print(f"{name}: {seconds:.2f} s")
+    return report
+
+
+def fifty_cheapest(name, plan, options=""):
+    found = report_on(name, plan, f"?limit=50{options}")["combinations"]
     totals = [each["total_cents"] for each in found]
     assert len(totals) == 50 and totals == sorted(totals)
     assert totals == [sum(charge["cents"] for charge in each["charges"]) for each in found]
@@ -50,7 +50,7 @@ def a_busy_market():
             "outside_fees": fees if "venue" in includes else [],
         }
 
-    found = search("a busy market", plan(needs[:20], map(terms, range(200))))
+    found = fifty_cheapest("a busy market", full_plan(needs[:20], map(terms, range(200))))
     for each in found:
         covered = {need for package in each["packages"] for need in package["includes"]}
         assert covered >= {*needs[:20], *(extra["need"] for extra in each["extra_needs"])}
@@ -77,52 +77,50 @@ def largest_terms(excused):
 
 
 def every_field_at_its_limit():
-    path = plan(NEEDS, [largest_terms(vendors[:100])] * 200, MOST_GUESTS)
-    assert len(couple.ok("GET", f"{path}/shortlist")["packages"]) == 200
+    plan = full_plan(NEEDS, [largest_terms(vendors[:100])] * 200, MOST_GUESTS)
+    assert len(couple.ok("GET", f"{plan.path}/shortlist")["packages"]) == 200
     assert len(planner.ok("GET", f"/packages?includes={NEEDS[99]}")["items"]) == 100
-    found = search("every field at its limit", path)
+    found = fifty_cheapest("every field at its limit", plan)
     assert found[49]["total_cents"] == MOST_CENTS * (1 + MOST_GUESTS)
 
-    couple.ok("PUT", path, {"date": "2027-06-12", "guests": 1, "needs": NEEDS})
-    assert search("a trial of the most guests", path, f"&guests={MOST_GUESTS}") == found
+    couple.ok("PUT", plan.path, service.wedding(NEEDS, 1))
+    assert fifty_cheapest("a trial of the most guests", plan, f"&guests={MOST_GUESTS}") == found
 
 
 def book_a_hundred(terms):
-    """Books the terms from each of the first 100 vendors. Returns the wedding's path."""
-    path = plan(NEEDS, [terms] * 200, MOST_GUESTS)
-    for package in couple.ok("GET", f"{path}/shortlist")["packages"][:100]:
-        planner.ok("POST", f"{path}/bookings", {"package_id": package["id"]})
-    return path
+    """Books the terms from each of the first 100 vendors."""
+    plan = full_plan(NEEDS, [terms] * 200, MOST_GUESTS)
+    for package_id in plan.ids[:100]:
+        plan.book(package_id)
+    return plan
 
 
 def a_hundred_bookings_beside_a_full_shortlist():
     """Every field is at its limit, and any of 200 other packages would meet the last need."""
     terms = largest_terms(vendors[:100])
-    path = book_a_hundred({**terms, "includes": NEEDS[:99]})
+    plan = book_a_hundred({**terms, "includes": NEEDS[:99]})
     others = [vendor.ok("POST", "/packages", terms)["id"] for vendor in vendors[:100] * 2]
-    planner.ok("PUT", f"{path}/shortlist", {"package_ids": others})
-    status, refusal = planner.call("POST", f"{path}/bookings", {"package_id": others[0]})
+    planner.ok("PUT", f"{plan.path}/shortlist", {"package_ids": others})
+    status, refusal = planner.call("POST", f"{plan.path}/bookings", {"package_id": others[0]})
     assert (status, refusal["code"]) == (409, "over_quota")
 
-    couple.ok("PUT", path, {"date": "2027-06-12", "guests": MOST_GUESTS - 1, "needs": NEEDS})
+    couple.ok("PUT", plan.path, service.wedding(NEEDS, MOST_GUESTS - 1))
     price = MOST_CENTS * MOST_GUESTS
-    standing = couple.ok("GET", f"{path}/bookings")
+    standing = couple.ok("GET", f"{plan.path}/bookings")
     assert standing["committed_cents"] == 100 * price and standing["still_needed"] == NEEDS[99:]
 
-    began = time.monotonic()
-    found = couple.ok("GET", f"{path}/combinations")["combinations"]
-    print(f"a hundred bookings: {time.monotonic() - began:.2f} s")
+    found = report_on("a hundred bookings", plan)["combinations"]
     assert [(each["total_cents"], each["still_to_book_cents"]) for each in found] == [
         (101 * price, price)
     ] * 5
 
-    tried = couple.ok("GET", f"{path}/combinations?guests={MOST_GUESTS}&limit=1")["combinations"][0]
+    tried = couple.ok("GET", f"{plan.path}/combinations?guests={MOST_GUESTS}&limit=1")["combinations"][0]
     price = MOST_CENTS * (1 + MOST_GUESTS)
     assert (tried["total_cents"], tried["still_to_book_cents"]) == (101 * price, price)
 
 
 def every_booking_charges_for_every_other():
-    standing = couple.ok("GET", f"{book_a_hundred(largest_terms(vendors[100:]))}/bookings")
+    standing = couple.ok("GET", f"{book_a_hundred(largest_terms(vendors[100:])).path}/bookings")
     fees = 100 * 99 * 20
     assert len(standing["charges"]) == 200 + fees
     assert standing["committed_cents"] == (100 + fees) * MOST_CENTS * (1 + MOST_GUESTS)
@@ -133,7 +131,7 @@ def a_hundred_packages_in_each_combination():
         {"name": "One", "includes": [NEEDS[at % 100]], "price": {"flat_cents": 100 + at // 100}}
         for at in range(200)
     ]
-    found = search("a hundred packages in each", plan(NEEDS, terms))
+    found = fifty_cheapest("a hundred packages in each", full_plan(NEEDS, terms))
     assert [each["total_cents"] for each in found] == [10_000] + [10_001] * 49
 
 
@@ -149,22 +147,19 @@ def every_clash_at_once():
         }
         for at in range(200)
     ]
-    path = plan(NEEDS, terms)
-    ids = [package["id"] for package in couple.ok("GET", f"{path}/shortlist")["packages"]]
-    began = time.monotonic()
-    report = couple.ok("GET", f"{path}/combinations")
-    print(f"every clash at once: {time.monotonic() - began:.2f} s")
+    plan = full_plan(NEEDS, terms)
+    report = report_on("every clash at once", plan)
     assert report["combinations"] == report["gaps"] == []
     assert report["clashes"] == [
         {
             "reason": "exclusive_supplier",
             "package_id": host,
             "need": need,
-            "barred_package_ids": [other for other in ids[100:] if other != host],
+            "barred_package_ids": [other for other in plan.ids[100:] if other != host],
         }
-        for host in ids
+        for host in plan.ids
         for need in NEEDS[:20]
-    ] + [{"reason": "one_venue", "package_ids": ids}]
+    ] + [{"reason": "one_venue", "package_ids": plan.ids}]
 
 
 def a_search_that_cannot_finish():
@@ -174,9 +169,9 @@ def a_search_that_cannot_finish():
         {"name": "Bundle", "includes": rng.sample(NEEDS, 10), "price": {"flat_cents": 100}}
         for _ in range(200)
     ]
-    path = plan(NEEDS, terms)
+    plan = full_plan(NEEDS, terms)
     with concurrent.futures.ThreadPoolExecutor(5) as pool:
-        searches = [pool.submit(couple.call, "GET", f"{path}/combinations") for _ in range(5)]
+        searches = [pool.submit(couple.call, "GET", f"{plan.path}/combinations") for _ in range(5)]
         next(concurrent.futures.as_completed(searches))
         vendors[0].ok("GET", "/needs")
         assert sum(search.done() for search in searches) == 1

@@ -36,6 +36,29 @@ class Client:
         return Client(self.ok("POST", f"/accounts/{id}/token")["token"], id)
 
 
+def wedding(needs, guests):
+    return {"date": "2027-06-12", "guests": guests, "needs": needs}
+
+
+class Plan:
+    """A couple's wedding, whose shortlist has a new package for each (vendor, terms) of `offers`."""
+
+    def __init__(self, planner, couple, needs, offers, guests=100):
+        self.planner, self.couple = planner, couple
+        self.ids = [vendor.ok("POST", "/packages", terms)["id"] for vendor, terms in offers]
+        self.path = f"/weddings/{couple.ok('POST', '/weddings', wedding(needs, guests))['id']}"
+        planner.ok("PUT", f"{self.path}/shortlist", {"package_ids": self.ids})
+
+    def book(self, package_id):
+        self.planner.ok("POST", f"{self.path}/bookings", {"package_id": package_id})
+
+    def search(self, query=""):
+        """Returns the report, and how many seconds it took."""
+        began = time.monotonic()
+        report = self.couple.ok("GET", f"{self.path}/combinations{query}")
+        return report, time.monotonic() - began
+
+
 @contextlib.contextmanager
 def running(**settings):
     """Runs the server, and gives the planner's client."""
