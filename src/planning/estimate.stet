@@ -164,9 +164,9 @@ pub fn Estimate.of(
     for package in share.suppliers { is_of_use[package] = true }
   }
 
-  tabs = rates.tabs(branch.chosen)
-  credits = rates.credits(tabs, is_of_use)
-  var rooms = rates.rooms(branch.chosen, tabs, credits)
+  var tabs = rates.tabs(branch.chosen)
+  credits = rates.give_credits(edit tabs, is_of_use)
+  var rooms = rates.rooms(branch.chosen, tabs)
   add_siblings(edit shares, problem, rates, branch, rooms)
   for parts in reverse 1..=rounds {
     for edit share in shares {

@@ -47,7 +47,12 @@ pub fn Rates.may_share_a_fee(self, package: Size) -> Bool {
 // ## What's on the bill already
 
 // What the chosen packages buy from one vendor.
-pub type Tab { spent: Int = 0, minimum: Int = 0, is_chosen: Bool = false }
+pub type Tab {
+  spent: Int = 0,
+  minimum: Int = 0,
+  is_chosen: Bool = false,
+  is_credited: Bool = false,
+}
 
 // Each vendor's tab.
 pub fn Rates.tabs(self, chosen: [Size]) -> List<Tab> {
@@ -68,15 +73,17 @@ pub data Credit { vendor: Size, cents: Int }
 
 // The unspent part of a minimum is on the bill already, so it usually comes off each of that
 // vendor's prices. If that adds up to more than is unspent, it's tighter to credit it just once.
-// `is_of_use` marks the open packages that meet an unmet demand.
-pub fn Rates.credits(self, tabs: [Tab], is_of_use: [Bool]) -> List<Credit> {
+// This marks those tabs, and returns their credits. `is_of_use` has the open packages that meet an
+// unmet demand.
+pub fn Rates.give_credits(self, edit tabs: [Tab], is_of_use: [Bool]) -> List<Credit> {
   var credits = List<Credit>()
-  for vendor, tab in tabs {
+  for vendor, edit tab in tabs {
     unspent = tab.minimum - tab.spent
     if unspent <= 0 { continue }
     of_use = @packages_by_vendor[vendor].filter(package => is_of_use[package])
     if of_use.sum(package => min(@rates[package].price, unspent)) > unspent {
       credits.push(Credit { vendor, cents: unspent })
+      tab.is_credited = true
     }
   }
 
@@ -94,13 +101,12 @@ pub data Room { own: Int, pooled: Int }
 pub fn Room.cents(self) -> Int { max(@own, @pooled) }
 
 // Each package's room. What's credited doesn't come off the prices as well.
-pub fn Rates.rooms(self, chosen: [Size], tabs: [Tab], credits: [Credit]) -> List<Room> {
+pub fn Rates.rooms(self, chosen: [Size], tabs: [Tab]) -> List<Room> {
   fees = @least_fees_with(chosen)
   List.filled_by(@rates.size, package => {
     rate = @rates[package]
     tab = tabs[rate.vendor]
-    is_credited = tab.minimum > tab.spent and credits.any(credit => credit.vendor == rate.vendor)
-    paid = if is_credited { tab.spent } else { max(tab.spent, tab.minimum) }
+    paid = if tab.is_credited { tab.spent } else { max(tab.spent, tab.minimum) }
     own = max(tab.spent + rate.price - paid, 0)
 
     // The fees for a vendor who's already chosen may be on the bill by now.
