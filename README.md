@@ -1,21 +1,30 @@
 # Wedding Packages Without Gaps
 
-A wedding planner's HTTP service, on Postgres. Vendors enter packages, a couple lists what their
-wedding needs, and the planner shortlists some packages. The service then finds the cheapest complete
-combinations for the date and guest count. Each has its true total, with minimum spends and fees for
-outside vendors, and shows what's paid for twice and what extra needs its packages create. As the
-couple books packages, the planner records them, and the rest is planned around those.
+This is an HTTP service for a wedding planner, and it keeps its data in Postgres. It answers one
+question: which vendors' packages, taken together, cover all that a wedding needs for the least money?
+
+Vendors enter their packages, a couple lists what their wedding needs, and the planner shortlists some
+packages. The service then finds the cheapest complete combinations for the date and guest count. Each
+has its true total, with minimum spends and fees for outside vendors, and shows what's paid for twice
+and what extra needs its packages create. As the couple books packages, the planner records them, and
+the rest is planned around those.
 
 ## Running it
-Build it with `stet build`, which writes tmp/main. Then give it a Postgres database, version 14 or
-later, and a token for the first planner. It listens on 127.0.0.1:8080, unless you set HOST or PORT.
+You need Stet, and Postgres 14 or later. These commands build the server, choose a token for the first
+planner, and start the server on a development database, which Stet sets up for you.
 
-    export PLANNER_TOKEN=$(openssl rand -hex 16)
-    DATABASE_URL=postgres://localhost/weddings tmp/main &
+```sh
+stet build
+export PLANNER_TOKEN=$(openssl rand -hex 16)
+kit/bin/with-database tmp/main &
+```
+
+To use a database of your own, start it with `DATABASE_URL=postgres://localhost/weddings tmp/main`. It
+listens on 127.0.0.1:8080, unless you set HOST or PORT.
 
 ## An example
-On an empty database, this finds that the Barn comes to $11,500, and the cheaper-looking Meadow to
-$13,000. Then it tries 150 guests, which is too many for the Barn, and the Meadow comes to $16,250.
+Once the server says that it's ready, run these in the same shell. They need an empty database. First
+the planner adds four vendors and a couple, who enter their packages and their wedding.
 
 ```sh
 call() { curl -s "127.0.0.1:8080$3" -X "$2" -H "Authorization: Bearer $1" --json "${4:-}"; echo; }
@@ -36,15 +45,53 @@ call $meadow POST /packages '{"name":"Meadow hire","includes":["venue"],"price":
   "extra_needs":["generator"],"outside_fees":[{"need":"catering","fee":{"flat_cents":50000}}]}'
 call $rentals POST /packages '{"name":"Tables and power","includes":["tables","generator"],
   "price":{"flat_cents":270000},"minimum_spend_cents":300000}'
-
 call $ann POST /weddings '{"date":"2027-06-12","guests":100,"needs":["venue","tables","catering"]}'
+```
+
+The packages get the ids 1 to 4, and the wedding gets 1. The planner shortlists all four, and the couple
+asks for the cheapest combination.
+
+```sh
 call $PLANNER_TOKEN PUT /weddings/1/shortlist '{"package_ids":[1,2,3,4]}'
-call $ann GET /weddings/1/combinations
-call $ann GET '/weddings/1/combinations?guests=150'
+call $ann GET '/weddings/1/combinations?limit=1'
+```
+
+It's the Barn, at $11,500. The replies are shown here with line breaks added.
+
+```json
+{"guests":100,"combinations":[{"total_cents":1150000,"still_to_book_cents":1150000,
+  "packages":[
+    {"id":1,"name":"Dinner","vendor_id":2,"vendor_name":"Feast","includes":["catering"],"booked":false},
+    {"id":2,"name":"Barn hire","vendor_id":3,"vendor_name":"The Barn","includes":["venue","tables"],"booked":false}],
+  "charges":[
+    {"kind":"per_guest_price","vendor_id":2,"package_id":1,"cents":650000},
+    {"kind":"flat_price","vendor_id":3,"package_id":2,"cents":500000}],
+  "paid_twice":[],"extra_needs":[]}],
+ "left_out":[],"gaps":[],"clashes":[]}
+```
+
+The Meadow looks cheaper, but comes to $13,000. With 150 guests, which is too many for the Barn, it's
+the only choice, at $16,250. The couple stays at 100 and the planner books the Barn, which leaves
+$6,500 of catering still to book.
+
+```sh
+totals() { call $ann GET "/weddings/1/combinations$1" | grep -o '"total_cents[^,]*,[^,]*'; }
+totals ''
+totals '?guests=150'
+call $PLANNER_TOKEN POST /weddings/1/bookings '{"package_id":2}'
+totals ''
+```
+
+```text
+"total_cents":1150000,"still_to_book_cents":1150000
+"total_cents":1300000,"still_to_book_cents":1300000
+"total_cents":1625000,"still_to_book_cents":1625000
+{"package_id":2}
+"total_cents":1150000,"still_to_book_cents":650000
 ```
 
 ## Routes
-Each takes a bearer token. Lists take `limit` and `after`, and return `items` and `next`. A write may
+Each route takes a bearer token. Lists take `limit` and `after`, and return `items` and `next`. A write may
 be retried safely under an `Idempotency-Key` header, except the one that makes a token.
 
 | Route | Who | What it does |
@@ -80,10 +127,12 @@ approves of, besides the package's own. A need may have one rule in `required_su
 | `exclusive_suppliers` | `[{need, vendor_ids}]`. Nobody else may supply the need |
 | `outside_fees` | `[{need, vendor_ids, fee}]`. The `fee`, which is like a `price`, is charged for each other vendor who supplies the need |
 
-**The results.** Each of the `combinations` has `total_cents`, `still_to_book_cents`, `packages`,
-`charges`, `paid_twice` and `extra_needs`, and each of its packages says whether it's `booked`. Beside
-them, `guests` is the count that they were worked out for, `left_out` has the packages that don't take
-the date or that count, and `gaps` has the needs that nothing on the shortlist can cover.
+**The results.** Each of the `combinations` has `total_cents`, `still_to_book_cents`, `packages` and
+`charges`, and each of its packages says whether it's `booked`. Its `paid_twice` has the needs that
+several of the packages include, and its `extra_needs` has those that they create and the couple didn't
+list. Beside the combinations, `guests` is the count that they were worked out for, and `left_out` has
+the packages that don't take the date or that count. `gaps` has the needs that no remaining package can
+cover, which may be the couple's, or a remaining package's extra needs and required suppliers.
 
 **Trying another guest count.** `GET /weddings/:id/combinations?guests=150` gets the reply that the
 wedding would get if it were changed to 150 guests, and stores nothing. The count is one whole number
@@ -129,7 +178,7 @@ as being on the shortlist, and they're never in `left_out`. `GET /weddings/:id/b
 |-|-|
 | `packages` | The booked packages on their kept terms, in order of id |
 | `charges`, `committed_cents` | The bill for those alone, with minimum spends and the outside fees among them |
-| `still_needed` | The couple's needs, and the bookings' extra needs and required suppliers, that the bookings don't yet meet, in order of name |
+| `still_needed` | The couple's needs, and the bookings' extra needs and required suppliers, that the bookings don't yet meet, in order of name. Only an approved vendor's booking meets a required supplier |
 
 While anything is booked, a new date gets 409 with the code `booked`, as does a guest count that any
 of the kept terms don't take. A build from before bookings would allow those, so it won't start on a
@@ -137,109 +186,6 @@ database that this one has used.
 
 Deleting a wedding gets 409 `booked` too, and changes nothing, until a planner has cancelled all of its
 bookings.
-
-## What's proved, and what's tested
-**Checked on every search.** Each combination that the search finds is checked before it's shown. The
-check is proved to pass just those that keep all of these rules:
-- It covers every need of the couple's, and every extra need and required supplier of its packages.
-- It breaks no exclusive supplier rule.
-- Each of its packages takes the date and the guest count.
-- It has at most one venue, and no package twice.
-
-A second check sees that it has every booked package. If either check fails, so does the request.
-
-**Proved** of each successful reply from `GET /weddings/:id/combinations`:
-- `guests` is the count that was asked for, or else the wedding's own. All that follows holds for that
-  count, with the wedding's own date and needs.
-- Each combination has every one of the wedding's bookings, whatever count is tried.
-- Each combination passed those checks for the wedding in the path, and has only that wedding's
-  bookings, on their kept terms, and other packages from its shortlist. Just the bookings are marked
-  `booked`. There are at most `limit` combinations, and none costs less than the one before it.
-- What's still to book is the total less the bill for the combination's booked packages alone, and
-  neither is negative.
-- The charges add up to the total, to the cent, and none is negative.
-- Each charge is the amount that one of the packages' terms asks for.
-- Outside fees apart, each vendor gets exactly its packages' prices or its highest minimum spend,
-  whichever is more.
-- Each outside fee that's due is charged once, at its highest rate, and no other is charged.
-- `paid_twice` has just the needs that several of the packages include, and `extra_needs` has just
-  those that they create and the couple didn't list. Each names the right packages.
-- `left_out` has just the packages that don't take the date or the guest count, each with a reason
-  that's true. The others are the remaining packages.
-- `gaps` has just the needs that no remaining package can cover. Those may be the couple's, or a
-  remaining package's extra needs and required suppliers.
-- `clashes` is empty if there's a combination, or if one of the couple's needs has no supplier.
-  Otherwise it has every clash among the remaining packages and no other, and each entry has just the
-  right ids, in ascending order.
-- If there's no combination, gap or clash, then the remaining packages, taken all together, cover
-  every need and break no rule. That the search then finds a combination is only tested.
-
-That route is also proved to be one that only reads, and the compiler checks that such a route saves
-nothing. So a trial can't change the wedding.
-
-**Proved** of each successful reply from `GET /weddings/:id/bookings`: the charges are the true bill for
-the packages shown, by the same rules, and add up to `committed_cents`. Working out which needs some
-packages leave unmet is proved too. That the reply shows this wedding's bookings, with their unmet needs
-as `still_needed`, is only tested.
-
-These proofs begin with the rows that the database returned, and end before the reply is written as
-JSON. They trust the library's calendar. A search that found nothing, or gave up, would pass them.
-
-**Proved** of the decisions to book a package and to change a wedding. Bookings are sound if none
-clashes with another, none is there twice, and each takes the date and the guest count.
-- A shortlisted package may be booked just when there are under 100 bookings and they'd stay sound.
-- A wedding that has bookings may change just when its date is the same and they'd stay sound.
-
-That the routes give those decisions the right rows and obey them, even when requests arrive together,
-is only tested. It's also only tested that a trial is refused just when the real change would be, and
-that a booking is never in `left_out`.
-
-**Proved** of every route, about who reads prices:
-- Only a couple's or a planner's request reads a shortlist. That a couple reads only their own is
-  only tested.
-- No role but the planner's counts as staff.
-- The compiler also checks that the only other way to read others' rows without being staff is the
-  function that lists the vendors' names.
-
-These trust the server library to give a caller just their own rows, and all rows only to staff. They
-don't look inside the SQL, or show that signing in finds the right account and role.
-
-**Only tested:**
-- That the combinations shown are the cheapest, that none is missing, and that none is padded or
-  shown twice. Slow, simple models that share no code with the search have to agree with it:
-  - on 3,000 random shortlists of up to 10 packages, and 6,000 of up to 11 with bookings, by trying
-    every subset
-  - on 1,000 of up to 40 packages for up to 14 needs, and 2,000 with bookings
-  - on the totals for five of 200 packages for 20 needs, each made of five separate markets
-  - on the 50 lowest totals for 108 of up to 200 packages and 100 needs, where a venue has a minimum
-    spend, and for 100 where any of a venue's packages may have outside fees
-- That an empty result always has a gap or a clash, and that the clashes are in order with none
-  listed twice. On 5,000 random shortlists, they have to be those of a slow model.
-- That a booking's terms stay as they were, which refusal a booking gets, and the order of a wedding's
-  bookings and of `still_needed`. Through 600 random bookings, cancellations and changes to the terms,
-  the shortlist and the wedding, the server's replies have to be those of a slow model.
-- That a booking lasts until a planner cancels it. No route lets a couple or a vendor change one, a
-  booking and a deletion that arrive together never both succeed, and the database itself refuses to
-  delete a wedding that has bookings.
-- That a trial gets the very reply that the real change would, and that a bad count gets 400. Each of
-  200 random trials is compared with a slow model, and with changing the wedding to that count.
-- That every option on the combinations is either obeyed or refused, in 400 random queries.
-- That a price or a fee with no amount is refused, as are two supplier rules for one need, and that
-  such terms still load if they're already stored.
-- That the estimate by which the search drops a branch is never too high. On 2,000 shortlists of 9
-  packages, it's compared with every way to complete the branch. The part of a minimum spend that it
-  counts as wasted is compared with every set of purchases, 10,000 times.
-- That no reply to a vendor gives away a competitor's prices, and none to a vendor or another couple
-  gives away a wedding's date, guests, needs or bookings. Three tests run the server with two
-  different secrets, and outsiders have to get the same replies from every route. Another tries each
-  route with other people's ids. None looks at how long a reply takes, and ids show how many rows
-  there are.
-- Storing and loading the terms, retries, requests at the same time, and that a replaced token stops
-  working.
-- Speed. The search has to finish, with the right totals, on 300 shortlists where a few cheap needs
-  have every kind of condition, and on 40 where a vendor's minimum spend covers many packages. It
-  has to finish on those above too. Only the four shortlists in test/easy_shortlists.py are timed, at
-  under a second each.
 
 ## Limits
 | What | At most |
@@ -274,3 +220,45 @@ depends more on a shortlist's conditions than on its length. These can be slow:
 | A venue with a minimum spend sells more than 30 needs, each at the same percentage over a rival's price that has odd cents. Many of these are quick too | About 200 |
 
 Shorter ones of those kinds can be slow as well. A lower `limit` or fewer packages usually helps.
+
+## What's proved, and what's only tested
+`stet prove` checks the proofs, and `stet test --scripts` runs the tests.
+
+**These rules are checked on every search.** The check is proved right, and if a combination fails it,
+so does the request.
+- A combination covers the couple's needs, and its own packages' extra needs and required suppliers.
+- It breaks no exclusive supplier rule, and has at most one venue and no package twice.
+- Each of its packages takes the date and the guest count, and it has every booked package.
+
+**These things are proved.**
+- Combinations are made only from the bookings and the shortlist that were loaded for the wedding, for
+  the guest count that was asked for. There are at most `limit`, in order of total. Asking for them
+  saves nothing, so a trial can't change the wedding.
+- The charges for a combination, or for the bookings that are shown, are just what their terms ask for,
+  with each minimum spend and outside fee that's due. They add up to the total, to the cent.
+- What's still to book is the total less the bill for the booked packages, and neither is negative.
+- `paid_twice`, `extra_needs`, `left_out`, `gaps` and `clashes` say nothing false, and miss nothing. If
+  there's no combination, gap or clash, then the remaining packages together are complete and don't clash.
+- Bookings are compatible if none clashes with another or is there twice, and each takes the date and
+  the guest count. The rule for booking allows a shortlisted package just when there are under 100
+  bookings and they'd stay compatible. The rule for changing a booked wedding allows it just when the
+  date is the same and they'd stay compatible.
+- Only a couple or a planner can read a shortlist, and only a planner counts as staff. Anyone else's
+  only other way to read others' rows is the list of vendors' names.
+
+The proofs about a reply cover only one that succeeds, from the rows that the database returned until
+it's written as JSON. They don't look inside the SQL. They trust the library's calendar, and that the
+library gives callers just their own rows unless they're staff.
+
+**These things are only tested,** many of them against slow, simple models on random inputs.
+- The search finds the cheapest combinations, misses none, and shows none that's padded or repeated.
+  An empty result always has a gap or a clash. A search that found nothing would pass the proofs.
+- The routes load the right rows and obey the rules for booking and changing, even when requests
+  arrive together or are retried. A booking keeps its terms and lasts until a planner cancels it, and
+  the bookings route shows the right packages and `still_needed`.
+- A trial gets the very reply or refusal that the real change would.
+- Bad input gets the right refusal, every option is obeyed or refused, and lists are in the right order.
+- Signing in finds the right account, and a replaced token stops working.
+- No reply gives a vendor a competitor's prices, or gives a wedding's details to a vendor or another
+  couple. The tests don't look at how long a reply takes, and ids show how many rows there are.
+- The search finishes on long shortlists. Only those in test/easy_shortlists.py are held to a second.
