@@ -5,12 +5,11 @@ import json { Json }
 import server/db { Tx }
 import server/http { Created }
 import server/verbs { Verbs }
-import ./access { Bookings, CoupleOrPlanner, Planner }
-import ./packages
+import ./access { CoupleOrPlanner, Planner }
 import ./planning/bill { Bill, Charge }
 import ./planning/booking { Refusal }
 import ./planning/offer { Package, Terms }
-import ./planning/wedding { Need, Wedding }
+import ./planning/wedding { Need }
 import ./plans
 import ./shortlists
 import ./wire

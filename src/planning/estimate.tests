@@ -1,4 +1,4 @@
-import random { Rng }
+import random
 import ./markets { Market }
 import ./model
 import ./samples { booked, sample, wedding_for }

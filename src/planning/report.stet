@@ -59,7 +59,7 @@ pub fn Report.of(wedding: Wedding, candidates: [Package], count: Count) -> Repor
 
 // ## The rules
 
-// This doesn't say that the combinations are the cheapest, or that any is found. search.tests does.
+// That the combinations are the cheapest, and that any is found, is left to search_model.tests.
 pub spec fn Report.answers(self, wedding: Wedding, candidates: [Package], count: Int) -> Bool {
   @guests == wedding.guests
     and (every shown in @combinations { is_quote_for(shown, wedding, candidates) })

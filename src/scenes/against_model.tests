@@ -12,7 +12,6 @@ import /src/planning/wedding { Wedding }
 import ./calls {
   Account, add_account, outcome, planner, post_booking, set_shortlist, still_to_book, totals,
 }
-import ./town { Vendor }
 
 with main
 

@@ -96,7 +96,7 @@ pub fn search_for(needs: Str, package_ids: [Int]) -> Reply {
 
 // ## Reading replies
 
-// A 409's code, or else the status. Each helper that asks for a change returns this.
+// A 409's code, or else the status.
 pub fn outcome(reply: Reply) -> Text {
   if reply.status() == 409 { reply.text_at("code") } else { "{reply.status()}" }
 }
